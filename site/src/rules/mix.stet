@@ -1,0 +1,154 @@
+// The shares of the minerals that crystallize together in one stage.
+import json { Json }
+import ./apportion { apportion }
+import ./minerals { Mineral }
+import ./oxides { Oxide }
+
+// Shares are in tenths of a percent, so this is one hundred percent.
+pub const whole_share = 1000
+
+pub type Share = Int where 0 <= it <= whole_share
+
+// A share that's held stays as it is while the others are traded.
+pub data Part { key mineral: Mineral, share: Share, is_held: Bool = false }
+
+pub type Mix { pub readonly parts: List<Part> }
+  // The shares total exactly one hundred percent, and no mineral is listed twice.
+  claim @parts.sum(part => part.share) == whole_share
+  claim are_distinct(@parts)
+
+pub Mix is Json
+
+fn are_distinct(parts: [Part]) -> Bool {
+  claim result == every later in 0..parts.size {
+    every earlier in 0..later { parts[earlier].mineral != parts[later].mineral }
+  }
+
+  for later, part in parts {
+    if parts[..later].any(earlier => earlier.mineral == part.mineral) { return false }
+  }
+
+  true
+}
+
+pub fn Mix.only(mineral: Mineral) -> Mix { Mix { parts: [Part { mineral, share: whole_share }] } }
+
+// Returns none unless the shares total one hundred percent, with each mineral listed once.
+pub fn Mix.with_shares(shares: [(Mineral, Share)]) -> Mix? {
+  parts = shares.map(((mineral, share)) => Part { mineral, share })
+  if parts.sum(part => part.share) != whole_share or not are_distinct(parts) { return none }
+  Mix { parts }
+}
+
+pub fn Mix.position_of(self, mineral: Mineral) -> Int? {
+  @parts.find_where(part => part.mineral == mineral)
+}
+
+pub fn Mix.share_of(self, mineral: Mineral) -> Share {
+  @parts.first_where(part => part.mineral == mineral)?.share else 0
+}
+
+// How much of the crystals is this oxide, out of `whole_share * whole_recipe`.
+pub fn Mix.content(self, oxide: Oxide) -> Int {
+  claim result >= 0
+
+  @parts.sum(part => part.share * part.mineral.content(oxide))
+}
+
+// Whether this part gives or takes when the other mineral's share is moved.
+fn Part.trades_with(self, moved: Mineral) -> Bool { @mineral != moved and not @is_held }
+
+pub fn Mix.can_trade(self, mineral: Mineral) -> Bool {
+  @parts.any(part => part.mineral == mineral) and @parts.any(part => part.trades_with(mineral))
+}
+
+// What this part keeps back when the other mineral's share is moved.
+fn Part.kept_share(self, moved: Mineral) -> Int {
+  if @mineral != moved and @is_held { @share } else { 0 }
+}
+
+// The most that a mineral can have, which is all that the other held shares leave.
+pub fn Mix.room_for(self, mineral: Mineral) -> Int {
+  whole_share - @parts.sum(part => part.kept_share(mineral))
+}
+
+// Moves one mineral's share as near to `wanted` as the held shares allow. The minerals that aren't
+// held make up the difference, in proportion to what they have.
+pub fn Mix.trade(edit self, mineral: Mineral, wanted: Share) {
+  claim @parts.size == old @parts.size
+  claim every at, before in old @parts {
+    @parts[at].mineral == before.mineral and @parts[at].is_held == before.is_held
+  }
+
+  claim every at, before in old @parts {
+    if before.is_held and before.mineral != mineral { @parts[at].share == before.share }
+  }
+
+  claim every part in @parts {
+    if part.mineral == mineral and old @can_trade(mineral) {
+      part.share == min(wanted, old @room_for(mineral))
+    }
+  }
+
+  moved = @position_of(mineral) else return
+  if not @can_trade(mineral) { return }
+  room = @room_for(mineral)
+  share = min(wanted, room)
+  var parts = share_out(@parts, mineral, room - share)
+  parts[moved].share = share
+  @parts = parts
+}
+
+// Divides `rest` among the partners in a trade, and leaves the mineral that's moved with nothing.
+fn share_out(parts: [Part], moved: Mineral, rest: Int) -> List<Part> {
+  portions = apportion(rest, trading_weights(parts, moved))
+  var shared = List<Part>()
+  for at, part in parts {
+    invariant shared.size == at
+    invariant shared.sum(done => done.share)
+      == portions[..at].sum() + parts[..at].sum(done => done.kept_share(moved))
+    invariant every done in 0..at {
+      shared[done] == Part { ..parts[done], share: shared[done].share }
+        and shared[done].share == parts[done].kept_share(moved) + portions[done]
+    }
+
+    shared.push(Part { ..part, share: part.kept_share(moved) + portions[at] })
+  }
+
+  shared
+}
+
+// If the partners in a trade all have nothing, they take equal portions.
+fn trading_weights(parts: [Part], moved: Mineral) -> List<Int> {
+  have_some = parts.any(part => part.trades_with(moved) and part.share > 0)
+  parts.map(part => if not part.trades_with(moved) {
+    0
+  } else if have_some {
+    Int(part.share)
+  } else {
+    1
+  })
+}
+
+// A mineral joins with no share, so that adding it doesn't move the liquid.
+pub fn Mix.add(edit self, mineral: Mineral) {
+  if @position_of(mineral) is none { @parts.push(Part { mineral, share: 0 }) }
+}
+
+// The other minerals take over its share. If they're all held, they're released to do so. The last
+// mineral can't be removed.
+pub fn Mix.remove(edit self, mineral: Mineral) {
+  at = @position_of(mineral) else return
+  if @parts.size == 1 { return }
+  if not @can_trade(mineral) {
+    for edit part in @parts { part.is_held = false }
+  }
+
+  @trade(mineral, 0)
+  _ = @parts.remove(at)
+}
+
+pub fn Mix.hold(edit self, mineral: Mineral, is_held: Bool) {
+  at = @position_of(mineral) else return
+  @parts[at].is_held = is_held
+}
