@@ -42,6 +42,11 @@ pub fn outcome(rocks: [Rock], model: Model) -> Outcome? {
   Outcome { run, path, fit: fit.fit(targets(rocks, model.parent), path) }
 }
 
+// The part of the path that a layer drew, with the liquids at both of its ends.
+pub fn Outcome.leg(self, layer: Int) -> [Composition] {
+  @path[melt.steps_in(@run.layers[..layer])..melt.steps_in(@run.layers[..layer + 1]) + 1]
+}
+
 // The parent isn't scored, since every path starts on it.
 fn targets(rocks: [Rock], parent: Str) -> List<Sample> {
   rocks.filter(rock => rock.is_counted and rock.name != parent).filter_map(rock => rock.sample())

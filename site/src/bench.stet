@@ -1,0 +1,22 @@
+// What the open model makes of the rocks, and what the student is looking at. None of it is saved.
+import ./notebook
+import ./rules/composition { Composition }
+import ./rules/series
+
+pub live outcome = series.outcome(notebook.rocks, notebook.model)
+
+pub type Role = parent | counted | left_out
+
+pub data Marker { key name: Text, composition: Composition, role: Role }
+
+pub live markers = notebook.rocks.filter_map(rock => {
+  role: Role = if rock.name == notebook.model.parent {
+    :parent
+  } else if rock.is_counted {
+    :counted
+  } else {
+    :left_out
+  }
+
+  Marker { name: rock.name, composition: (try rock.sample()).composition, role }
+})

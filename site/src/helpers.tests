@@ -1,0 +1,33 @@
+// A small series for the page tests, whose figures are easy to work out by hand.
+import json
+import test_tabs { BrowserTab, open_blank_tab }
+import ./rules/melt { Stage }
+import ./rules/mix { Mix }
+import ./rules/oxides { oxide_count }
+import ./rules/rock { Name, Percent, Rock }
+import ./rules/series { Model, Series }
+
+fn lava(name: Name, percents: [Percent; oxide_count]) -> Rock {
+  Rock.analyzed(name, oxide => percents[Int(oxide)])
+}
+
+// Each analysis totals 100%. Taking 20 g of olivine out of A leaves exactly B.
+// C is the same with 0.2% more K₂O, and that much less SiO₂. The model takes only 10 g.
+pub fn test_hill() -> Series {
+  Series {
+    name: "Test Hill",
+    rocks: [
+      lava("A", [48.00, 1.20, 14.00, 10.86, 12.28, 10.86, 2.00, 0.60, 0.20]),
+      lava("B", [50.00, 1.50, 17.50, 10.00, 4.00, 13.50, 2.50, 0.75, 0.25]),
+      lava("C", [49.80, 1.50, 17.50, 10.00, 4.00, 13.50, 2.50, 0.95, 0.25]),
+    ],
+    model: Model { parent: "A", stages: [Stage { mix: Mix.only(:olivine), steps: 100 }] },
+  }
+}
+
+pub fn open_with(series: Series) -> BrowserTab {
+  tab = open_blank_tab()
+  tab.store(:local, "notebook", "\{\"open\":0,\"shelf\":[{json.encode(series)}]}")
+  tab.visit("/")
+  tab
+}

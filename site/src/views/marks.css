@@ -1,0 +1,12 @@
+.axes line { stroke: var(--grid); }
+.axes rect { fill: none; stroke: var(--border); }
+.axes text { fill: var(--muted-foreground); font-size: 10.5px; }
+.axes .across { text-anchor: middle; }
+.axes .up { text-anchor: end; }
+
+.leg { fill: none; stroke: var(--stage); stroke-width: 3; stroke-linecap: round; stroke-linejoin: round; }
+.leg-end { fill: var(--card); stroke: var(--stage); stroke-width: 1.8; }
+.tie { stroke: var(--muted-foreground); stroke-width: 0.9; opacity: 0.75; }
+
+.dot { fill: var(--foreground); stroke: var(--card); stroke-width: 1.2; }
+[data-role="left_out"] .dot { fill: var(--card); stroke: var(--muted-foreground); }

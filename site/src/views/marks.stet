@@ -1,0 +1,78 @@
+// What's drawn on every diagram: its axes, the liquid's path and the rocks.
+import ../bench { Marker }
+import ../drawing/diagram { Diagram, Frame }
+import ../rules/series { Outcome }
+
+pub view Axes(frame: Frame) {
+  <g class="axes">
+    for tick in frame.across.ticks() {
+      x = frame.place(tick.value, 0.0).x
+      <line x1={x} x2={x} y1={frame.top} y2={frame.bottom}/>
+      <text class="across" x={x} y={frame.bottom + 14.0}>{tick.label}</text>
+    }
+    for tick in frame.up.ticks() {
+      y = frame.place(0.0, tick.value).y
+      <line x1={frame.left} x2={frame.right} y1={y} y2={y}/>
+      <text class="up" x={frame.left - 5.0} y={y + 3.5}>{tick.label}</text>
+    }
+    <rect
+      x={frame.left}
+      y={frame.top}
+      width={frame.right - frame.left}
+      height={frame.bottom - frame.top}
+    />
+  </g>
+}
+
+// An inner <svg> cuts off whatever strays outside the frame.
+pub view Inside(frame: Frame, children: view()) {
+  (width, height) = (frame.right - frame.left, frame.bottom - frame.top)
+
+  <svg
+    x={frame.left}
+    y={frame.top}
+    width={width}
+    height={height}
+    viewBox="{frame.left} {frame.top} {width} {height}"
+  >
+    children()
+  </svg>
+}
+
+pub view Marks(diagram: Diagram) {
+  if bench.outcome is some(outcome) { <LiquidPath diagram={diagram} outcome={outcome}/> }
+  for marker in bench.markers { <RockMark diagram={diagram} marker={marker}/> }
+}
+
+view LiquidPath(diagram: Diagram, outcome: Outcome) {
+  if outcome.fit is some(fit) {
+    for pairing in fit.pairings {
+      (rock, liquid) = (diagram.place(pairing.rock), diagram.place(pairing.liquid))
+      <line class="tie" x1={rock.x} y1={rock.y} x2={liquid.x} y2={liquid.y}/>
+    }
+  }
+  for layer in 0..outcome.run.layers.size {
+    leg = outcome.leg(layer)
+    end = diagram.place(leg[leg.size - 1])
+    <g class="stage-{layer + 1}">
+      <polyline class="leg" points={diagram.line(leg)}/>
+      <circle class="leg-end" cx={end.x} cy={end.y} r="2.6"/>
+    </g>
+  }
+}
+
+view RockMark(diagram: Diagram, marker: Marker) {
+  at = diagram.place(marker.composition)
+
+  <g
+    class="rock"
+    data-role={marker.role}
+    transform="translate({at.x.to_fixed(1)} {at.y.to_fixed(1)})"
+  >
+    if marker.role == :parent {
+      <path class="dot" d="M0 -6.5L6.5 0L0 6.5L-6.5 0Z"/>
+    } else {
+      <circle class="dot" r="3.8"/>
+    }
+  </g>
+}
