@@ -26,3 +26,19 @@ body { background: var(--paper); }
 .stage-4 { --stage: var(--stage-4); }
 .stage-5 { --stage: var(--stage-5); }
 .stage-6 { --stage: var(--stage-6); }
+
+[data-mineral="olivine"] { --mineral: #9bbf30; }
+[data-mineral="iron_olivine"] { --mineral: #b09a2a; }
+[data-mineral="augite"] { --mineral: #2f9469; }
+[data-mineral="iron_augite"] { --mineral: #2a7f86; }
+[data-mineral="orthopyroxene"] { --mineral: #b57b4a; }
+[data-mineral="hornblende"] { --mineral: #5b7a3d; }
+[data-mineral="calcic_plagioclase"] { --mineral: #8fa9c9; }
+[data-mineral="sodic_plagioclase"] { --mineral: #b9b2d6; }
+[data-mineral="alkali_feldspar"] { --mineral: #ee9d8c; }
+[data-mineral="magnetite"] { --mineral: #686d78; }
+[data-mineral="ilmenite"] { --mineral: #84608a; }
+[data-mineral="apatite"] { --mineral: #35c2d4; }
+[data-mineral="quartz"] { --mineral: #cdbfa5; }
+
+.swatch { display: inline-block; flex: none; width: 0.7rem; height: 0.7rem; border-radius: 3px; background: var(--mineral); }

@@ -3,14 +3,14 @@ import ./notebook
 import ./rules/composition { Composition }
 import ./rules/series
 
-pub live outcome = series.outcome(notebook.rocks, notebook.model)
+pub live outcome = series.outcome(notebook.rocks, notebook.working)
 
 pub type Role = parent | counted | left_out
 
 pub data Marker { key name: Text, composition: Composition, role: Role }
 
 pub live markers = notebook.rocks.filter_map(rock => {
-  role: Role = if rock.name == notebook.model.parent {
+  role: Role = if rock.name == notebook.working.parent {
     :parent
   } else if rock.is_counted {
     :counted

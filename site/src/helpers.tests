@@ -3,9 +3,10 @@ import json
 import test_tabs { BrowserTab, open_blank_tab }
 import ./rules/melt { Stage }
 import ./rules/mix { Mix }
+import ./rules/model { Model }
 import ./rules/oxides { oxide_count }
 import ./rules/rock { Name, Percent, Rock }
-import ./rules/series { Model, Series }
+import ./rules/series { Series }
 
 fn lava(name: Name, percents: [Percent; oxide_count]) -> Rock {
   Rock.analyzed(name, oxide => percents[Int(oxide)])

@@ -1,6 +1,8 @@
-// Everything that the students have entered, which is saved in the browser.
+// Everything that the students have entered, which is saved in the browser and can be undone.
 import json { Json }
 import storage
+import extra/undo
+import ./rules/model { Model, Slider }
 import ./rules/practice
 import ./rules/series { Series }
 
@@ -8,8 +10,69 @@ data Notebook { shelf: List<Series>, open: Int } where 0 <= open < shelf.size
 
 Notebook is Json
 
-live store = storage.slot("notebook", Notebook { shelf: practice.all(), open: 0 })
+// A run of moves of one slider. Each move starts again from `before`, so rounding doesn't build up,
+// and the other minerals get their proportions back after being squeezed to nothing.
+data Slide { slider: Slider, before: Notebook }
+
+live store = storage.slot(
+  "notebook",
+  Notebook { shelf: practice.all(), open: 0 },
+  on.outside_change: forget_history(),
+)
+
+var history = undo.History<Notebook>.new(200)
+var sliding: Slide? = none
 
 pub live current = @store.value.shelf[@store.value.open]
 pub live rocks = @current.rocks
-pub live model = @current.model
+pub live working = @current.model
+
+live has_slid = @sliding is some(slide) and slide.before != @store.value
+pub live can_undo = @has_slid or @history.can_undo()
+pub live can_redo = not @has_slid and @history.can_redo()
+
+fn change_notebook(make_change: pure fn(edit Notebook)) {
+  finish_sliding()
+  before = copy @store.value
+  @store.change(notebook => make_change(edit notebook))
+  if @store.value != before { @history.record(before) }
+}
+
+pub fn change(make_change: pure fn(edit Series)) {
+  change_notebook(notebook => make_change(edit notebook.shelf[notebook.open]))
+}
+
+pub fn change_model(make_change: pure fn(edit Model)) { change(it => make_change(edit it.model)) }
+
+pub fn slide(slider: Slider, tenths: Int) {
+  if @sliding?.slider != slider { finish_sliding() }
+  slide = @sliding else Slide { slider, before: @store.value }
+  var notebook = copy slide.before
+  notebook.shelf[notebook.open].model.slide(slider, tenths)
+  @sliding = slide
+  @store.set(notebook)
+}
+
+// The whole run of moves becomes one step to undo.
+fn finish_sliding() {
+  slide = @sliding.take() else return
+  if slide.before != @store.value { @history.record(slide.before) }
+}
+
+pub fn go_back() {
+  finish_sliding()
+  var notebook = copy @store.value
+  if @history.undo(edit notebook) { @store.set(notebook) }
+}
+
+pub fn go_forward() {
+  finish_sliding()
+  var notebook = copy @store.value
+  if @history.redo(edit notebook) { @store.set(notebook) }
+}
+
+// Going back past another tab's change would erase it.
+fn forget_history() {
+  @history.clear()
+  @sliding = none
+}

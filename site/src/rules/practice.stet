@@ -3,9 +3,10 @@
 import ./melt { Stage, Steps }
 import ./minerals { Mineral }
 import ./mix { Mix, Share }
+import ./model { Model }
 import ./oxides { oxide_count }
 import ./rock { Name, Percent, Rock }
-import ./series { Explanation, Model, Series }
+import ./series { Explanation, Series }
 
 pub fn all() -> List<Series> { [raven_ridge(), cinder_lake(), gannet_island()] }
 

@@ -4,20 +4,9 @@ import json { Json }
 import unicode
 import ./composition { Composition }
 import ./fit { Fit, Sample }
-import ./melt { Run, Stage }
-import ./mix { Mix }
+import ./melt { Run }
+import ./model { Model }
 import ./rock { Name, Rock }
-
-pub const max_stages = 6
-
-pub type Stages = List<Stage> where 1 <= it.size <= max_stages
-
-// The parent is known by its name, so that a model means the same on another team's laptop.
-pub data Model { parent: Text, stages: Stages }
-
-pub fn Model.first_try() -> Model {
-  Model { parent: "", stages: [Stage { mix: Mix.only(:olivine), steps: 100 }] }
-}
 
 pub data Explanation { team: Name, idea: Name, model: Model }
 

@@ -1,0 +1,108 @@
+import test_tabs { BrowserTab, css, open_tab }
+import ../helpers { open_with, test_hill }
+
+with test_tabs
+
+// Raven Ridge's second stage starts with 11%, 36% and 53% of these.
+fn second_stage(tab: BrowserTab) -> List<Text> {
+  ["Olivine", "Augite", "Calcic plagioclase"].map(name => tab.value("{name} in stage 2, in %"))
+}
+
+test "sliding one mineral trades with the others, and is saved" {
+  tab = open_tab("/")
+  tab.type("Olivine in stage 2", "55.5")
+  expect second_stage(tab) == ["55.5", "18.0", "26.5"]
+  expect tab.texts(css(".sum")) == ["100.0 %", "100.0 %", "100.0 %"]
+  tab.reload()
+  expect second_stage(tab) == ["55.5", "18.0", "26.5"]
+}
+
+test "a slider that goes to its end and back restores the other shares" {
+  tab = open_tab("/")
+  tab.type("Olivine in stage 2", "100")
+  expect second_stage(tab) == ["100.0", "0.0", "0.0"]
+  tab.type("Olivine in stage 2", "11")
+  expect second_stage(tab) == ["11.0", "36.0", "53.0"] and tab.is_disabled("Undo")
+}
+
+test "a held share stays, and a slider stops at what's left" {
+  tab = open_tab("/")
+  tab.click("Hold Augite in stage 2")
+  tab.type("Olivine in stage 2", "90")
+  expect second_stage(tab) == ["64.0", "36.0", "0.0"]
+  tab.type("Olivine in stage 2", "95")
+  expect tab.value("Olivine in stage 2").to_float() == 64.0
+  tab.click("Hold Calcic plagioclase in stage 2")
+  expect tab.is_disabled("Olivine in stage 2") and tab.is_enabled("Augite in stage 2")
+}
+
+test "an exact share can be typed, and nonsense changes nothing" {
+  tab = open_tab("/")
+  for typed in ["68.0", "lots", "120", "-1", ""] {
+    tab.type("Augite in stage 2, in %", typed)
+    tab.press("tab")
+    expect second_stage(tab) == ["5.5", "68.0", "26.5"]
+  }
+}
+
+test "a mineral joins with nothing, and leaves its share to the rest" {
+  tab = open_with(test_hill())
+  expect tab.is_disabled("Olivine in stage 1") and tab.is_disabled("Remove Olivine in stage 1")
+  tab.click("Add a mineral to stage 1")
+  tab.click("Augite")
+  expect tab.value("Augite in stage 1, in %") == "0.0"
+  tab.click("Remove Olivine in stage 1")
+  expect tab.value("Augite in stage 1, in %") == "100.0" and tab.count(css(".part")) == 1
+}
+
+test "a stage that would run out of an oxide stops, and says why" {
+  tab = open_with(test_hill())
+  tab.click("Add a stage")
+  tab.click("Add a stage")
+  expect tab.is_visible("Stopped after 7.0 g: any more would take MgO below zero.")
+
+  // The parent's 12.28 g of MgO is enough for 27.05 g of olivine.
+  tab.type("Crystals in stage 1", "27.1")
+  expect tab.texts(css(".stage-1 .alert"))
+    == ["Stopped after 27.0 g: any more would take MgO below zero."]
+  expect tab.texts(css(".unreached")).size == 2
+  tab.click("Remove stage 1")
+  expect tab.count(css(".stage .alert")) == 0 and tab.count(css(".unreached")) == 0
+}
+
+test "a stage is split in half" {
+  tab = open_tab("/")
+  tab.click("Split stage 2")
+  expect [1, 2, 3, 4].map(n => tab.value("Crystals in stage {n}, in g"))
+    == ["11.0", "19.0", "19.0", "26.0"]
+}
+
+test "choosing another parent moves the start of the path" {
+  tab = open_with(test_hill())
+  tab.type("Start with 100 g of", "B")
+  expect (tab.attribute(css("[data-oxide=mgo] .leg"), "points") else "").starts_with("231.3,142.9 ")
+}
+
+test "a run of moves is undone at once, by the button or the keys" {
+  tab = open_tab("/")
+  tab.type("Crystals in stage 1", "5")
+  for share in ["20", "40", "55.5"] { tab.type("Olivine in stage 2", share) }
+  tab.press("ctrl+z")
+  expect second_stage(tab) == ["11.0", "36.0", "53.0"]
+  expect tab.value("Crystals in stage 1, in g") == "5.0"
+  tab.click("Redo")
+  expect second_stage(tab) == ["55.5", "18.0", "26.5"]
+  tab.click("Undo")
+  tab.type("Crystals in stage 1", "6")
+  expect tab.is_disabled("Redo")
+}
+
+test "two tabs take turns without losing each other's changes" {
+  (first, second) = (open_tab("/"), open_tab("/"))
+  first.type("Olivine in stage 2", "20")
+  second.type("Crystals in stage 1", "5")
+  expect first.is_disabled("Undo")
+  first.type("Olivine in stage 2", "30")
+  expect second.value("Crystals in stage 1, in g") == "5.0"
+  expect second.value("Olivine in stage 2, in %") == "30.0"
+}
