@@ -8,6 +8,7 @@
   --radius: 10px;
   --paper: light-dark(#f5f0e8, #14110f);
   --grid: light-dark(#efe9e0, #2a2522);
+  --good: light-dark(#2b8a57, #4cc38a);
 
   /* The stages run from hot colors to cool ones. */
   --stage-1: light-dark(#d98a00, #ffc23d);
@@ -18,7 +19,9 @@
   --stage-6: light-dark(#0b8a7d, #3dd1bd);
 }
 
-body { background: var(--paper); }
+html, body { background: var(--paper); }
+
+.panel { padding: 0.8rem; background: var(--card); border: 1px solid var(--border); border-radius: var(--radius); }
 
 .stage-1 { --stage: var(--stage-1); }
 .stage-2 { --stage: var(--stage-2); }

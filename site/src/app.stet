@@ -5,6 +5,7 @@ import widgets/tooltips
 import ./notebook
 import ./views/plots { Plots }
 import ./views/stages { Stages }
+import ./views/verdict { Verdict }
 
 type Command = undo | redo
 
@@ -31,6 +32,7 @@ view Page() {
     <main class="bench">
       <Stages/>
       <Plots/>
+      <Verdict/>
     </main>
     <tooltips.Tooltips/>
   </div>

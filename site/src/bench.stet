@@ -1,9 +1,19 @@
 // What the open model makes of the rocks, and what the student is looking at. None of it is saved.
 import ./notebook
 import ./rules/composition { Composition }
+import ./rules/oxides { Oxide }
 import ./rules/series
 
 pub live outcome = series.outcome(notebook.rocks, notebook.working)
+pub live fit = @outcome?.fit
+
+// The worst-matched oxide, while it's far enough off to call attention to.
+pub live worst_miss: Oxide? = if @fit is some(found)
+    and found.is_beyond_tolerance(found.worst_oxide()) {
+  found.worst_oxide()
+} else {
+  none
+}
 
 pub type Role = parent | counted | left_out
 

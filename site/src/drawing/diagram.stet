@@ -20,10 +20,10 @@ pub type Diagram = variation(frame: Frame, across: Oxide, up: Oxide)
 // The axes are fitted to the rocks alone, so they stay still while the path moves.
 pub fn variation_frame(rocks: [Composition], across: Oxide, up: Oxide) -> Frame {
   Frame {
-    left: 30.0,
+    left: 28.0,
     top: 4.0,
-    right: 256.0,
-    bottom: 160.0,
+    right: 216.0,
+    bottom: 172.0,
     across: Axis.around(rocks.map(rock => rock.percent(across))),
     up: Axis.around(rocks.map(rock => rock.percent(up))),
   }

@@ -89,6 +89,10 @@ pub fn Fit.typical_miss(self, oxide: Oxide) -> F64 {
   (F64(@misfit_in(oxide)) / F64(@pairings.size)).sqrt() / F64(one_tolerance)
 }
 
+pub fn Fit.is_beyond_tolerance(self, oxide: Oxide) -> Bool {
+  @misfit_in(oxide) > squared(one_tolerance) * @pairings.size
+}
+
 // Whether the liquid has more of the oxide than the rocks do, on average.
 pub fn Fit.is_too_rich_in(self, oxide: Oxide) -> Bool {
   @pairings.sum(pairing => pairing.miss(oxide)) > 0

@@ -16,6 +16,8 @@ pub table Oxide | formula: Str | meaning: Str | tolerance: Int {
   p2o5          | "P₂O₅"       | "phosphorus" | 4
 }
 
+pub fn Oxide.tolerance_percent(self) -> F64 { F64(@tolerance) / 100.0 }
+
 // A whole number for each oxide. Whatever holds one says what its unit is.
 pub data Amounts { values: [Int; oxide_count] }
 

@@ -5,6 +5,9 @@
 figcaption { display: flex; align-items: baseline; gap: 0.4rem; margin: 0; padding-left: 0.5rem; color: var(--foreground); white-space: nowrap; }
 figcaption small { color: var(--muted-foreground); }
 
+.worst-plot { border-color: var(--primary); box-shadow: 0 0 0 1px var(--primary); }
+.flag { margin-inline-start: auto; color: var(--primary-text); font-size: 0.75rem; font-weight: 700; }
+
 .key { display: grid; align-content: center; gap: 0.5rem; padding: 0 0.75rem; font-size: 0.8125rem; }
 .key ul { display: grid; gap: 0.2rem; margin: 0; padding: 0; list-style: none; }
 .key li { display: grid; grid-template-columns: 1.5rem 1fr; align-items: center; gap: 0.4rem; margin: 0; }

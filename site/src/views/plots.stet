@@ -18,9 +18,13 @@ pub view Plots() {
 view Plot(up: Oxide) {
   live frame = diagram.variation_frame(bench.markers.map(marker => marker.composition), @across, up)
 
-  <figure class="plot" data-oxide={up}>
-    <figcaption><b>{up.formula}</b> <small>"against {@across.formula}"</small></figcaption>
-    <svg viewBox="0 0 260 178" role="img" aria-label="{up.formula} against {@across.formula}">
+  <figure class="plot" class.worst-plot={bench.worst_miss == up} data-oxide={up}>
+    <figcaption>
+      <b>{up.formula}</b>
+      <small>"against {@across.formula}"</small>
+      if bench.worst_miss == up { <span class="flag">"Worst match"</span> }
+    </figcaption>
+    <svg viewBox="0 0 220 190" role="img" aria-label="{up.formula} against {@across.formula}">
       <Axes frame={@frame}/>
       <Inside frame={@frame}><Marks diagram={:variation(@frame, @across, up)}/></Inside>
     </svg>
@@ -41,7 +45,7 @@ view Key() {
       <li><i class="key-parent"></i>"The parent"</li>
       <li><i class="key-rock"></i>"A rock that you collected"</li>
       <li><i class="key-path"></i>"The liquid, stage by stage"</li>
-      <li><i class="key-tie"></i>"The gap to the nearest liquid"</li>
+      <li><i class="key-tie"></i>"Gap to the nearest liquid"</li>
     </ul>
     <small class="muted">"Axes are in weight percent."</small>
   </div>

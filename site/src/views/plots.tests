@@ -3,18 +3,18 @@ import ../helpers { open_with, test_hill }
 
 with test_tabs
 
-// SiO₂ runs from 47.72 to 50.28 across x = 30 to 256, and MgO from 2.84 to 13.44 up y = 160 to 4.
+// SiO₂ runs from 47.72 to 50.28 across x = 28 to 216, and MgO from 2.84 to 13.44 up y = 172 to 4.
 test "the rocks and the path are plotted where their analyses put them" {
   tab = open_with(test_hill())
   mgo = "[data-oxide=mgo]"
   expect tab.texts(css("{mgo} .across")) == ["48", "49", "50"]
   expect tab.texts(css("{mgo} .up")) == ["5", "10"]
-  expect tab.attribute(css("{mgo} [data-role=parent]"), "transform") == "translate(54.7 21.1)"
-  expect tab.count(css("{mgo} [transform='translate(231.3 142.9)']")) == 1
+  expect tab.attribute(css("{mgo} [data-role=parent]"), "transform") == "translate(48.6 22.4)"
+  expect tab.count(css("{mgo} [transform='translate(195.4 153.6)']")) == 1
 
   // Ten grams of olivine leave 44 g of SiO₂ and 7.74 g of MgO in 90 g, which are 48.89% and 8.6%.
   path = tab.attribute(css("{mgo} .leg"), "points") else ""
-  expect path.starts_with("54.7,21.1 ") and path.ends_with(" 133.2,75.2")
+  expect path.starts_with("48.6,22.4 ") and path.ends_with(" 113.8,80.7")
 }
 
 test "every other oxide is plotted against the one that's chosen" {
@@ -23,5 +23,5 @@ test "every other oxide is plotted against the one that's chosen" {
   tab.type("Plot against", "mgo")
   expect tab.texts(css(".plot b")) == ["SiO₂", "TiO₂", "Al₂O₃", "FeO", "CaO", "Na₂O", "K₂O", "P₂O₅"]
   expect tab.attribute(css("[data-oxide=sio2] [data-role=parent]"), "transform")
-    == "translate(231.3 142.9)"
+    == "translate(195.4 153.6)"
 }

@@ -80,7 +80,7 @@ test "a stage is split in half" {
 test "choosing another parent moves the start of the path" {
   tab = open_with(test_hill())
   tab.type("Start with 100 g of", "B")
-  expect (tab.attribute(css("[data-oxide=mgo] .leg"), "points") else "").starts_with("231.3,142.9 ")
+  expect (tab.attribute(css("[data-oxide=mgo] .leg"), "points") else "").starts_with("195.4,153.6 ")
 }
 
 test "a run of moves is undone at once, by the button or the keys" {

@@ -1,0 +1,43 @@
+import test_tabs { css }
+import ../helpers { open_with, test_hill }
+
+with test_tabs
+
+test "the score, the worst oxide and each miss follow the sliders" {
+  tab = open_with(test_hill())
+
+  // The liquid gets no lower than 8.6% MgO, and both rocks have 4%. That's 23 tolerances.
+  expect tab.texts(css(".worst")) == [
+    "Worst match: MgO (magnesium). The liquid is typically 4.60 wt% off, and too rich in it overall.",
+  ]
+  expect tab.texts(css(".worst-plot b")) == ["MgO"] and tab.is_visible("Far from the rocks")
+
+  // Now B is exact, and C is out by 0.4 tolerances of SiO₂ and 4 of K₂O. The mean square is
+  // 16.16 / 18, which scores 100 / (1 + 0.898 / 4).
+  tab.type("Crystals in stage 1", "20")
+  expect tab.texts(css(".dial b")) == ["81.6"] and tab.is_visible("Scored on 2 rocks")
+  expect tab.texts(css(".worst")) == [
+    "Worst match: K₂O (potassium). The liquid is typically 0.14 wt% off, and too poor in it overall.",
+  ]
+  expect tab.texts(css(".times")).join(" ") == "0.3× 0.0× 0.0× 0.0× 0.0× 0.0× 0.0× 2.8× 0.0×"
+  expect tab.count(css(".beyond")) == 1 and tab.texts(css(".worst-plot b")) == ["K₂O"]
+}
+
+test "a perfect fit blames no oxide" {
+  var hill = test_hill()
+  hill.rocks[2].is_counted = false
+  tab = open_with(hill)
+  tab.type("Crystals in stage 1", "25")
+  expect tab.texts(css(".dial b")) == ["100.0"] and tab.is_visible("Every oxide matches exactly.")
+  expect tab.count(css(".worst-plot")) == 0
+}
+
+test "without a parent or another rock, it says why there's no score" {
+  var hill = test_hill()
+  hill.rocks.truncate(1)
+  hill.model.parent = ""
+  tab = open_with(hill)
+  expect tab.is_visible("There's no score until you choose a parent.")
+  tab.type("Start with 100 g of", "A")
+  expect tab.is_visible("There's no score until there's a rock to match, besides the parent.")
+}
