@@ -3,7 +3,7 @@ import icons { Icon }
 import widgets/shortcuts
 import widgets/tooltips
 import ./notebook
-import ./views/plots { Plots }
+import ./views/results { Results }
 import ./views/stages { Stages }
 import ./views/verdict { Verdict }
 
@@ -31,7 +31,7 @@ view Page() {
     </header>
     <main class="bench">
       <Stages/>
-      <Plots/>
+      <Results/>
       <Verdict/>
     </main>
     <tooltips.Tooltips/>

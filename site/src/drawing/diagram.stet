@@ -1,5 +1,6 @@
 // Where a composition falls on a diagram. Points are in the units of the diagram's viewBox.
 import ../rules/composition { Composition }
+import ../rules/naming
 import ../rules/oxides { Oxide }
 import ./axis { Axis }
 
@@ -15,7 +16,9 @@ pub fn Frame.place(self, across: F64, up: F64) -> Point {
   }
 }
 
-pub type Diagram = variation(frame: Frame, across: Oxide, up: Oxide)
+// Besides the variation diagrams, there's total alkalis against silica, and the triangle of
+// alkalis, iron and magnesium.
+pub type Diagram = variation(frame: Frame, across: Oxide, up: Oxide) | tas | afm
 
 // The axes are fitted to the rocks alone, so they stay still while the path moves.
 pub fn variation_frame(rocks: [Composition], across: Oxide, up: Oxide) -> Frame {
@@ -29,10 +32,29 @@ pub fn variation_frame(rocks: [Composition], across: Oxide, up: Oxide) -> Frame 
   }
 }
 
+pub const tas_frame = Frame {
+  left: 28.0,
+  top: 4.0,
+  right: 636.0,
+  bottom: 312.0,
+  across: Axis(40.0, 78.0, 5.0),
+  up: Axis(0.0, 15.0, 2.0),
+}
+
+// The three may be in any unit, since only their proportions matter.
+pub fn in_triangle(alkalis: F64, iron: F64, magnesium: F64) -> Point {
+  total = alkalis + iron + magnesium
+  if total == 0.0 { return in_triangle(1.0, 1.0, 1.0) }
+  Point { x: 20.0 + 300.0 * (magnesium + iron / 2.0) / total, y: 280.0 - 260.0 * iron / total }
+}
+
 pub fn Diagram.place(self, composition: Composition) -> Point {
   match self {
     :variation(frame, across, up) =>
       frame.place(composition.percent(across), composition.percent(up))
+    :tas => tas_frame.place(composition.percent(:sio2), naming.alkalis(composition))
+    :afm =>
+      in_triangle(naming.alkalis(composition), composition.percent(:feo), composition.percent(:mgo))
   }
 }
 
