@@ -23,6 +23,10 @@ html, body { background: var(--paper); }
 
 .panel { padding: 0.8rem; background: var(--card); border: 1px solid var(--border); border-radius: var(--radius); }
 
+/* A sheet is a panel with a heading, a few words and a table. */
+.sheet { display: grid; grid-template-columns: minmax(0, 1fr); gap: 0.5rem; --row-background: var(--card); }
+.sheet :is(h2, p) { margin: 0; }
+
 .stage-1 { --stage: var(--stage-1); }
 .stage-2 { --stage: var(--stage-2); }
 .stage-3 { --stage: var(--stage-3); }

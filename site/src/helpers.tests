@@ -1,6 +1,6 @@
 // A small series for the page tests, whose figures are easy to work out by hand.
 import json
-import test_tabs { BrowserTab, open_blank_tab }
+import test_tabs { BrowserTab, css, open_blank_tab }
 import ./rules/melt { Stage }
 import ./rules/mix { Mix }
 import ./rules/model { Model }
@@ -31,4 +31,10 @@ pub fn open_with(series: Series) -> BrowserTab {
   tab.store(:local, "notebook", "\{\"open\":0,\"shelf\":[{json.encode(series)}]}")
   tab.visit("/")
   tab
+}
+
+// The cells of a table's row, counting from 1, with a space between each two.
+pub fn row_text(tab: BrowserTab, table: Str, row: Int) -> Text {
+  cells = tab.texts(css("{table} tbody tr:nth-child({row} of :has(td + td)) :is(td, th)"))
+  cells.filter(cell => not cell.is_blank()).join(" ")
 }

@@ -1,11 +1,16 @@
 // The ways of looking at a model, which share the middle of the bench.
 import widgets/tabs
+import ../bench
+import ./balance { Balance }
+import ./residuals { Residuals }
 import ./classification { Classification }
 import ./plots { Plots }
 
 table Sheet | label: Str {
   plots     | "Plots"
   names     | "Rock names"
+  residuals | "Rock by rock"
+  balance   | "Mass balance"
 }
 
 var sheet = Sheet.plots
@@ -25,6 +30,16 @@ pub view Results() {
       match @sheet {
         :plots => <Plots/>
         :names => <Classification/>
+        :residuals => if bench.fit is some(fit) {
+          <Residuals fit={fit}/>
+        } else {
+          <p class="empty">"This needs a parent, and another rock to match."</p>
+        }
+        :balance => if bench.outcome is some(outcome) {
+          <Balance run={outcome.run}/>
+        } else {
+          <p class="empty">"Choose a parent to see where its oxides go."</p>
+        }
       }
     </tabs.Panel>
   </section>

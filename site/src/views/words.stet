@@ -14,3 +14,11 @@ pub fn reason(stop: Stop) -> Text {
     :nearly_solid => "only the last gram of liquid is left"
   }
 }
+
+// A difference that rounds to nothing has no sign.
+pub fn signed(difference: F64) -> Text {
+  size = difference.abs().to_fixed(2)
+  if size == "0.00" { size } else if difference > 0.0 { "+{size}" } else { "−{size}" }
+}
+
+expect [signed(0.256), signed(-1.5), signed(-0.004)] == ["+0.26", "−1.50", "0.00"]

@@ -1,0 +1,40 @@
+import test_tabs { css }
+import ../helpers { open_with, row_text, test_hill }
+
+with test_tabs
+
+test "the mass balance shows each oxide's grams, as far as the stages really ran" {
+  tab = open_with(test_hill())
+  tab.click("Mass balance")
+  tab.click("Add a stage")
+  tab.type("Crystals in stage 2", "50")
+
+  // The second stage stops after 17 g. This olivine is 40% SiO₂ and 45.4% MgO.
+  expect tab.is_visible("100.0 g of parent = 27.0 g of crystals + 73.0 g of liquid")
+  expect row_text(tab, ".balance", 1) == "SiO₂ 48.00 4.00 6.80 37.20"
+  expect row_text(tab, ".balance", 5) == "MgO 12.28 4.54 7.72 0.02"
+  expect row_text(tab, ".balance", 8) == "K₂O 0.60 0.00 0.00 0.60"
+  tab.click("Remove stage 2")
+  expect row_text(tab, ".balance", 1) == "SiO₂ 48.00 4.00 44.00"
+}
+
+test "each rock's residuals are the nearest liquid minus the rock" {
+  tab = open_with(test_hill())
+  tab.type("Crystals in stage 1", "20")
+  tab.click("Rock by rock")
+  expect row_text(tab, ".residuals", 1)
+    == "B 20.0 g 0.00 0.00 0.00 0.00 0.00 0.00 0.00 0.00 0.00 0.00 100.0"
+  expect row_text(tab, ".residuals", 2)
+    == "C 20.0 g +0.20 0.00 0.00 0.00 0.00 0.00 0.00 −0.20 0.00 0.08 69.0"
+  expect tab.texts(css(".under")) == ["−0.20"] and tab.count(css(".over")) == 0
+}
+
+test "without a parent, the tables say what they need" {
+  var hill = test_hill()
+  hill.model.parent = "Z"
+  tab = open_with(hill)
+  tab.click("Rock by rock")
+  expect tab.is_visible("This needs a parent, and another rock to match.")
+  tab.click("Mass balance")
+  expect tab.is_visible("Choose a parent to see where its oxides go.")
+}
