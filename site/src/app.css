@@ -2,3 +2,4 @@
 .top h1 { margin: 0; font-size: 1.45rem; }
 .undo { display: flex; margin-inline-start: auto; }
 .bench { display: grid; grid-template-columns: 22.5rem minmax(0, 1fr) 18.5rem; gap: 1rem; align-items: start; padding: 0 1rem 1rem; }
+.aside { display: grid; gap: 0.6rem; }

@@ -3,6 +3,7 @@ import icons { Icon }
 import widgets/shortcuts
 import widgets/tooltips
 import ./notebook
+import ./views/chamber { Chamber }
 import ./views/results { Results }
 import ./views/stages { Stages }
 import ./views/verdict { Verdict }
@@ -32,7 +33,10 @@ view Page() {
     <main class="bench">
       <Stages/>
       <Results/>
-      <Verdict/>
+      <aside class="aside">
+        <Verdict/>
+        <Chamber/>
+      </aside>
     </main>
     <tooltips.Tooltips/>
   </div>

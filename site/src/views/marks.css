@@ -10,3 +10,4 @@
 
 .dot { fill: var(--foreground); stroke: var(--card); stroke-width: 1.2; }
 [data-role="left_out"] .dot { fill: var(--card); stroke: var(--muted-foreground); }
+.droplet { fill: #ffd95a; stroke: #e4451a; stroke-width: 2.5; }

@@ -1,5 +1,6 @@
 // What's drawn on every diagram: its axes, the liquid's path and the rocks.
 import ../bench { Marker }
+import ../cooling
 import ../drawing/diagram { Diagram, Frame }
 import ../rules/series { Outcome }
 
@@ -42,6 +43,10 @@ pub view Inside(frame: Frame, children: view()) {
 pub view Marks(diagram: Diagram) {
   if bench.outcome is some(outcome) { <LiquidPath diagram={diagram} outcome={outcome}/> }
   for marker in bench.markers { <RockMark diagram={diagram} marker={marker}/> }
+  if cooling.is_partway and cooling.liquid is some(liquid) {
+    at = diagram.place(liquid)
+    <circle class="droplet" cx={at.x.round_to(1)} cy={at.y.round_to(1)} r="6"/>
+  }
 }
 
 view LiquidPath(diagram: Diagram, outcome: Outcome) {
