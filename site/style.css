@@ -26,6 +26,8 @@ html, body { background: var(--paper); }
 /* A sheet is a panel with a heading, a few words and a table. */
 .sheet { display: grid; grid-template-columns: minmax(0, 1fr); gap: 0.5rem; --row-background: var(--card); }
 .sheet :is(h2, p) { margin: 0; }
+.sheet > header { display: flex; flex-wrap: wrap; align-items: center; gap: 0.5rem; }
+.sheet > header hgroup { flex: 1 1 20rem; }
 
 .stage-1 { --stage: var(--stage-1); }
 .stage-2 { --stage: var(--stage-2); }

@@ -1,5 +1,8 @@
-.top { display: flex; align-items: center; gap: 1rem; padding: 0.5rem 1rem; }
-.top h1 { margin: 0; font-size: 1.45rem; }
+.top { display: flex; align-items: center; gap: 0.5rem 1.5rem; padding: 0.45rem 1rem; background: #211a17; color: #f3e9df; color-scheme: dark; }
+.top h1 { margin: 0; font-size: 1.35rem; white-space: nowrap; }
+.top em { color: #ff9a4d; }
+.top :global([role="tablist"]) { border: 0; box-shadow: none; }
 .undo { display: flex; margin-inline-start: auto; }
-.bench { display: grid; grid-template-columns: 22.5rem minmax(0, 1fr) 18.5rem; gap: 1rem; align-items: start; padding: 0 1rem 1rem; }
-.aside { display: grid; gap: 0.6rem; }
+
+main { max-width: 110rem; margin-inline: auto; padding: 0.75rem 1rem 1rem; }
+main > :global([role="tabpanel"]) { margin: 0; padding: 0; }

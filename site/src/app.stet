@@ -1,12 +1,13 @@
 // Students crystallize a magma until its leftover liquid matches a series of lavas.
 import icons { Icon }
 import widgets/shortcuts
+import widgets/tabs
+import widgets/toasts
 import widgets/tooltips
 import ./notebook
-import ./views/chamber { Chamber }
-import ./views/results { Results }
-import ./views/stages { Stages }
-import ./views/verdict { Verdict }
+import ./screen { Screen }
+import ./views/rocks { Rocks }
+import ./views/workbench { Workbench }
 
 type Command = undo | redo
 
@@ -27,17 +28,27 @@ view Page() {
 
   <div class="app" on.keydown={press(event)}>
     <header class="top">
-      <h1>"Crystals Out of the Melt"</h1>
+      <h1>"Crystals " <em>"Out of the Melt"</em></h1>
+      <tabs.Tabs
+        id="screens"
+        aria-label="Screens"
+        items={Screen.all}
+        selected={screen.showing}
+        on.select={screen.show(value)}
+      >
+        view label(each) { {each.label} }
+      </tabs.Tabs>
       <UndoButtons/>
     </header>
-    <main class="bench">
-      <Stages/>
-      <Results/>
-      <aside class="aside">
-        <Verdict/>
-        <Chamber/>
-      </aside>
+    <main>
+      <tabs.Panel id="screens">
+        match screen.showing {
+          :rocks => <Rocks/>
+          :crystallize => <Workbench/>
+        }
+      </tabs.Panel>
     </main>
+    <toasts.ToastList/>
     <tooltips.Tooltips/>
   </div>
 }

@@ -49,3 +49,50 @@ pub fn likeliest_parent(rocks: [Rock]) -> Text? {
 pub fn is_same_name(first: Str, second: Str) -> Bool {
   unicode.name_key(first) == unicode.name_key(second)
 }
+
+pub fn Series.has_rock(self, name: Str) -> Bool {
+  @rocks.any(rock => is_same_name(rock.name, name))
+}
+
+// Adds a rock with nothing entered, under a name that's free.
+pub fn Series.add_blank_rock(edit self) {
+  var number = @rocks.size + 1
+  while @has_rock("Rock {number}") { number += 1 }
+  @rocks.push(Rock { name: "Rock {number}" })
+}
+
+pub fn Series.remove_rock(edit self, name: Str) { @rocks.retain(rock => rock.name != name) }
+
+pub fn Series.count_rock(edit self, name: Str, is_counted: Bool) {
+  if edit @rocks.first_where(rock => rock.name == name) is some(rock) {
+    rock.is_counted = is_counted
+  }
+}
+
+pub data Correction { old_name: Text, rock: Rock }
+pub data NameTaken { name: Text }
+
+// Makes all the corrections at once, so two rocks can swap names, or else makes none. Every model
+// keeps the rock that it had as its parent.
+pub fn Series.correct(edit self, corrections: [Correction]) {
+  claim if fails { identical(self, old self) }
+
+  rocks = @rocks.map(rock => correction_for(corrections, rock.name)?.rock else rock)
+  for at, rock in rocks {
+    if rocks[..at].any(other => is_same_name(other.name, rock.name)) {
+      fail NameTaken { name: rock.name }
+    }
+  }
+
+  @rocks = rocks
+  follow_renaming(edit @model, corrections)
+  for edit explanation in @explanations { follow_renaming(edit explanation.model, corrections) }
+}
+
+fn correction_for(corrections: [Correction], name: Str) -> read Correction? {
+  corrections.first_where(correction => correction.old_name == name)
+}
+
+fn follow_renaming(edit model: Model, corrections: [Correction]) {
+  if correction_for(corrections, model.parent) is some(found) { model.parent = found.rock.name }
+}

@@ -1,0 +1,10 @@
+// Which of the page's screens is showing.
+
+pub table Screen | label: Str {
+  rocks          | "Rocks"
+  crystallize    | "Crystallize"
+}
+
+pub var showing = Screen.crystallize
+
+pub fn show(screen: Screen) { @showing = screen }

@@ -1,0 +1,132 @@
+// The analyses, in a grid that works as a spreadsheet does.
+import icons { Icon }
+import extra/data_table { Column, column }
+import extra/data_table/cells { Cell }
+import extra/data_table/grid
+import widgets/toasts
+import ../notebook
+import ../rules/naming
+import ../rules/oxides { Oxide }
+import ../rules/rock { Flaw, Rock, highest_total, lowest_total }
+import ../rules/series { Correction }
+
+fn columns() -> List<Column> {
+  [column("name", "Sample", width: 130)]
+    + Oxide.all.map(oxide => column(oxide.name, oxide.formula, width: 76))
+    + [
+      column("total", "Total", width: 76, numeric: true, has_data: false),
+      column("kind", "Rock type", width: 230, has_data: false),
+      column("scored", "Scored", width: 76, has_data: false),
+      data_table.actions_column("Remove"),
+    ]
+}
+
+fn is_typed_in(field: Str) -> Bool { field == "name" or Oxide.from_name(field) is not none }
+
+fn correct(edits: [grid.Edit<Rock>]) {
+  corrections = edits.map(each => Correction { old_name: each.before.name, rock: each.after })
+  var corrected = copy notebook.current
+  corrected.correct(corrections) catch taken {
+    return toasts.show("There's already a rock called “{taken.name}”.", kind: :error)
+  }
+
+  notebook.change(it => it = copy corrected)
+}
+
+fn toggle_scoring(rock: Rock) {
+  notebook.change(it => it.count_rock(rock.name, not rock.is_counted))
+}
+
+fn remove(rock: Rock) { notebook.change(it => it.remove_rock(rock.name)) }
+
+pub view Rocks() {
+  live table = data_table.table(notebook.rocks, rock => Text(rock.name), columns(), is_paged: false)
+  live cursor = grid.cursor(
+    @table,
+    can_edit: (_, field) => is_typed_in(field),
+    on.edit: correct(value),
+    on.open: press_control(value),
+  )
+
+  // Enter works the checkbox or the button that's in the current cell.
+  fn press_control(rock: Rock) {
+    cell = @cursor.cell else return
+    match @table.visible_columns[cell.column].field {
+      "scored" => toggle_scoring(rock)
+      "actions" => remove(rock)
+      else => {}
+    }
+  }
+
+  action add_rock() {
+    queue if running
+
+    @table.sort_by(none)
+    notebook.change(it => it.add_blank_rock())
+    await next_draw()
+    @cursor.go_to(Cell { line: notebook.rocks.size - 1, column: 0 })
+    Window.focus(@cursor.id)
+  }
+
+  <section class="panel sheet rocks">
+    <header>
+      <hgroup>
+        <h2>"The rocks from {notebook.current.name}"</h2>
+        <p class="muted">
+          "Click a cell and type. Oxides are in weight percent, with all iron as FeO. Each rock is recalculated to 100% before it's plotted."
+        </p>
+      </hgroup>
+      <button class="primary" on.click={add_rock()}><Icon name={icons.plus}/>"Add a rock"</button>
+    </header>
+    <grid.Grid
+      table={@table}
+      cursor={@cursor}
+      label="Analyses"
+      empty="There are no rocks yet. Add one, or import a table."
+      class="pin-first"
+      style.max-height="70vh"
+    >
+      view cell(rock, field) { <RockCell rock={rock} field={field}/> }
+    </grid.Grid>
+  </section>
+}
+
+view RockCell(rock: Rock, field: Str) {
+  match field {
+    "name" => {
+      <b>{rock.name}</b>
+      if rock.name == notebook.working.parent { <span class="badge primary">"parent"</span> }
+    }
+    "total" => "{rock.total()}"
+    "kind" => {
+      if rock.sample() is some(sample) { {naming.name_of(sample.composition)} }
+      if rock.flaw() is some(flaw) { <span class="status warning">{advice(flaw)}</span> }
+    }
+    "scored" => <input
+      type="checkbox"
+      tabindex="-1"
+      aria-label="Score {rock.name}"
+      checked={rock.is_counted}
+      on.change={toggle_scoring(rock)}
+    />
+    "actions" => <button
+      class="ghost icon small"
+      tabindex="-1"
+      aria-label="Remove {rock.name}"
+      on.click={remove(rock)}
+    >
+      <Icon name={icons.trash_2}/>
+    </button>
+    else => if Oxide.from_name(field) is some(oxide) and rock.percent(oxide) is some(percent) {
+      "{percent}"
+    }
+  }
+}
+
+fn advice(flaw: Flaw) -> Text {
+  match flaw {
+    :lacks(oxide) => "Needs {oxide.formula}, even if it's 0"
+    :total_too_low => "Total is under {lowest_total.to_int(:down)}: check it"
+    :total_too_high => "Total is over {highest_total.to_int(:down)}: check it"
+  }
+}

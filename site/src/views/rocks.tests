@@ -1,0 +1,78 @@
+import test_tabs { BrowserTab, css }
+import ../helpers { open_with, row_text, test_hill }
+
+with test_tabs
+
+fn open_rocks() -> BrowserTab {
+  tab = open_with(test_hill())
+  tab.click("Rocks")
+  tab
+}
+
+// Types into the current cell, and moves to the next.
+fn enter(tab: BrowserTab, text: Str) {
+  tab.press("f2")
+  tab.type(css(".rocks input:focus"), text)
+  tab.press("tab")
+}
+
+test "a rock is typed in cell by cell, and is scored once it's whole" {
+  tab = open_rocks()
+  tab.click("Add a rock")
+  for text in ["D", "60", "1", "16", "6", "3", "6", "4", "2"] { enter(tab, text) }
+  expect row_text(tab, ".rocks", 4)
+    == "D 60.00 1.00 16.00 6.00 3.00 6.00 4.00 2.00 98.00 Needs P₂O₅, even if it's 0"
+  tab.click("Crystallize")
+  expect tab.is_visible("Scored on 2 rocks") and tab.count(css("[data-oxide=mgo] .rock")) == 3
+  tab.click("Rocks")
+  tab.click(css(".rocks td", text: "98.00"))
+  tab.press("left")
+  enter(tab, "0")
+  expect row_text(tab, ".rocks", 4).ends_with(" 2.00 0.00 98.00 andesite")
+  tab.click("Crystallize")
+  expect tab.is_visible("Scored on 3 rocks")
+}
+
+test "a slipped decimal point is pointed out, and a negative number is refused" {
+  tab = open_rocks()
+  tab.click(css(".rocks td", text: "48.00"))
+  enter(tab, "4.8")
+  expect row_text(tab, ".rocks", 1).ends_with(" 56.80 Total is under 90: check it")
+  enter(tab, "-1")
+  tab.press("escape")
+  expect row_text(tab, ".rocks", 1).contains(" 4.80 1.20 ")
+  tab.click("Crystallize")
+  expect tab.is_visible("There's no score until you choose a parent.")
+}
+
+test "a renamed parent is still the parent, and a name can't be used twice" {
+  tab = open_rocks()
+  tab.click(css(".rocks b", text: "A"))
+  enter(tab, "b")
+  expect tab.is_visible("There's already a rock called “B”.")
+  tab.click(css(".rocks b", text: "A"))
+  enter(tab, "Dike")
+  expect tab.is_visible(css(".rocks b", text: "Dike"))
+  tab.click("Crystallize")
+  expect tab.value("Start with 100 g of") == "Dike"
+}
+
+test "a rock that's left out is plotted but not scored, and a removal can be undone" {
+  tab = open_rocks()
+  tab.click("Score C")
+  tab.click("Remove B")
+  expect tab.texts(css(".rocks b")) == ["A", "C"]
+  tab.click("Undo")
+  tab.click("Crystallize")
+  expect tab.is_visible("Scored on 1 rock")
+  expect tab.count(css("[data-oxide=mgo] [data-role=left_out]")) == 1
+}
+
+test "the checkbox and the button in a row work from the keyboard" {
+  tab = open_rocks()
+  tab.click(css(".rocks b", text: "C"))
+  for key in ["end", "left", "enter"] { tab.press(key) }
+  expect not tab.is_checked("Score C")
+  for key in ["right", "enter"] { tab.press(key) }
+  expect tab.texts(css(".rocks b")) == ["A", "B"]
+}
