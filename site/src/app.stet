@@ -7,6 +7,7 @@ import widgets/tooltips
 import ./notebook
 import ./screen { Screen }
 import ./views/rocks { Rocks }
+import ./views/shelf { Shelf, ShelfDialogs }
 import ./views/workbench { Workbench }
 
 type Command = undo | redo
@@ -38,7 +39,10 @@ view Page() {
       >
         view label(each) { {each.label} }
       </tabs.Tabs>
-      <UndoButtons/>
+      <div class="tools">
+        <Shelf/>
+        <UndoButtons/>
+      </div>
     </header>
     <main>
       <tabs.Panel id="screens">
@@ -48,6 +52,7 @@ view Page() {
         }
       </tabs.Panel>
     </main>
+    <ShelfDialogs/>
     <toasts.ToastList/>
     <tooltips.Tooltips/>
   </div>

@@ -4,6 +4,7 @@ import storage
 import extra/undo
 import ./rules/model { Model, Slider }
 import ./rules/practice
+import ./rules/rock { Name }
 import ./rules/series { Series }
 
 data Notebook { shelf: List<Series>, open: Int } where 0 <= open < shelf.size
@@ -24,6 +25,7 @@ var history = undo.History<Notebook>.new(200)
 var sliding: Slide? = none
 
 pub live current = @store.value.shelf[@store.value.open]
+pub live series_names = @store.value.shelf.map(series => series.name)
 pub live rocks = @current.rocks
 pub live working = @current.model
 
@@ -44,6 +46,27 @@ pub fn change(make_change: pure fn(edit Series)) {
 
 pub fn change_model(make_change: pure fn(edit Model)) { change(it => make_change(edit it.model)) }
 
+// Opening a series isn't a step to undo.
+pub fn open(position: Int) {
+  finish_sliding()
+  @store.change(notebook => notebook.open = position)
+}
+
+pub fn start_series(name: Name) {
+  change_notebook(notebook => {
+    notebook.shelf.push(Series { name })
+    notebook.open = notebook.shelf.size - 1
+  })
+}
+
+// The last series can't be deleted.
+pub fn delete_series(name: Str) {
+  change_notebook(notebook => {
+    shelf = notebook.shelf.filter(series => series.name != name)
+    if not shelf.is_empty() { notebook = Notebook { shelf, open: 0 } }
+  })
+}
+
 pub fn slide(slider: Slider, tenths: Int) {
   if @sliding?.slider != slider { finish_sliding() }
   slide = @sliding else Slide { slider, before: @store.value }
@@ -62,13 +85,19 @@ fn finish_sliding() {
 pub fn go_back() {
   finish_sliding()
   var notebook = copy @store.value
-  if @history.undo(edit notebook) { @store.set(notebook) }
+  if @history.undo(edit notebook) { restore(notebook.shelf) }
 }
 
 pub fn go_forward() {
   finish_sliding()
   var notebook = copy @store.value
-  if @history.redo(edit notebook) { @store.set(notebook) }
+  if @history.redo(edit notebook) { restore(notebook.shelf) }
+}
+
+// This opens the series that's changed, so that an undo or a redo is never out of sight.
+fn restore(shelf: List<Series>) {
+  changed = shelf.common_prefix(@store.value.shelf).size
+  @store.set(Notebook { shelf, open: min(changed, shelf.size - 1) })
 }
 
 // Going back past another tab's change would erase it.

@@ -1,0 +1,57 @@
+import test_tabs { BrowserTab, css, open_tab, role }
+
+with test_tabs
+
+fn choose(tab: BrowserTab, item: Str) {
+  tab.click(css(".shelf"))
+  tab.click(item)
+}
+
+test "each series keeps its own model, and a new one suggests its parent" {
+  tab = open_tab("/")
+  tab.type("Crystals in stage 1", "5")
+  choose(tab, "Cinder Lake")
+  tab.click("Start with CL-3")
+  expect tab.value("Start with 100 g of") == "CL-3"
+  tab.type("Crystals in stage 1", "7")
+  choose(tab, "Raven Ridge")
+  expect tab.value("Crystals in stage 1, in g") == "5.0"
+
+  // An undo shows the series that it changed, and so does a redo.
+  tab.click("Undo")
+  expect tab.is_visible("Series: Cinder Lake") and tab.value("Crystals in stage 1, in g") == "10.0"
+  tab.click("Redo")
+  expect tab.is_visible("Series: Cinder Lake") and tab.value("Crystals in stage 1, in g") == "7.0"
+}
+
+test "a series of your own needs a fresh name, and starts with no rocks" {
+  tab = open_tab("/")
+  choose(tab, "Start your own series…")
+  for typed in ["  ", " Cinder Lake"] {
+    tab.type("Where are the lavas from?", typed)
+    expect tab.is_disabled("Start")
+  }
+
+  tab.type("Where are the lavas from?", "Dry Creek")
+  tab.click("Start")
+  expect tab.is_visible("The rocks from Dry Creek")
+  tab.click("Crystallize")
+  expect tab.is_visible("There's nothing to plot yet")
+  choose(tab, "Rename this series…")
+  tab.type("Where are the lavas from?", "Wet Creek")
+  tab.press("enter")
+  tab.reload()
+  expect tab.is_visible("Series: Wet Creek")
+}
+
+test "deleting a series asks first, and can be undone" {
+  tab = open_tab("/")
+  choose(tab, "Delete this series…")
+  tab.press("escape")
+  expect tab.is_visible("Series: Raven Ridge")
+  choose(tab, "Delete this series…")
+  tab.click(role(:button, "Delete"))
+  expect tab.is_visible("Series: Cinder Lake")
+  tab.click("Undo")
+  expect tab.is_visible("Series: Raven Ridge")
+}
