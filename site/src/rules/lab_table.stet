@@ -1,0 +1,144 @@
+// Reads rocks from a table as a lab or a paper gives it, and writes them out again.
+import csv
+import unicode
+import ./oxides { Oxide }
+import ./rock { Hundredths, Name, Percent, Rock }
+import ./series
+
+// `ignored` has the headings that aren't used, such as MnO and LOI.
+pub data Reading { rocks: List<Rock>, ignored: List<Text>, has_converted_iron: Bool }
+
+pub type Problem =
+  | not_a_table(line: Int)
+  | no_headings
+  | no_rocks
+  | bad_name(Text)
+  | repeated_name(Text)
+  | bad_number(rock: Text, heading: Text, cell: Text)
+
+// Iron may be given as a total in either form, or as the two forms apart.
+type Heading = sample | oxide(Oxide) | ferric | total_ferrous | total_ferric | other
+
+// A gram of Fe₂O₃ has as much iron as this much FeO.
+const ferric_to_ferrous = 0.8998
+
+// The rocks may be in rows or in columns, with commas, semicolons or tabs between the cells.
+pub fn read_rocks(text: Str) -> Reading {
+  rows = rows_of(text)
+  headings = rows[0].map(cell => heading_of(cell))
+  var rocks = List<Rock>()
+  for row in rows[1..] {
+    rock = read_rock(rows[0], headings, row)
+    if rocks.any(other => series.is_same_name(other.name, rock.name)) {
+      fail Problem.repeated_name(rock.name)
+    }
+
+    rocks.push(rock)
+  }
+
+  if rocks.is_empty() { fail Problem.no_rocks }
+  Reading {
+    rocks,
+    ignored: rows[0][1..].filter(cell => heading_of(cell) == :other and not cell.is_empty()),
+    has_converted_iron: not headings.has(:total_ferrous)
+      and headings.any(each => each is :ferric | :total_ferric),
+  }
+}
+
+// Returns the headings and then a row for each rock, all of one length.
+fn rows_of(text: Str) -> List<List<Text>> {
+  separator = csv.guess_separator(text)
+  parsed = csv.rows(csv.repair(text, separator), separator) catch e {
+    fail Problem.not_a_table(e.line)
+  }
+
+  rows = parsed.map(row => row.map(cell => Text(unicode.trim(cell)))).filter(row => has_text(row))
+  top = rows.find_where(
+    row => has_silica(row) and row.count(cell => heading_of(cell) is :oxide(_)) > 1
+  )
+  if top is some(at) { return transposed(transposed(rows[at..])) }
+
+  // With the rocks in columns, a row that has only its first cell is a title.
+  columns = transposed(rows.filter(row => has_text(row[1..]))).filter(column => has_text(column))
+  if columns.first() is some(first) and has_silica(first) { return columns }
+  fail Problem.no_headings
+}
+
+fn has_text(cells: [Text]) -> Bool { cells.any(cell => not cell.is_empty()) }
+
+fn has_silica(cells: [Text]) -> Bool { cells.any(cell => heading_of(cell) == :oxide(:sio2)) }
+
+// A row that's short is filled out with blanks.
+fn transposed(rows: [List<Text>]) -> List<List<Text>> {
+  width = rows.map(row => row.size).max() else 0
+  List.filled_by(width, column => rows.map(row => Text(row.get(column) else "")))
+}
+
+fn heading_of(cell: Str) -> Heading {
+  var plain = cell.lower_ascii()
+  for (written, meant) in [
+    ("₂", "2"), ("₃", "3"), ("₅", "5"), ("*", "t"), ("total", "t"), ("tot", "t"),
+  ] {
+    plain = plain.replace(written, meant)
+  }
+
+  for noise in [" ", "_", ".", "(", ")", "[", "]", "wt%", "%"] { plain = plain.replace(noise, "") }
+
+  match plain {
+    "sample" | "name" | "samplename" | "sampleid" | "sampleno" => :sample
+    "feot" | "tfeo" => :total_ferrous
+    "fe2o3t" | "tfe2o3" => :total_ferric
+    "fe2o3" => :ferric
+    else => :oxide(Oxide.from_name(plain) else return :other)
+  }
+}
+
+// The name is under a heading such as "Sample", or else in the first column.
+fn read_rock(titles: [Text], headings: [Heading], row: [Text]) -> Rock {
+  name_at = headings.find(:sample) else 0
+  if headings[name_at] is not :sample | :other { fail Problem.no_headings }
+  name = Name.of(csv.unescape_formula(row[name_at])) else fail Problem.bad_name(row[name_at])
+  var found = Map<Heading, F64>()
+  for at, heading in headings {
+    if heading is :sample | :other or row[at].is_empty() { continue }
+    found[heading] = number_in(row[at]) else fail Problem.bad_number(name, titles[at], row[at])
+  }
+
+  Rock.analyzed(
+    name,
+    oxide => rounded(try if oxide == :feo { iron_in(found) } else { found.get(:oxide(oxide)) }),
+  )
+}
+
+// A total is trusted over the separate forms, which a table may have as well.
+fn iron_in(found: Map<Heading, F64>) -> F64? {
+  if found.get(:total_ferrous) is some(total) { return total }
+  if found.get(:total_ferric) is some(total) { return total * ferric_to_ferrous }
+  ferric = found.get(:ferric) else return found.get(:oxide(:feo))
+  ferric * ferric_to_ferrous + (found.get(:oxide(:feo)) else 0.0)
+}
+
+// An oxide that was too scarce to detect counts as zero.
+fn number_in(cell: Str) -> F64? {
+  if cell.starts_with("<")
+      or cell.lower_ascii().replace(".", "") is "nd" | "bd" | "bdl" | "tr" | "-" | "–" | "—" {
+    return 0.0
+  }
+
+  number = try cell.replace(",", ".").to_float()
+  if 0.0 <= number <= 100.0 { number } else { none }
+}
+
+fn rounded(number: F64) -> Percent? { Percent.of(try Hundredths.from_float(number, :half_up)) }
+
+pub fn write_rocks(rocks: [Rock]) -> Text {
+  var out = csv.Writer.for_people(',')
+  out.write_row(["Sample", "SiO2", "TiO2", "Al2O3", "FeOt", "MgO", "CaO", "Na2O", "K2O", "P2O5"])
+  for rock in rocks {
+    out.write_cell(rock.name)
+    for oxide in Oxide.all { out.write_cell(rock.percent(oxide)?.text() else "") }
+    out.end_row()
+  }
+
+  out.take_text()
+}

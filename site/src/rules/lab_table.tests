@@ -1,0 +1,57 @@
+import ./oxides { oxide_count }
+
+fn first_rock(text: Str) -> Rock { read_rocks(text).rocks[0] }
+
+test "headings are found under a title, in any order and spelling" {
+  reading = read_rocks(
+    "Table 1\nSite,Sample,MgO (wt%),SiO₂,MnO,FeO*\nHill,A,7.125,49,0.2,9.5\n,,\nDale,B,n.d.\n"
+  )
+  expect reading.rocks
+    == [Rock { name: "A", sio2: 49, mgo: 7.13, feo: 9.5 }, Rock { name: "B", mgo: 0 }]
+  expect reading.ignored == ["MnO"] and not reading.has_converted_iron
+}
+
+test "rocks may be in columns, with tabs and decimal commas" {
+  expect read_rocks("\tA\tB\nSiO2\t49,5\t60\nK2O\t<0,01\t2\n").rocks
+    == [Rock { name: "A", sio2: 49.5, k2o: 0 }, Rock { name: "B", sio2: 60, k2o: 2 }]
+}
+
+test "a title over rocks in columns isn't taken for their names" {
+  expect read_rocks("Table 1\nSample,A,B\nSiO2,49,60\n").rocks.map(rock => Text(rock.name))
+    == ["A", "B"]
+  expect read_rocks("Table 1\n,A,B\nSiO2,49,60\n").rocks.map(rock => Text(rock.name)) == ["A", "B"]
+}
+
+test "all iron becomes FeO, and none is counted twice" {
+  expect first_rock("Sample,SiO2,MgO,Fe2O3\nA,50,5,10").feo == 9
+  expect first_rock("Sample,SiO2,MgO,Fe2O3,FeO\nA,50,5,2,8").feo == 9.8
+  expect first_rock("Sample,SiO2,MgO,Fe2O3T,FeO\nA,50,5,10,8").feo == 9
+  expect first_rock("Sample,SiO2,MgO,Fe2O3,FeO,FeO(tot)\nA,50,5,2,8,9.7").feo == 9.7
+  expect read_rocks("Sample,SiO2,MgO,Fe2O3\nA,50,5,10").has_converted_iron
+}
+
+test "a table that can't be trusted is refused" {
+  expect read_rocks("") fails Problem.no_headings
+  expect read_rocks("A,49,1.2\n") fails Problem.no_headings
+  expect read_rocks("SiO2,MgO\n49,7\n") fails Problem.no_headings
+  expect read_rocks("Sample,SiO2,MgO\n") fails Problem.no_rocks
+  expect read_rocks("Sample,SiO2,MgO\n,49,7") fails Problem.bad_name("")
+  expect read_rocks("Sample,SiO2,MgO\nA,49,7\na,50,6") fails Problem.repeated_name("a")
+  expect read_rocks("Sample,SiO2,MgO\nA,490,7") fails Problem.bad_number("A", "SiO2", "490")
+  expect read_rocks("Sample,SiO2,MgO\nA,49,NaN") fails Problem.bad_number("A", "MgO", "NaN")
+  expect read_rocks("Sample,SiO2,MgO\nA,\"49,7") fails Problem.not_a_table(2)
+}
+
+test "what's written reads back" (percents: [Percent?; oxide_count]) {
+  rock = Rock.analyzed("=A, \"top\"; 1", oxide => percents[Int(oxide)])
+  expect read_rocks(write_rocks([rock])).rocks == [rock]
+}
+
+test "no text makes it panic" (cells: List<List<u8>>) {
+  words = ["", "Sample", "SiO2", "MgO", "Fe2O3", "A", "49", "\""]
+  _ = read_rocks(
+    cells.map(row => row.map(pick => Text(words[pick % 8])).join(",")).join("\n")
+  ) catch _ {
+    return
+  }
+}
