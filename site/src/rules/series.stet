@@ -61,6 +61,17 @@ pub fn Series.add_blank_rock(edit self) {
   @rocks.push(Rock { name: "Rock {number}" })
 }
 
+// A rock that's here already keeps its name and its place in the score, and gets the new analysis.
+pub fn Series.take_in(edit self, arrivals: [Rock]) {
+  for arrival in arrivals {
+    if edit @rocks.first_where(rock => is_same_name(rock.name, arrival.name)) is some(rock) {
+      rock = Rock { ..arrival, name: rock.name, is_counted: rock.is_counted }
+    } else {
+      @rocks.push(arrival)
+    }
+  }
+}
+
 pub fn Series.remove_rock(edit self, name: Str) { @rocks.retain(rock => rock.name != name) }
 
 pub fn Series.count_rock(edit self, name: Str, is_counted: Bool) {

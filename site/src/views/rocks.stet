@@ -5,10 +5,12 @@ import extra/data_table/cells { Cell }
 import extra/data_table/grid
 import widgets/toasts
 import ../notebook
+import ../rules/lab_table
 import ../rules/naming
 import ../rules/oxides { Oxide }
 import ../rules/rock { Flaw, Rock, highest_total, lowest_total }
 import ../rules/series { Correction }
+import ./rock_import { RockImport }
 
 fn columns() -> List<Column> {
   [column("name", "Sample", width: 130)]
@@ -39,7 +41,14 @@ fn toggle_scoring(rock: Rock) {
 
 fn remove(rock: Rock) { notebook.change(it => it.remove_rock(rock.name)) }
 
+// Excel needs the byte-order mark to read the names as UTF-8.
+fn download() {
+  table = "\u{feff}{lab_table.write_rocks(notebook.rocks)}"
+  Files.download(Files.from_bytes("{notebook.current.name}.csv", "text/csv", table))
+}
+
 pub view Rocks() {
+  var is_importing = false
   live table = data_table.table(notebook.rocks, rock => Text(rock.name), columns(), is_paged: false)
   live cursor = grid.cursor(
     @table,
@@ -76,6 +85,12 @@ pub view Rocks() {
           "Click a cell and type. Oxides are in weight percent, with all iron as FeO. Each rock is recalculated to 100% before it's plotted."
         </p>
       </hgroup>
+      <button disabled={notebook.rocks.is_empty()} on.click={download()}>
+        <Icon name={icons.download}/>"Download CSV"
+      </button>
+      <button on.click={@is_importing = true}>
+        <Icon name={icons.clipboard_paste}/>"Import a table"
+      </button>
       <button class="primary" on.click={add_rock()}><Icon name={icons.plus}/>"Add a rock"</button>
     </header>
     <grid.Grid
@@ -89,6 +104,7 @@ pub view Rocks() {
       view cell(rock, field) { <RockCell rock={rock} field={field}/> }
     </grid.Grid>
   </section>
+  if @is_importing { <RockImport on.close={@is_importing = false}/> }
 }
 
 view RockCell(rock: Rock, field: Str) {

@@ -1,0 +1,51 @@
+import test_tabs { BrowserTab, css }
+import ../helpers { open_with, row_text, test_hill }
+
+with test_tabs
+
+fn open_import() -> BrowserTab {
+  tab = open_with(test_hill())
+  tab.click("Rocks")
+  tab.click("Import a table")
+  tab
+}
+
+test "a pasted table is previewed, and then adds or replaces rocks" {
+  tab = open_import()
+  tab.type("Table of analyses", "Sample\tSiO2\tFe2O3\tMgO\tLOI\nb\t51\t10\t4\t1\nD\t60\t5\t2\t1")
+  expect tab.texts(css(".preview p")) == [
+    "Found 2 rocks.",
+    "This replaces your analysis of b.",
+    "To finish or check in the grid: b, D.",
+    "Fe₂O₃ is converted to FeO.",
+    "Not used: LOI.",
+  ]
+  tab.click("Import")
+  expect tab.texts(css(".rocks b")) == ["A", "B", "C", "D"]
+  expect row_text(tab, ".rocks", 2).starts_with("B 51.00 9.00 4.00 64.00 ")
+}
+
+test "a bad cell or a bad file is explained, and nothing is imported" {
+  tab = open_import()
+  tab.type("Table of analyses", "Sample,SiO2,MgO\nD,6O,2")
+  expect tab.is_visible("SiO2 in D is “6O”, which isn't a number from 0 to 100.")
+  expect tab.is_disabled("Import")
+  tab.add_file("lab.xlsx", "application/zip", [80, 75, 255, 254])
+  tab.drop_files(css(".drop-zone"), ["lab.xlsx"])
+  expect tab.is_visible("That file isn't UTF-8 text. Open it, and paste its cells here.")
+  tab.click("Cancel")
+  expect tab.is_disabled("Undo")
+}
+
+test "a downloaded table brings a removed rock back" {
+  tab = open_with(test_hill())
+  tab.click("Rocks")
+  tab.click("Download CSV")
+  tab.click("Remove C")
+  tab.click("Import a table")
+  tab.add_file("rocks.csv", "text/csv", tab.downloads()[0].body)
+  tab.drop_files(css(".drop-zone"), ["rocks.csv"])
+  tab.click("Import")
+  expect row_text(tab, ".rocks", 3)
+    == "C 49.80 1.50 17.50 10.00 4.00 13.50 2.50 0.95 0.25 100.00 basalt"
+}
