@@ -36,6 +36,13 @@ html, body { background: var(--paper); }
 .stage-5 { --stage: var(--stage-5); }
 .stage-6 { --stage: var(--stage-6); }
 
+.team-1 { --team: light-dark(#0f7fc2, #56b4f0); }
+.team-2 { --team: light-dark(#dd5f0a, #ff9147); }
+.team-3 { --team: light-dark(#12946a, #3fd0a0); }
+.team-4 { --team: light-dark(#c2479a, #f085cc); }
+.team-5 { --team: light-dark(#9a8200, #e3cd45); }
+.team-6 { --team: light-dark(#6b45d1, #a98cff); }
+
 [data-mineral="olivine"] { --mineral: #9bbf30; }
 [data-mineral="iron_olivine"] { --mineral: #b09a2a; }
 [data-mineral="augite"] { --mineral: #2f9469; }

@@ -8,6 +8,7 @@ import ./notebook
 import ./screen { Screen }
 import ./views/rocks { Rocks }
 import ./views/shelf { Shelf, ShelfDialogs }
+import ./views/teams { Teams }
 import ./views/workbench { Workbench }
 
 type Command = undo | redo
@@ -49,6 +50,7 @@ view Page() {
         match screen.showing {
           :rocks => <Rocks/>
           :crystallize => <Workbench/>
+          :teams => <Teams key={notebook.current.name}/>
         }
       </tabs.Panel>
     </main>

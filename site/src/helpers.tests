@@ -38,3 +38,10 @@ pub fn row_text(tab: BrowserTab, table: Str, row: Int) -> Text {
   cells = tab.texts(css("{table} tbody tr:nth-child({row} of :has(td + td)) :is(td, th)"))
   cells.filter(cell => not cell.is_blank()).join(" ")
 }
+
+pub fn save_as(tab: BrowserTab, team: Str, idea: Str) {
+  tab.click("Save explanation")
+  tab.type("Your team", team)
+  tab.type("The idea, in a few words", idea)
+  tab.click("Save")
+}

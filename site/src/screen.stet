@@ -3,6 +3,7 @@
 pub table Screen | label: Str {
   rocks          | "Rocks"
   crystallize    | "Crystallize"
+  teams          | "Teams"
 }
 
 pub var showing = Screen.crystallize

@@ -107,3 +107,13 @@ fn correction_for(corrections: [Correction], name: Str) -> read Correction? {
 fn follow_renaming(edit model: Model, corrections: [Correction]) {
   if correction_for(corrections, model.parent) is some(found) { model.parent = found.rock.name }
 }
+
+// Nothing that's saved is ever replaced. Returns false if this very explanation is saved already.
+pub fn Series.keep(edit self, explanation: Explanation) -> ignorable Bool {
+  claim result == not (old @explanations).has(explanation)
+  claim @explanations == if result { old @explanations + [explanation] } else { old @explanations }
+
+  if @explanations.has(explanation) { return false }
+  @explanations.push(explanation)
+  true
+}

@@ -42,7 +42,7 @@ pub view Inside(frame: Frame, children: view()) {
 
 pub view Marks(diagram: Diagram) {
   if bench.outcome is some(outcome) { <LiquidPath diagram={diagram} outcome={outcome}/> }
-  for marker in bench.markers { <RockMark diagram={diagram} marker={marker}/> }
+  <RockMarks diagram={diagram}/>
   if cooling.is_partway and cooling.liquid is some(liquid) {
     at = diagram.place(liquid)
     <circle class="droplet" cx={at.x.round_to(1)} cy={at.y.round_to(1)} r="6"/>
@@ -66,7 +66,13 @@ view LiquidPath(diagram: Diagram, outcome: Outcome) {
   }
 }
 
-view RockMark(diagram: Diagram, marker: Marker) {
+pub view RockMarks(diagram: Diagram, shows_parent: Bool = true) {
+  for marker in bench.markers {
+    <RockMark diagram={diagram} marker={marker} shows_parent={shows_parent}/>
+  }
+}
+
+view RockMark(diagram: Diagram, marker: Marker, shows_parent: Bool) {
   at = diagram.place(marker.composition)
 
   <g
@@ -74,7 +80,7 @@ view RockMark(diagram: Diagram, marker: Marker) {
     data-role={marker.role}
     transform="translate({at.x.to_fixed(1)} {at.y.to_fixed(1)})"
   >
-    if marker.role == :parent {
+    if shows_parent and marker.role == :parent {
       <path class="dot" d="M0 -6.5L6.5 0L0 6.5L-6.5 0Z"/>
     } else {
       <circle class="dot" r="3.8"/>

@@ -10,9 +10,5 @@ figcaption small { color: var(--muted-foreground); }
 
 .key { display: grid; align-content: center; gap: 0.5rem; padding: 0 0.75rem; font-size: 0.8125rem; }
 .key ul { display: grid; gap: 0.2rem; margin: 0; padding: 0; list-style: none; }
-.key li { display: grid; grid-template-columns: 1.5rem 1fr; align-items: center; gap: 0.4rem; margin: 0; }
-.key i { justify-self: center; width: 8px; height: 8px; background: var(--foreground); }
-.key .key-parent { rotate: 45deg; }
-.key .key-rock { border-radius: 50%; }
-.key .key-path { width: 100%; height: 3px; background: linear-gradient(90deg, var(--stage-1) 33%, var(--stage-2) 0 66%, var(--stage-3) 0); }
-.key .key-tie { width: 100%; height: 1px; background: var(--muted-foreground); }
+.key :global(li) { display: grid; grid-template-columns: 1.5rem 1fr; align-items: center; gap: 0.4rem; margin: 0; }
+.key-rock { justify-self: center; width: 8px; height: 8px; border-radius: 50%; background: var(--foreground); }

@@ -1,37 +1,38 @@
 // The variation diagrams, which plot each oxide against one other.
 import ../bench
-import ../drawing/diagram
+import ../drawing/diagram { Diagram }
 import ../rules/oxides { Oxide }
-import ./marks { Axes, Inside, Marks }
+import ./marks { Axes, Inside }
 
 var across = Oxide.sio2
 
-pub view Plots() {
+// `marks` draws on each plot, and `legend` adds the items that explain those to the key.
+pub view Plots(worst: Oxide? = none, marks: view(Diagram), legend: view()) {
   <div class="plots">
     for up in Oxide.all {
-      if up != @across { <Plot up={up}/> }
+      if up != @across { <Plot up={up} is_worst={worst == up} marks={marks}/> }
     }
-    <Key/>
+    <Key>legend()</Key>
   </div>
 }
 
-view Plot(up: Oxide) {
+view Plot(up: Oxide, is_worst: Bool, marks: view(Diagram)) {
   live frame = diagram.variation_frame(bench.markers.map(marker => marker.composition), @across, up)
 
-  <figure class="plot" class.worst-plot={bench.worst_miss == up} data-oxide={up}>
+  <figure class="plot" class.worst-plot={is_worst} data-oxide={up}>
     <figcaption>
       <b>{up.formula}</b>
       <small>"against {@across.formula}"</small>
-      if bench.worst_miss == up { <span class="flag">"Worst match"</span> }
+      if is_worst { <span class="flag">"Worst"</span> }
     </figcaption>
     <svg viewBox="0 0 220 190" role="img" aria-label="{up.formula} against {@across.formula}">
       <Axes frame={@frame}/>
-      <Inside frame={@frame}><Marks diagram={:variation(@frame, @across, up)}/></Inside>
+      <Inside frame={@frame}>marks(:variation(@frame, @across, up))</Inside>
     </svg>
   </figure>
 }
 
-view Key() {
+view Key(children: view()) {
   <div class="key">
     <label>
       "Plot against"
@@ -42,11 +43,8 @@ view Key() {
       </select>
     </label>
     <ul>
-      <li><i class="key-parent"></i>"The parent"</li>
-      <li><i class="key-rock"></i>"A rock that you collected"</li>
-      <li><i class="key-path"></i>"The liquid, stage by stage"</li>
-      <li><i class="key-tie"></i>"Gap to the nearest liquid"</li>
+      <li><i class="key-rock"></i>"A rock, in weight percent"</li>
+      children()
     </ul>
-    <small class="muted">"Axes are in weight percent."</small>
   </div>
 }

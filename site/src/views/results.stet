@@ -4,6 +4,7 @@ import ../bench
 import ./balance { Balance }
 import ./residuals { Residuals }
 import ./classification { Classification }
+import ./marks { Marks }
 import ./plots { Plots }
 
 table Sheet | label: Str {
@@ -28,7 +29,7 @@ pub view Results() {
     </tabs.Tabs>
     <tabs.Panel id="results">
       match @sheet {
-        :plots => <Plots/>
+        :plots => <BenchPlots/>
         :names => <Classification/>
         :residuals => if bench.fit is some(fit) {
           <Residuals fit={fit}/>
@@ -43,4 +44,15 @@ pub view Results() {
       }
     </tabs.Panel>
   </section>
+}
+
+view BenchPlots() {
+  <Plots worst={bench.worst_miss}>
+    view marks(diagram) { <Marks diagram={diagram}/> }
+    view legend() {
+      <li><i class="key-parent"></i>"The parent"</li>
+      <li><i class="key-path"></i>"The liquid, stage by stage"</li>
+      <li><i class="key-tie"></i>"Gap to the nearest liquid"</li>
+    }
+  </Plots>
 }

@@ -2,6 +2,7 @@
 import ../bench
 import ../rules/fit { Fit, Score }
 import ../rules/oxides { Oxide }
+import ./save_explanation { SaveButton }
 import ./words { tenths }
 
 // A bar is full at this many tolerances.
@@ -26,6 +27,7 @@ pub view Verdict() {
     } else {
       <p class="muted">"There's no score until there's a rock to match, besides the parent."</p>
     }
+    <div class="row"><SaveButton/></div>
   </section>
 }
 

@@ -1,0 +1,68 @@
+import test_tabs { BrowserTab, css, open_tab }
+import ../helpers { open_with, save_as, test_hill }
+
+with test_tabs
+
+test "saved explanations are ranked, drawn, and scored again when the rocks change" {
+  tab = open_with(test_hill())
+  save_as(tab, "Picks", "A little")
+  tab.click("Crystallize")
+  tab.type("Crystals in stage 1", "20")
+  save_as(tab, "Shovels", "A lot")
+  expect tab.texts(css(".summary b")) == ["Shovels", "Picks"]
+  expect tab.texts(css(".place")) == ["1", "2"]
+  expect tab.texts(css(".points")) == ["81.6", "5.0"]
+  expect tab.texts(css(".standings td:nth-child(5)")) == ["K₂O", "MgO"]
+  expect tab.is_visible("From A, 20.0 g of crystals in 1 stage.")
+  expect path_of(tab, 1).ends_with(" 195.4,153.6") and path_of(tab, 2).ends_with(" 113.8,80.7")
+
+  tab.click("Plot A lot")
+  expect path_of(tab, 1).ends_with(" 113.8,80.7") and tab.texts(css(".key .team-1")) == ["Picks"]
+  expect tab.count(css("[data-oxide=mgo] .team-path")) == 1
+
+  tab.click("Rocks")
+  tab.click("Remove C")
+  tab.click("Teams")
+  expect tab.texts(css(".points")).first() == "100.0"
+}
+
+fn path_of(tab: BrowserTab, color: Int) -> Text {
+  tab.attribute(css("[data-oxide=mgo] .team-{color} polyline"), "points") else ""
+}
+
+// These scores were worked out by a separate program, in floating point.
+test "the practice teams are ranked, and one whose parent is removed is set aside" {
+  tab = open_tab("/")
+  tab.click("Teams")
+  expect tab.texts(css(".points")) == ["70.5", "26.6", "8.4"]
+  tab.click("Rocks")
+  tab.click("Remove RR-3")
+  tab.click("Teams")
+  expect tab.texts(css(".summary b")) == ["Rock Hammers", "Hand Lenses", "Wet Boots"]
+  expect tab.is_visible("Its parent, RR-3, isn't among the finished rocks.")
+  expect tab.is_disabled("Plot RR-3 is the parent")
+}
+
+test "a save needs both names, remembers the team, and isn't made twice" {
+  tab = open_with(test_hill())
+  save_as(tab, "Picks", "A little")
+  tab.click("Crystallize")
+  tab.click("Save explanation")
+  expect tab.value("Your team") == "Picks" and tab.is_disabled("Save")
+  tab.type("The idea, in a few words", " A little ")
+  tab.press("enter")
+  expect tab.is_visible("That was saved already.") and tab.count(css(".summary")) == 1
+}
+
+test "opening an explanation works on a copy, and a deletion can be undone" {
+  tab = open_tab("/")
+  tab.click("Teams")
+  tab.click("Open Magnetite comes in late")
+  expect tab.texts(css(".dial b")) == ["70.5"]
+  tab.type("Crystals in stage 1", "0")
+  tab.click("Teams")
+  tab.click("Delete One gabbro all the way")
+  expect tab.texts(css(".points")) == ["70.5", "26.6"]
+  tab.click("Undo")
+  expect tab.count(css(".summary")) == 3
+}
