@@ -2,6 +2,7 @@
 import json { Json }
 import storage
 import extra/undo
+import ./rules/handout { Handout }
 import ./rules/model { Model, Slider }
 import ./rules/practice
 import ./rules/rock { Name }
@@ -26,6 +27,7 @@ var sliding: Slide? = none
 
 pub live current = @store.value.shelf[@store.value.open]
 pub live series_names = @store.value.shelf.map(series => series.name)
+pub live explanation_count = @store.value.shelf.sum(series => series.explanations.size)
 pub live rocks = @current.rocks
 pub live working = @current.model
 
@@ -57,6 +59,10 @@ pub fn start_series(name: Name) {
     notebook.shelf.push(Series { name })
     notebook.open = notebook.shelf.size - 1
   })
+}
+
+pub fn receive(handout: Handout) {
+  change_notebook(notebook => notebook.open = handout.file_in(edit notebook.shelf, notebook.open))
 }
 
 // The last series can't be deleted.

@@ -5,7 +5,9 @@ import ../rules/series { Explanation }
 import ../rules/standings { Standing }
 import ./marks { RockMarks }
 import ./plots { Plots }
+import ./sharing { Sharing }
 import ./standings_table { StandingsTable, most_drawn }
+import ./team_misses { TeamMisses }
 
 const drawn_at_first = 4
 
@@ -30,21 +32,25 @@ pub view Teams() {
   }
 
   <div class="teams">
-    <section class="panel sheet">
-      <header>
-        <hgroup>
-          <h2>"Explanations of {notebook.current.name}"</h2>
-          <p class="muted">
-            "Each is scored on the rocks as they are now. Tick up to {most_drawn} to see their paths."
-          </p>
-        </hgroup>
-      </header>
-      <StandingsTable
-        ranked={@ranked}
-        drawn={@drawn.map(standing => standing.number)}
-        on.toggle={toggle(value)}
-      />
-    </section>
+    <div class="tables">
+      <section class="panel sheet">
+        <header>
+          <hgroup>
+            <h2>"Explanations of {notebook.current.name}"</h2>
+            <p class="muted">
+              "Each is scored on the rocks as they are now. Tick up to {most_drawn} to see their paths."
+            </p>
+          </hgroup>
+        </header>
+        <StandingsTable
+          ranked={@ranked}
+          drawn={@drawn.map(standing => standing.number)}
+          on.toggle={toggle(value)}
+        />
+        <div class="row"><Sharing/></div>
+      </section>
+      if not @drawn.is_empty() { <TeamMisses drawn={@drawn}/> }
+    </div>
     <Plots>
       view marks(diagram) {
         for at, standing in @drawn {

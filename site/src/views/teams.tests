@@ -1,5 +1,5 @@
 import test_tabs { BrowserTab, css, open_tab }
-import ../helpers { open_with, save_as, test_hill }
+import ../helpers { open_with, row_text, save_as, test_hill }
 
 with test_tabs
 
@@ -13,6 +13,8 @@ test "saved explanations are ranked, drawn, and scored again when the rocks chan
   expect tab.texts(css(".place")) == ["1", "2"]
   expect tab.texts(css(".points")) == ["81.6", "5.0"]
   expect tab.texts(css(".standings td:nth-child(5)")) == ["K₂O", "MgO"]
+  expect row_text(tab, ".team-misses", 1) == "Shovels 0.3 0.0 0.0 0.0 0.0 0.0 0.0 2.8 0.0"
+  expect tab.count(css(".team-misses tr:has(.team-1) .within")) == 8
   expect tab.is_visible("From A, 20.0 g of crystals in 1 stage.")
   expect path_of(tab, 1).ends_with(" 195.4,153.6") and path_of(tab, 2).ends_with(" 113.8,80.7")
 

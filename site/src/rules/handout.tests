@@ -1,0 +1,29 @@
+import ./practice
+
+fn from_another_team() -> Handout {
+  var theirs = Handout(practice.raven_ridge())
+  theirs.rocks[1].sio2 = 51
+  theirs.explanations[0].team = "Picks"
+  theirs.explanations[0].model.parent = "rr-1"
+  theirs
+}
+
+test "only new explanations are added, to the series with that name, whose rocks stay" {
+  var shelf = practice.all()
+  expect from_another_team().file_in(edit shelf, 2) == 0
+  expect shelf[0].explanations.size == 4 and shelf[0].explanations[3].model.parent == "RR-1"
+  expect shelf[0].rocks == practice.raven_ridge().rocks and shelf[1..] == practice.all()[1..]
+}
+
+test "another name for the open series is recognized by its samples" {
+  var shelf = practice.all()
+  expect Handout { ..from_another_team(), name: "The ridge" }.file_in(edit shelf, 0) == 0
+  expect shelf.size == 3 and shelf[0].explanations.size == 4
+}
+
+test "an unknown series is added whole, with each sample once" {
+  var shelf = practice.all(), theirs = Handout { ..from_another_team(), name: "The ridge" }
+  theirs.rocks.push(theirs.rocks[0])
+  expect theirs.file_in(edit shelf, 1) == 3
+  expect shelf[3].rocks.size == 9 and shelf[3].explanations.size == 3
+}
