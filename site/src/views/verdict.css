@@ -21,3 +21,5 @@
 .worst-oxide { color: var(--primary-text); font-weight: 700; }
 .worst-oxide i { background: var(--primary); }
 .times { font-variant-numeric: tabular-nums; text-align: end; }
+
+.buttons { display: grid; grid-template-columns: auto 1fr; gap: 0.5rem; }

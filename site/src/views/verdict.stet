@@ -2,6 +2,7 @@
 import ../bench
 import ../rules/fit { Fit, Score }
 import ../rules/oxides { Oxide }
+import ./hint_box { HintBox, HintButton }
 import ./save_explanation { SaveButton }
 import ./words { tenths }
 
@@ -27,7 +28,13 @@ pub view Verdict() {
     } else {
       <p class="muted">"There's no score until there's a rock to match, besides the parent."</p>
     }
-    <div class="row"><SaveButton/></div>
+    <div>
+      <div class="buttons">
+        <HintButton/>
+        <SaveButton/>
+      </div>
+      <HintBox/>
+    </div>
   </section>
 }
 
