@@ -58,6 +58,13 @@ pub fn Diagram.place(self, composition: Composition) -> Point {
   }
 }
 
+// What a rock's tooltip says.
+pub fn Diagram.describe(self, name: Str, rock: Composition) -> Text {
+  named = "{name}, {naming.name_of(rock)}"
+  :variation(_, across, up) = self else return named
+  "{named}: {rock.percent(up).to_fixed(2)}% {up.formula}, {rock.percent(across).to_fixed(2)}% {across.formula}"
+}
+
 // The path is smooth within a stage, so a line through every few steps is enough.
 const steps_per_segment = 8
 

@@ -11,3 +11,6 @@
 .dot { fill: var(--foreground); stroke: var(--card); stroke-width: 1.2; }
 [data-role="left_out"] .dot { fill: var(--card); stroke: var(--muted-foreground); }
 .droplet { fill: #ffd95a; stroke: #e4451a; stroke-width: 2.5; }
+.halo { fill: transparent; }
+.pointed .halo { fill: color-mix(in srgb, var(--stage-5) 25%, transparent); stroke: var(--stage-5); stroke-width: 1.5; }
+.pull { fill: var(--mineral); stroke: var(--foreground); stroke-width: 0.8; stroke-linejoin: round; pointer-events: none; }

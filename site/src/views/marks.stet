@@ -2,6 +2,7 @@
 import ../bench { Marker }
 import ../cooling
 import ../drawing/diagram { Diagram, Frame }
+import ../pointing { Pull }
 import ../rules/series { Outcome }
 
 pub view Axes(frame: Frame) {
@@ -43,6 +44,7 @@ pub view Inside(frame: Frame, children: view()) {
 pub view Marks(diagram: Diagram) {
   if bench.outcome is some(outcome) { <LiquidPath diagram={diagram} outcome={outcome}/> }
   <RockMarks diagram={diagram}/>
+  if pointing.pull is some(pull) { <PullArrow diagram={diagram} pull={pull}/> }
   if cooling.is_partway and cooling.liquid is some(liquid) {
     at = diagram.place(liquid)
     <circle class="droplet" cx={at.x.round_to(1)} cy={at.y.round_to(1)} r="6"/>
@@ -74,16 +76,38 @@ pub view RockMarks(diagram: Diagram, shows_parent: Bool = true) {
 
 view RockMark(diagram: Diagram, marker: Marker, shows_parent: Bool) {
   at = diagram.place(marker.composition)
+  is_pointed_at = pointing.rock_name == marker.name
 
   <g
     class="rock"
+    class.pointed={is_pointed_at}
     data-role={marker.role}
+    data-tip={diagram.describe(marker.name, marker.composition)}
     transform="translate({at.x.to_fixed(1)} {at.y.to_fixed(1)})"
+    on.pointerenter={pointing.point_at_rock(marker.name)}
+    on.pointerleave={pointing.point_at_rock(none)}
   >
+    <circle class="halo" r="8"/>
     if shows_parent and marker.role == :parent {
       <path class="dot" d="M0 -6.5L6.5 0L0 6.5L-6.5 0Z"/>
     } else {
       <circle class="dot" r="3.8"/>
     }
   </g>
+}
+
+// The arrow shows only a direction, so it's always the same length.
+view PullArrow(diagram: Diagram, pull: Pull) {
+  (from, toward) = (diagram.place(pull.from), diagram.place(pull.toward))
+
+  if from == toward { return }
+
+  degrees = (toward.y - from.y).atan2(toward.x - from.x).to_degrees()
+
+  <path
+    class="pull"
+    data-mineral={pull.mineral}
+    d="M0 -2H36V-6.5L48 0L36 6.5V2H0Z"
+    transform="translate({from.x.to_fixed(1)} {from.y.to_fixed(1)}) rotate({degrees.to_fixed(0)})"
+  />
 }

@@ -25,3 +25,23 @@ test "every other oxide is plotted against the one that's chosen" {
   expect tab.attribute(css("[data-oxide=sio2] [data-role=parent]"), "transform")
     == "translate(195.4 153.6)"
 }
+
+test "pointing at a rock picks it out on every plot, and gives its figures" {
+  tab = open_with(test_hill())
+  parent = css("[data-oxide=mgo] [data-role=parent]")
+  tab.hover(parent)
+  expect tab.count(css(".pointed[data-role=parent]")) == 8 and tab.count(css(".pointed")) == 8
+  expect tab.attribute(parent, "data-tip") == "A, basalt: 12.28% MgO, 48.00% SiO₂"
+  tab.hover("Hint")
+  expect tab.count(css(".pointed")) == 0
+}
+
+// In a stage of olivine alone, that's the way that the path goes: 65.2 across and 58.3 down.
+test "pointing at a mineral shows which way it drives the liquid" {
+  tab = open_with(test_hill())
+  tab.hover("Hold Olivine in stage 1")
+  expect tab.attribute(css("[data-oxide=mgo] .pull"), "transform")
+    == "translate(48.6 22.4) rotate(42)"
+  tab.hover("Hint")
+  expect tab.count(css(".pull")) == 0
+}

@@ -4,3 +4,4 @@
 .key-parent { justify-self: center; width: 8px; height: 8px; background: var(--foreground); rotate: 45deg; }
 .key-path { height: 3px; background: linear-gradient(90deg, var(--stage-1) 33%, var(--stage-2) 0 66%, var(--stage-3) 0); }
 .key-tie { height: 1px; background: var(--muted-foreground); }
+.key-arrow { text-align: center; }

@@ -5,6 +5,7 @@ import ./balance { Balance }
 import ./residuals { Residuals }
 import ./classification { Classification }
 import ./marks { Marks }
+import ./mineral_table { MineralTable }
 import ./plots { Plots }
 
 table Sheet | label: Str {
@@ -12,6 +13,7 @@ table Sheet | label: Str {
   names     | "Rock names"
   residuals | "Rock by rock"
   balance   | "Mass balance"
+  minerals  | "Minerals"
 }
 
 var sheet = Sheet.plots
@@ -31,6 +33,7 @@ pub view Results() {
       match @sheet {
         :plots => <BenchPlots/>
         :names => <Classification/>
+        :minerals => <MineralTable/>
         :residuals => if bench.fit is some(fit) {
           <Residuals fit={fit}/>
         } else {
@@ -53,6 +56,7 @@ view BenchPlots() {
       <li><i class="key-parent"></i>"The parent"</li>
       <li><i class="key-path"></i>"The liquid, stage by stage"</li>
       <li><i class="key-tie"></i>"Gap to the nearest liquid"</li>
+      <li><b class="key-arrow" aria-hidden="true">"↗"</b>"Point at a mineral for its pull"</li>
     }
   </Plots>
 }

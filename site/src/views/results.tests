@@ -38,3 +38,9 @@ test "without a parent, the tables say what they need" {
   tab.click("Mass balance")
   expect tab.is_visible("Choose a parent to see where its oxides go.")
 }
+
+test "the minerals' compositions are listed" {
+  tab = open_with(test_hill())
+  tab.click("Minerals")
+  expect row_text(tab, ".minerals", 1) == "Olivine 40.00 – – 14.30 45.40 0.30 – – –"
+}

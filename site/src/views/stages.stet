@@ -3,6 +3,7 @@ import icons { Icon }
 import widgets/menus
 import ../bench
 import ../notebook
+import ../pointing
 import ../rules/melt { Stage, max_steps }
 import ../rules/minerals { Mineral }
 import ../rules/mix { Mix, Part, whole_share }
@@ -113,7 +114,14 @@ view PartRow(at: Int, mix: Mix, part: Part) {
     notebook.change_model(it => it.stages[stage].mix.hold(chosen, is_held))
   }
 
-  <div class="control part" data-mineral={@mineral}>
+  <div
+    class="control part"
+    data-mineral={@mineral}
+    on.pointerenter={pointing.point_at_mineral(at, @mineral)}
+    on.pointerleave={pointing.leave_mineral()}
+    on.focusin={pointing.point_at_mineral(at, @mineral)}
+    on.focusout={pointing.leave_mineral()}
+  >
     <BarSlider
       name={@name}
       unit="%"

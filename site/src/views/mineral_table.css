@@ -1,0 +1,1 @@
+.minerals :global(:is(th, td)) { padding-inline: 0.4rem; }
