@@ -2,8 +2,17 @@
 .top h1 { margin: 0; font-size: 1.35rem; white-space: nowrap; }
 .top em { color: #ff9a4d; }
 .top :global([role="tablist"]) { border: 0; box-shadow: none; }
-.tools { display: flex; gap: 0.5rem; min-width: 0; margin-inline-start: auto; }
-.undo { display: flex; }
+.shelf-slot { display: flex; min-width: 0; margin-inline: auto -1rem; }
+.tools { display: flex; }
 
 main { max-width: 110rem; margin-inline: auto; padding: 0.75rem 1rem 1rem; }
 main > :global([role="tabpanel"]) { margin: 0; padding: 0; }
+
+@media (max-width: 759px) {
+  .top { flex-wrap: wrap; gap: 0 0.5rem; padding: 0.45rem 0.75rem 0.1rem; }
+  .top h1 { font-size: 1.15rem; }
+  .tools { order: 1; margin-inline-start: auto; }
+  .top > :global([role="tablist"]) { flex: 1 0 55%; order: 2; }
+  .shelf-slot { order: 3; max-width: 42%; margin: 0; }
+  main { padding-inline: 0.6rem; }
+}

@@ -6,6 +6,7 @@ import widgets/toasts
 import widgets/tooltips
 import ./notebook
 import ./screen { Screen }
+import ./views/help { Help, HelpButton }
 import ./views/rocks { Rocks }
 import ./views/shelf { Shelf, ShelfDialogs }
 import ./views/teams { Teams }
@@ -20,6 +21,7 @@ const commands: List<shortcuts.Command<Command>> = [
 
 view Page() {
   var listener = shortcuts.Listener()
+  var shows_help = false
 
   fn press(key: KeyEvent) {
     match @listener.press(key, commands) else return {
@@ -40,9 +42,10 @@ view Page() {
       >
         view label(each) { {each.label} }
       </tabs.Tabs>
+      <div class="shelf-slot"><Shelf/></div>
       <div class="tools">
-        <Shelf/>
         <UndoButtons/>
+        <HelpButton on.open={@shows_help = true}/>
       </div>
     </header>
     <main>
@@ -54,6 +57,7 @@ view Page() {
         }
       </tabs.Panel>
     </main>
+    if @shows_help { <Help on.close={@shows_help = false}/> }
     <ShelfDialogs/>
     <toasts.ToastList/>
     <tooltips.Tooltips/>
@@ -61,24 +65,22 @@ view Page() {
 }
 
 view UndoButtons() {
-  <div class="undo">
-    <button
-      class="ghost icon"
-      aria-label="Undo"
-      data-tip="Undo"
-      disabled={not notebook.can_undo}
-      on.click={notebook.go_back()}
-    >
-      <Icon name={icons.undo_2}/>
-    </button>
-    <button
-      class="ghost icon"
-      aria-label="Redo"
-      data-tip="Redo"
-      disabled={not notebook.can_redo}
-      on.click={notebook.go_forward()}
-    >
-      <Icon name={icons.redo_2}/>
-    </button>
-  </div>
+  <button
+    class="ghost icon"
+    aria-label="Undo"
+    data-tip="Undo"
+    disabled={not notebook.can_undo}
+    on.click={notebook.go_back()}
+  >
+    <Icon name={icons.undo_2}/>
+  </button>
+  <button
+    class="ghost icon"
+    aria-label="Redo"
+    data-tip="Redo"
+    disabled={not notebook.can_redo}
+    on.click={notebook.go_forward()}
+  >
+    <Icon name={icons.redo_2}/>
+  </button>
 }

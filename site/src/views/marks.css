@@ -1,6 +1,6 @@
 .axes line { stroke: var(--grid); }
 .axes rect { fill: none; stroke: var(--border); }
-.axes text { fill: var(--muted-foreground); font-size: 10.5px; }
+.axes text { fill: var(--muted-foreground); font-size: 11.5px; }
 .axes .across { text-anchor: middle; }
 .axes .up { text-anchor: end; }
 

@@ -43,7 +43,7 @@ view Key(children: view()) {
       </select>
     </label>
     <ul>
-      <li><i class="key-rock"></i>"A rock, in weight percent"</li>
+      <li><i class="key-rock"></i>"A rock, in wt%"</li>
       children()
     </ul>
   </div>

@@ -3,6 +3,7 @@ import widgets/tabs
 import ../bench
 import ./balance { Balance }
 import ./residuals { Residuals }
+import ./words { reason, tenths }
 import ./classification { Classification }
 import ./marks { Marks }
 import ./mineral_table { MineralTable }
@@ -46,6 +47,7 @@ pub view Results() {
         }
       }
     </tabs.Panel>
+    <ScoreStrip/>
   </section>
 }
 
@@ -54,9 +56,23 @@ view BenchPlots() {
     view marks(diagram) { <Marks diagram={diagram}/> }
     view legend() {
       <li><i class="key-parent"></i>"The parent"</li>
-      <li><i class="key-path"></i>"The liquid, stage by stage"</li>
-      <li><i class="key-tie"></i>"Gap to the nearest liquid"</li>
-      <li><b class="key-arrow" aria-hidden="true">"↗"</b>"Point at a mineral for its pull"</li>
+      <li><i class="key-path"></i>"The liquid's path"</li>
+      <li><i class="key-tie"></i>"A rock's miss"</li>
+      <li><b class="key-arrow" aria-hidden="true">"↗"</b>"A mineral's pull"</li>
     }
   </Plots>
+}
+
+// A narrow window has no room for the verdict beside the sliders, so this stands in for it.
+view ScoreStrip() {
+  fit = bench.fit else return
+
+  <p class="score-strip">
+    <span>"Score " <b>{tenths(fit.score())}</b></span>
+    if bench.outcome?.run.stop is some(stop) {
+      <span class="warning">"Stopped: {reason(stop)}"</span>
+    } else if fit.misfit() > 0 {
+      <span>"Worst match " <b>{fit.worst_oxide().formula}</b></span>
+    }
+  </p>
 }

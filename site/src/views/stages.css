@@ -15,7 +15,7 @@
 .part small { color: var(--muted-foreground); }
 
 .total { display: flex; justify-content: space-between; margin: 0; padding: 0 3.75rem 0 0; color: var(--muted-foreground); font-size: 0.8125rem; }
-.alert { margin: 0 0.25rem 0.3rem 0; padding: 0.4rem 0.65rem; }
+.alert { margin: 0.2rem 0.25rem 0.3rem 0; padding: 0.4rem 0.65rem; }
 .unreached { margin: 0 0 0.3rem; color: var(--muted-foreground); font-style: italic; }
 .add-stage { border: 1px dashed var(--input); background: none; box-shadow: none; }
 .rich-in { margin-inline-start: auto; padding-inline-start: 1.25rem; color: var(--muted-foreground); }

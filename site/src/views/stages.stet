@@ -79,7 +79,6 @@ view StageCard(at: Int, stage: Stage) {
         <b>"Crystals that sink"</b>
       </BarSlider>
     </div>
-    <Shortfall at={at}/>
     for part in stage.mix.parts { <PartRow at={at} mix={stage.mix} part={part}/> }
     <p class="total">
       <span>
@@ -87,10 +86,12 @@ view StageCard(at: Int, stage: Stage) {
       </span>
       <span class="sum">"{tenths(stage.mix.parts.sum(part => Int(part.share)))} %"</span>
     </p>
+    <Shortfall at={at}/>
   </section>
 }
 
-// Says why a stage made fewer crystals than it was asked for.
+// Says why a stage made fewer crystals than it was asked for. It goes below the stage's sliders, so
+// that they don't move under the pointer when it appears.
 view Shortfall(at: Int) {
   run = bench.outcome?.run else return
   stop = run.stop else return

@@ -1,4 +1,6 @@
 .standings { --row-background: var(--card); }
+.standings :global(td:nth-child(3)) { grid-column: 1 / -1; }
+
 @media (min-width: 640px) {
   .standings :global(:is(th, td)) { padding-inline: 0.5rem; }
   .standings :global(td:nth-child(3)) { width: 70%; }
@@ -6,7 +8,7 @@
 .plot-box:checked { border-color: var(--team); background-color: var(--team); accent-color: var(--team); }
 .place { font-family: var(--font-heading); font-size: 1.4rem; }
 .points { font-size: 1.15rem; }
-.summary { display: grid; gap: 0.25rem; padding-block: 0.4rem; text-align: start; }
+.summary { display: grid; width: 100%; gap: 0.25rem; padding-block: 0.4rem; text-align: start; }
 .summary small:not(.warning) { color: var(--muted-foreground); }
 .actions { display: inline-flex; gap: 0.2rem; }
 
