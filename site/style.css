@@ -21,10 +21,21 @@
 
 html, body { background: var(--paper); }
 
-.panel { padding: 0.8rem; background: var(--card); border: 1px solid var(--border); border-radius: var(--radius); }
+.panel {
+  padding: 0.8rem;
+  background: var(--card);
+  border: 1px solid var(--border);
+  border-radius: var(--radius);
+}
 
 /* A sheet is a panel with a heading, a few words and a table. */
-.sheet { display: grid; grid-template-columns: minmax(0, 1fr); gap: 0.5rem; --row-background: var(--card); }
+.sheet {
+  display: grid;
+  grid-template-columns: minmax(0, 1fr);
+  gap: 0.5rem;
+  --row-background: var(--card);
+}
+
 .sheet :is(h2, p) { margin: 0; }
 .sheet > header { display: flex; flex-wrap: wrap; align-items: center; gap: 0.5rem; }
 .sheet > header hgroup { flex: 1 1 20rem; }
@@ -57,4 +68,11 @@ html, body { background: var(--paper); }
 [data-mineral="apatite"] { --mineral: #35c2d4; }
 [data-mineral="quartz"] { --mineral: #cdbfa5; }
 
-.swatch { display: inline-block; flex: none; width: 0.7rem; height: 0.7rem; border-radius: 3px; background: var(--mineral); }
+.swatch {
+  display: inline-block;
+  flex: none;
+  width: 0.7rem;
+  height: 0.7rem;
+  border-radius: 3px;
+  background: var(--mineral);
+}

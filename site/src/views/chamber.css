@@ -1,5 +1,12 @@
 /* It's always dark underground. */
-.chamber { overflow: hidden; border-radius: var(--radius); background: #2b2320; color: #f3e9df; color-scheme: dark; }
+.chamber {
+  overflow: hidden;
+  border-radius: var(--radius);
+  background: #2b2320;
+  color: #f3e9df;
+  color-scheme: dark;
+}
+
 .chamber > svg { display: block; width: 100%; }
 
 .melt-top { stop-color: color-mix(in oklch, #ffd95a calc(var(--heat) * 100%), #ff8a2b); }

@@ -4,7 +4,14 @@
 .axes .across { text-anchor: middle; }
 .axes .up { text-anchor: end; }
 
-.leg { fill: none; stroke: var(--stage); stroke-width: 3; stroke-linecap: round; stroke-linejoin: round; }
+.leg {
+  fill: none;
+  stroke: var(--stage);
+  stroke-width: 3;
+  stroke-linecap: round;
+  stroke-linejoin: round;
+}
+
 .leg-end { fill: var(--card); stroke: var(--stage); stroke-width: 1.8; }
 .tie { stroke: var(--muted-foreground); stroke-width: 0.9; opacity: 0.75; }
 
@@ -12,5 +19,17 @@
 [data-role="left_out"] .dot { fill: var(--card); stroke: var(--muted-foreground); }
 .droplet { fill: #ffd95a; stroke: #e4451a; stroke-width: 2.5; }
 .halo { fill: transparent; }
-.pointed .halo { fill: color-mix(in srgb, var(--stage-5) 25%, transparent); stroke: var(--stage-5); stroke-width: 1.5; }
-.pull { fill: var(--mineral); stroke: var(--foreground); stroke-width: 0.8; stroke-linejoin: round; pointer-events: none; }
+
+.pointed .halo {
+  fill: color-mix(in srgb, var(--stage-5) 25%, transparent);
+  stroke: var(--stage-5);
+  stroke-width: 1.5;
+}
+
+.pull {
+  fill: var(--mineral);
+  stroke: var(--foreground);
+  stroke-width: 0.8;
+  stroke-linejoin: round;
+  pointer-events: none;
+}

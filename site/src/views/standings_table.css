@@ -5,7 +5,13 @@
   .standings :global(:is(th, td)) { padding-inline: 0.5rem; }
   .standings :global(td:nth-child(3)) { width: 70%; }
 }
-.plot-box:checked { border-color: var(--team); background-color: var(--team); accent-color: var(--team); }
+
+.plot-box:checked {
+  border-color: var(--team);
+  background-color: var(--team);
+  accent-color: var(--team);
+}
+
 .place { font-family: var(--font-heading); font-size: 1.4rem; }
 .points { font-size: 1.15rem; }
 .summary { display: grid; width: 100%; gap: 0.25rem; padding-block: 0.4rem; text-align: start; }
