@@ -60,6 +60,9 @@ pub type Fit { pub readonly pairings: List<Pairing> } where not pairings.is_empt
 pub fn fit(samples: [Sample], path: [Composition]) -> Fit? {
   require not path.is_empty()
   claim (result is none) == samples.is_empty()
+  claim if result is some(found) {
+    found.pairings == samples.map(sample => pair_up(sample, path))
+  }
 
   if samples.is_empty() { return none }
   Fit { pairings: samples.map(sample => pair_up(sample, path)) }

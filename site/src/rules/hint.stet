@@ -21,6 +21,7 @@ const new_stage_steps = 50
 // Returns none if no nudge gains as much as a tenth of a point.
 pub fn best_hint(rocks: [Rock], model: Model) -> Hint? {
   claim if result is some(hint) { score_of(rocks, model) is some(now) and hint.score > now }
+  claim if result is some(hint) { score_of(rocks, hint.model) == hint.score }
 
   now = try score_of(rocks, model)
   best =

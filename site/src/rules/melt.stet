@@ -164,14 +164,38 @@ fn steps_possible(liquid: Amounts, stage: Stage, steps_left: Int) -> (Int, Stop?
 // The liquid at the start and after every step, so a position in this list is a number of steps.
 pub fn Run.path(self) -> List<Amounts> {
   claim result.size == steps_in(@layers) + 1
-  claim every liquid in result {
-    every oxide: Oxide { liquid.get(oxide) >= 0 }
-  }
+  claim is_path(result, @parent, @layers)
 
   var path: List<Amounts> = [@parent]
-  for layer in @layers {
-    for steps in 1..=layer.steps { path.push(layer.liquid_after(steps)) }
+  for at, layer in @layers {
+    invariant path.size == steps_in(@layers[..at]) + 1 and is_path(path, @parent, @layers[..at])
+
+    for steps in 1..=layer.steps {
+      invariant path.size == steps_in(@layers[..at]) + steps
+        and is_path(path, @parent, @layers[..at + 1])
+
+      path.push(layer.liquid_after(steps))
+    }
   }
 
   path
+}
+
+// All along the path, no oxide is below zero, and the liquid and the crystals so far add up to the
+// parent.
+spec fn is_path(path: [Amounts], parent: Amounts, layers: [Layer]) -> Bool {
+  every steps, liquid in path {
+    every oxide: Oxide {
+      liquid.get(oxide) >= 0
+        and liquid.get(oxide) + mass_in_first(steps, layers, oxide) == parent.get(oxide)
+    }
+  }
+}
+
+// How much of an oxide is in the first `steps` of crystals.
+spec fn mass_in_first(steps: Int, layers: [Layer], oxide: Oxide) -> Int {
+  last = layers.last() else return 0
+  earlier = layers[..layers.size - 1]
+  if steps <= steps_in(earlier) { return mass_in_first(steps, earlier, oxide) }
+  mass_in(earlier, oxide) + (steps - steps_in(earlier)) * last.mix.content(oxide)
 }

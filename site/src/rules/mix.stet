@@ -1,7 +1,7 @@
 // The shares of the minerals that crystallize together in one stage.
 import json { Json }
 import ./apportion { apportion }
-import ./minerals { Mineral }
+import ./minerals { Mineral, whole_recipe }
 import ./oxides { Oxide }
 
 // Shares are in tenths of a percent, so this is one hundred percent.
@@ -50,9 +50,47 @@ pub fn Mix.share_of(self, mineral: Mineral) -> Share {
 
 // How much of the crystals is this oxide, out of `whole_share * whole_recipe`.
 pub fn Mix.content(self, oxide: Oxide) -> Int {
-  claim result >= 0
+  claim 0 <= result <= whole_share * whole_recipe
 
+  proof content_is_bounded(@parts, oxide)
   @parts.sum(part => part.share * part.mineral.content(oxide))
+}
+
+spec fn content_of(parts: [Part], oxide: Oxide) -> Int {
+  parts.sum(part => part.share * part.mineral.content(oxide))
+}
+
+proof fn content_is_bounded(parts: [Part], oxide: Oxide) {
+  claim 0 <= content_of(parts, oxide) <= parts.sum(part => part.share) * whole_recipe
+
+  if parts.size > 0 { content_is_bounded(parts[1..], oxide) }
+}
+
+// A gram of any mix takes exactly a gram out of the liquid.
+pub proof fn oxides_make_up_the_mix(mix: Mix) {
+  claim Oxide.all.sum(oxide => mix.content(oxide)) == whole_share * whole_recipe
+
+  oxides_make_up_the_parts(mix.parts)
+}
+
+proof fn oxides_make_up_the_parts(parts: [Part]) {
+  claim Oxide.all.sum(oxide => content_of(parts, oxide))
+    == parts.sum(part => part.share) * whole_recipe
+
+  if parts.is_empty() { return }
+  (first, rest) = (parts[0], parts[1..])
+  oxides_make_up_the_parts(rest)
+  prove every oxide: Oxide {
+    content_of(parts, oxide) == first.share * first.mineral.content(oxide) + content_of(rest, oxide)
+  }
+
+  prove Oxide.all.sum(oxide => first.mineral.content(oxide)) == whole_recipe
+  proof sum_scaled(
+    Oxide.all,
+    first.share,
+    oxide => first.mineral.content(oxide),
+    oxide => first.share * first.mineral.content(oxide),
+  )
 }
 
 // Whether this part gives or takes when the other mineral's share is moved.
@@ -138,6 +176,8 @@ pub fn Mix.add(edit self, mineral: Mineral) {
 // The other minerals take over its share. If they're all held, they're released to do so. The last
 // mineral can't be removed.
 pub fn Mix.remove(edit self, mineral: Mineral) {
+  claim if old @parts.size > 1 { @parts.all(part => part.mineral != mineral) }
+
   at = @position_of(mineral) else return
   if @parts.size == 1 { return }
   if not @can_trade(mineral) {

@@ -14,6 +14,10 @@ fn Standing.merit(self) -> Int {
 
 pub fn rank(rocks: [Rock], explanations: [Explanation]) -> List<Standing> {
   claim is_permutation(result.map(standing => standing.explanation), explanations)
+  claim every standing in result {
+    standing.score == series.outcome(rocks, standing.explanation.model)?.fit?.score()
+  }
+
   claim every at in 1..result.size { result[at - 1].merit() >= result[at].merit() }
 
   var standings = List<Standing>()
