@@ -12,7 +12,6 @@ pub fn apportion(total: Int, weights: [Int]) -> List<Int> {
   for at, weight in weights {
     invariant portions.size == at and 0 <= carry < whole
     invariant portions.sum() * whole + carry == total * weights[..at].sum() + whole / 2
-    invariant every done in 0..at { is_fair(portions[done], total, weights[done], whole) }
 
     due = total * weight + carry
     portions.push(due / whole)

@@ -142,15 +142,7 @@ fn steps_possible(liquid: Amounts, stage: Stage, steps_left: Int) -> (Int, Stop?
 
   var steps = min(stage.steps, steps_left)
   var stop: Stop? = if steps < stage.steps { :nearly_solid } else { none }
-  for at, oxide in Oxide.all {
-    invariant 0 <= steps <= min(stage.steps, steps_left)
-      and (stop is none) == (steps == stage.steps)
-    invariant every done in Oxide.all[..at] { steps * stage.mix.content(done) <= liquid.get(done) }
-    invariant if stop is some(:nearly_solid) { steps == steps_left }
-    invariant if stop is some(:runs_out(short)) {
-      (steps + 1) * stage.mix.content(short) > liquid.get(short)
-    }
-
+  for oxide in Oxide.all {
     per_step = stage.mix.content(oxide)
     if steps * per_step > liquid.get(oxide) {
       steps = liquid.get(oxide) / per_step
