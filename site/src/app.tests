@@ -1,4 +1,5 @@
-import test_tabs { css, open_tab }
+import test_tabs { css, open_blank_tab, open_tab }
+import ./helpers { open_with, test_hill }
 
 with test_tabs
 
@@ -31,4 +32,46 @@ test "every screen fits a phone, where the score stays in sight of the sliders" 
   tab.type("Magnetite in stage 3", "18")
   expect tab.texts(css(".score-strip b")).first() == "60.4"
   expect 0.0 <= tab.bounding_box(css(".score-strip")).y < 400.0
+}
+
+test "a saved notebook whose shares don't total one hundred is set aside, and not used" {
+  tab = open_with(test_hill())
+  damaged = (tab.stored(:local, "notebook") else "").replace(`"share":1000`, `"share":900`)
+  tab.store(:local, "notebook", damaged)
+  tab.reload()
+  expect tab.is_visible("Series: Raven Ridge")
+  tab.type("Crystals in stage 1", "5")
+  expect tab.stored(:local, "notebook.unread") == damaged
+}
+
+test "the sliders and Undo still work when the browser can't save" {
+  tab = open_blank_tab()
+  tab.set_storage_full(true)
+  tab.visit("/")
+  tab.type("Magnetite in stage 3", "18")
+  expect tab.texts(css(".dial b")) == ["60.4"]
+  tab.click("Remove stage 1")
+  tab.click("Undo")
+  expect tab.texts(css(".dial b")) == ["60.4"]
+}
+
+test "a parent that has none of an oxide stops at once, and every sheet still draws" {
+  var hill = test_hill()
+  hill.rocks[0].mgo = 0
+  hill.rocks[0].sio2 = 60
+  tab = open_with(hill)
+  expect tab.is_visible("Stopped after 0.0 g: any more would take MgO below zero.")
+  expect tab.is_disabled("Play the cooling")
+  for sheet in ["Rock names", "Rock by rock", "Mass balance"] { tab.click(sheet) }
+  expect tab.is_visible("100.0 g of parent = 0.0 g of crystals + 100.0 g of liquid")
+}
+
+test "random use never breaks the page, or a stage's total" {
+  set_time_limit(180s)
+  tab = open_tab("/")
+  tab.click(each("Rocks", "Crystallize", "Teams"))
+  for _ in 0..6 {
+    tab.run_random_steps(10)
+    expect tab.texts(css(".sum")).all(sum => sum == "100.0 %")
+  }
 }

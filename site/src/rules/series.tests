@@ -1,4 +1,10 @@
+import ./apportion
+import ./melt { Stage, Steps }
+import ./minerals { Mineral }
+import ./mix { Mix }
+import ./oxides { oxide_count }
 import ./practice
+import ./rock { Hundredths, Percent }
 
 fn renaming(place: Series, at: Int, name: Name) -> Correction {
   Correction { old_name: place.rocks[at].name, rock: Rock { ..place.rocks[at], name } }
@@ -17,4 +23,25 @@ test "two rocks can't have one name" {
   place.correct([renaming(place, 1, "Rock 10")])
   place.add_blank_rock()
   expect place.rocks.last()?.name == "Rock 11"
+}
+
+// These are far stranger than any lava, and may be a single oxide.
+fn strange_rock(name: Name, weights: [u8; oxide_count]) -> Rock {
+  even = weights.all(weight => weight == 0)
+  hundredths =
+    apportion.apportion(10_000, weights.map(weight => if even { 1 } else { Int(weight) }))
+  Rock.analyzed(name, oxide => Percent.of(Hundredths.units(hundredths[Int(oxide)])))
+}
+
+test "any two whole analyses get a score" (
+  first: [u8; oxide_count],
+  second: [u8; oxide_count],
+  mineral: Mineral,
+  steps: Steps,
+) {
+  rocks = [strange_rock("A", first), strange_rock("B", second)]
+  model = Model { parent: "A", stages: [Stage { mix: Mix.only(mineral), steps }] }
+  found = outcome(rocks, model)?.fit else panic("both rocks are whole")
+  expect found.score() == found.pairings[0].score()
+  expect first != second or found.score() == 1000
 }

@@ -24,13 +24,14 @@ test "a rock is typed in cell by cell, and is scored once it's whole" {
     == "D 60.00 1.00 16.00 6.00 3.00 6.00 4.00 2.00 98.00 Needs P₂O₅, even if it's 0"
   tab.click("Crystallize")
   expect tab.is_visible("Scored on 2 rocks") and tab.count(css("[data-oxide=mgo] .rock")) == 3
-  tab.click("Rocks")
+  expect tab.has_text(css(".lead"), "1 rock isn't plotted.")
+  tab.click("See why")
   tab.click(css(".rocks td", text: "98.00"))
   tab.press("left")
   enter(tab, "0")
   expect row_text(tab, ".rocks", 4).ends_with(" 2.00 0.00 98.00 andesite")
   tab.click("Crystallize")
-  expect tab.is_visible("Scored on 3 rocks")
+  expect tab.is_visible("Scored on 3 rocks") and not tab.is_visible("See why")
 }
 
 test "a slipped decimal point is pointed out, and a negative number is refused" {

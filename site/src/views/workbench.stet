@@ -42,5 +42,10 @@ view Lead() {
         </button>
       }
     }
+    unfinished = notebook.rocks.size - bench.markers.size
+    if unfinished > 0 {
+      <span class="warning">" {unfinished.with_noun("rock isn't", "rocks aren't")} plotted. "</span>
+      <button class="link" on.click={screen.show(:rocks)}>"See why"</button>
+    }
   </p>
 }
