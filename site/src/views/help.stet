@@ -17,7 +17,7 @@ pub view Help(on.close) {
     <ol>
       <li>
         <b>"Rocks. "</b>
-        "Enter your analyses, or use a practice series. Those are invented, and each can score over 95."
+        "Enter your analyses, or use a practice series. Those are invented, and each can score over 95 once any rock that doesn't belong is left out."
       </li>
       <li>
         <b>"Crystallize. "</b>

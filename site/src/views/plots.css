@@ -12,7 +12,7 @@
   border-radius: var(--radius);
 }
 
-.plot svg { display: block; width: 100%; }
+.plot > svg { display: block; width: 100%; overflow: visible; }
 
 figcaption {
   display: flex;

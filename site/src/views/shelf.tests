@@ -37,6 +37,9 @@ test "a series of your own needs a fresh name, and starts with no rocks" {
   expect tab.is_visible("The rocks from Dry Creek")
   tab.click("Crystallize")
   expect tab.is_visible("There's nothing to plot yet")
+  tab.click("Teams")
+  expect tab.is_visible("No team has saved an explanation yet. Save one from Crystallize.")
+  expect tab.count(css(".plot")) == 0
   choose(tab, "Rename this series…")
   tab.type("Where are the lavas from?", "Wet Creek")
   tab.press("enter")

@@ -1,4 +1,5 @@
 // The teams' saved explanations, ranked in a table and drawn together on the plots.
+import ../bench
 import ../drawing/diagram { Diagram }
 import ../notebook
 import ../rules/series { Explanation }
@@ -51,20 +52,24 @@ pub view Teams() {
       </section>
       if not @drawn.is_empty() { <TeamMisses drawn={@drawn}/> }
     </div>
-    <Plots>
-      view marks(diagram) {
-        for at, standing in @drawn {
-          <TeamPath diagram={diagram} standing={standing} color={at + 1}/>
-        }
-        <RockMarks diagram={diagram} shows_parent={false}/>
-      }
-      view legend() {
-        for at, standing in @drawn {
-          <li class="team-{at + 1}"><i class="key-team"></i>{standing.explanation.team}</li>
-        }
-      }
-    </Plots>
+    if not bench.markers.is_empty() { <TeamPlots drawn={@drawn}/> }
   </div>
+}
+
+view TeamPlots(drawn: List<Standing>) {
+  <Plots>
+    view marks(diagram) {
+      for at, standing in drawn {
+        <TeamPath diagram={diagram} standing={standing} color={at + 1}/>
+      }
+      <RockMarks diagram={diagram} shows_parent={false}/>
+    }
+    view legend() {
+      for at, standing in drawn {
+        <li class="team-{at + 1}"><i class="key-team"></i>{standing.explanation.team}</li>
+      }
+    }
+  </Plots>
 }
 
 view TeamPath(diagram: Diagram, standing: Standing, color: Int) {

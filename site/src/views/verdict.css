@@ -49,3 +49,11 @@
 .times { font-variant-numeric: tabular-nums; text-align: end; }
 
 .buttons { display: grid; grid-template-columns: auto 1fr; gap: 0.5rem; }
+
+/* In a short window, this leaves room for the chamber below. */
+@media (max-height: 860px) {
+  .verdict { gap: 0.4rem; }
+  .dial { width: 4.8rem; height: 4.8rem; }
+  .dial b { font-size: 1.35rem; }
+  .misses { line-height: 1.15; }
+}
