@@ -45,3 +45,11 @@ pub fn save_as(tab: BrowserTab, team: Str, idea: Str) {
   tab.type("The idea, in a few words", idea)
   tab.click("Save")
 }
+
+// The sizes of the pieces of a bar, which are the children of `bar`.
+pub fn piece_sizes(tab: BrowserTab, bar: Str) -> List<Int?> {
+  List.filled_by(tab.count(css("{bar} > *")), at => {
+    style = try tab.attribute(css("{bar} > :nth-child({at + 1})"), "style")
+    style.replace("flex-grow:", "").replace(";", "").trim().to_int()
+  })
+}

@@ -1,7 +1,7 @@
 // What's drawn on every diagram: its axes, the liquid's path and the rocks.
 import ../bench { Marker }
 import ../cooling
-import ../drawing/diagram { Diagram, Frame }
+import ../drawing/diagram { Diagram, Frame, outline }
 import ../pointing { Pull }
 import ../rules/series { Outcome }
 
@@ -54,8 +54,8 @@ pub view Marks(diagram: Diagram) {
 view LiquidPath(diagram: Diagram, outcome: Outcome) {
   if outcome.fit is some(fit) {
     for pairing in fit.pairings {
-      (rock, liquid) = (diagram.place(pairing.rock), diagram.place(pairing.liquid))
-      <line class="tie" x1={rock.x} y1={rock.y} x2={liquid.x} y2={liquid.y}/>
+      ends = [diagram.place(pairing.rock), diagram.place(pairing.liquid)]
+      <polyline class="tie" points={outline(ends)}/>
     }
   }
   for layer in 0..outcome.run.layers.size {

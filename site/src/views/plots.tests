@@ -45,3 +45,15 @@ test "pointing at a mineral shows which way it drives the liquid" {
   tab.hover("Hint")
   expect tab.count(css(".pull")) == 0
 }
+
+// Five grams of olivine leave 46 g of SiO₂ and 10.01 g of MgO in 95 g.
+test "a later stage starts where the last one ended, and each rock is tied to its nearest liquid" {
+  tab = open_with(test_hill())
+  tab.click("Split stage 1")
+  second = tab.attribute(css("[data-oxide=mgo] .stage-2 .leg"), "points") else ""
+  expect second.starts_with("79.5,50.0 ") and second.ends_with(" 113.8,80.7")
+  expect tab.count(css("[data-oxide=mgo] .tie[points='195.4,153.6 113.8,80.7']")) == 1
+  tab.hover("Hold Olivine in stage 2")
+  expect tab.attribute(css("[data-oxide=mgo] .pull"), "transform")
+    == "translate(79.5 50.0) rotate(42)"
+}

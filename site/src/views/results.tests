@@ -1,5 +1,5 @@
 import test_tabs { css }
-import ../helpers { open_with, row_text, test_hill }
+import ../helpers { open_with, piece_sizes, row_text, test_hill }
 
 with test_tabs
 
@@ -14,6 +14,7 @@ test "the mass balance shows each oxide's grams, as far as the stages really ran
   expect row_text(tab, ".balance", 1) == "SiO₂ 48.00 4.00 6.80 37.20"
   expect row_text(tab, ".balance", 5) == "MgO 12.28 4.54 7.72 0.02"
   expect row_text(tab, ".balance", 8) == "K₂O 0.60 0.00 0.00 0.60"
+  expect piece_sizes(tab, ".balance tr:nth-child(5) .split-bar") == [454, 772, 2]
   tab.click("Remove stage 2")
   expect row_text(tab, ".balance", 1) == "SiO₂ 48.00 4.00 44.00"
 }

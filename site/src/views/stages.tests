@@ -79,6 +79,7 @@ test "a stage is split in half" {
 
 test "choosing another parent moves the start of the path" {
   tab = open_with(test_hill())
+  expect tab.count(css("option", text: "B (4.0% MgO)")) == 1
   tab.type("Start with 100 g of", "B")
   expect (tab.attribute(css("[data-oxide=mgo] .leg"), "points") else "").starts_with("195.4,153.6 ")
 }

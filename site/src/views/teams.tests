@@ -1,5 +1,5 @@
 import test_tabs { BrowserTab, css, open_tab }
-import ../helpers { open_with, row_text, save_as, test_hill }
+import ../helpers { open_with, piece_sizes, row_text, save_as, test_hill }
 
 with test_tabs
 
@@ -37,6 +37,9 @@ test "the practice teams are ranked, and one whose parent is removed is set asid
   tab = open_tab("/")
   tab.click("Teams")
   expect tab.texts(css(".points")) == ["70.5", "26.6", "8.4"]
+  best = ".standings tr:has(.team-1) .core"
+  expect piece_sizes(tab, best) == [110, 380, 260, 250]
+  expect piece_sizes(tab, "{best} > :nth-child(3)") == [420, 440, 140]
   tab.click("Rocks")
   tab.click("Remove RR-3")
   tab.click("Teams")
