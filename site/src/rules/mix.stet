@@ -97,6 +97,11 @@ proof fn oxides_make_up_the_parts(parts: [Part]) {
 fn Part.trades_with(self, moved: Mineral) -> Bool { @mineral != moved and not @is_held }
 
 pub fn Mix.can_trade(self, mineral: Mineral) -> Bool {
+  // Only holding every other share can stop a trade.
+  claim if @parts.any(part => part.mineral == mineral) and not result {
+    every part in @parts { part.mineral == mineral or part.is_held }
+  }
+
   @parts.any(part => part.mineral == mineral) and @parts.any(part => part.trades_with(mineral))
 }
 

@@ -25,6 +25,17 @@ test "a slider that goes to its end and back restores the other shares" {
   expect second_stage(tab) == ["11.0", "36.0", "53.0"] and tab.is_disabled("Undo")
 }
 
+test "a slider can be grabbed by its label, and dragged past its end" {
+  tab = open_tab("/")
+  tab.point_at("Augite in stage 2", 30.0, 8.0)
+  tab.pointer_down()
+  tab.point_at("Augite in stage 2", 300.0, 8.0)
+  tab.pointer_up()
+  expect second_stage(tab) == ["0.0", "100.0", "0.0"]
+  tab.click("Undo")
+  expect second_stage(tab) == ["11.0", "36.0", "53.0"] and tab.is_disabled("Undo")
+}
+
 test "a held share stays, and a slider stops at what's left" {
   tab = open_tab("/")
   tab.click("Hold Augite in stage 2")
