@@ -2,7 +2,6 @@
 import extra/data_table { Column, column }
 import ../rules/ledger { Account }
 import ../rules/melt { Run, parent_steps }
-import ../rules/oxides { Oxide }
 import ../rules/rock { Hundredths }
 import ./words { grams }
 
@@ -24,7 +23,7 @@ fn columns_for(run: Run) -> List<Column> {
 }
 
 pub view Balance(run: Run) {
-  live accounts = Oxide.all.map(oxide => ledger.account(run, oxide))
+  live accounts = ledger.accounts(run)
   live table = data_table.table(@accounts, account => account.oxide.name, columns_for(run))
   live settled = melt.steps_in(run.layers)
 
