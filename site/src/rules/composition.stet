@@ -8,9 +8,20 @@ pub type Composition { pub readonly amounts: Amounts }
 
 // `masses` may be in any unit. Each oxide is rounded to the nearest.
 pub fn Composition.new(masses: Amounts) -> Composition {
+  claim if masses.total() > 0 { result.has_proportions_of(masses) }
+
   total = masses.total()
   Composition {
     amounts: Amounts.by(oxide => (masses.get(oxide) * 100 * one_percent + total / 2) / total),
+  }
+}
+
+// Each oxide is within half a thousandth of a percent of its share of all nine masses.
+pub spec fn Composition.has_proportions_of(self, masses: Amounts) -> Bool {
+  whole = masses.values.sum()
+  every oxide: Oxide {
+    error = @get(oxide) * whole - masses.get(oxide) * 100_000
+    masses.get(oxide) < 0 or -whole <= 2 * error <= whole
   }
 }
 

@@ -17,7 +17,26 @@ pub fn miss(liquid: Composition, rock: Composition, oxide: Oxide) -> Int {
 
 fn squared(number: Int) -> Int { number * number }
 
+// The claims use this, and none of the code's own arithmetic. A composition is in thousandths of a
+// percent and a tolerance is in hundredths, so this is in millionths of a tolerance squared.
+spec fn squared_miss(liquid: Composition, rock: Composition, oxide: Oxide) -> Int {
+  opaque
+
+  claim result >= 0
+
+  thousandths = (liquid.get(oxide) - rock.get(oxide)) * 100 / oxide.tolerance
+  thousandths * thousandths
+}
+
+spec fn squared_misses(liquid: Composition, rock: Composition) -> Int {
+  claim every oxide: Oxide { result >= squared_miss(liquid, rock, oxide) }
+
+  Oxide.all.sum(oxide => squared_miss(liquid, rock, oxide))
+}
+
 fn distance(liquid: Composition, rock: Composition) -> Int {
+  claim result == squared_misses(liquid, rock)
+
   Oxide.all.sum(oxide => squared(miss(liquid, rock, oxide)))
 }
 
@@ -32,7 +51,7 @@ pub fn pair_up(sample: Sample, path: [Composition]) -> Pairing {
   claim result.name == sample.name and result.rock == sample.composition
   claim path.get(result.steps) == result.liquid
   claim every other in path {
-    distance(result.liquid, result.rock) <= distance(other, result.rock)
+    squared_misses(result.liquid, result.rock) <= squared_misses(other, result.rock)
   }
 
   steps = path.find_min_by(liquid => distance(liquid, sample.composition))
@@ -40,7 +59,12 @@ pub fn pair_up(sample: Sample, path: [Composition]) -> Pairing {
   Pairing { name: sample.name, rock: sample.composition, liquid: path[steps], steps }
 }
 
-pub fn Pairing.miss(self, oxide: Oxide) -> Int { miss(@liquid, @rock, oxide) }
+pub fn Pairing.miss(self, oxide: Oxide) -> Int {
+  claim result * oxide.tolerance == (@liquid.get(oxide) - @rock.get(oxide)) * 100
+  claim result * result == squared_miss(@liquid, @rock, oxide)
+
+  miss(@liquid, @rock, oxide)
+}
 
 // The liquid's share of the oxide less the rock's, in weight percent.
 pub fn Pairing.residual(self, oxide: Oxide) -> F64 {
@@ -52,7 +76,11 @@ pub fn Pairing.squared_residuals(self) -> F64 {
   Oxide.all.sum(oxide => @residual(oxide) * @residual(oxide))
 }
 
-pub fn Pairing.score(self) -> Score { score_for(distance(@liquid, @rock) / oxide_count) }
+pub fn Pairing.score(self) -> Score {
+  claim result == points_for(squared_misses(@liquid, @rock) / 9)
+
+  score_for(distance(@liquid, @rock) / oxide_count)
+}
 
 pub type Fit { pub readonly pairings: List<Pairing> } where not pairings.is_empty()
 
@@ -70,15 +98,67 @@ pub fn fit(samples: [Sample], path: [Composition]) -> Fit? {
 
 // The sum of the squared misses in one oxide, over all the rocks.
 pub fn Fit.misfit_in(self, oxide: Oxide) -> Int {
+  claim result == @pairings.sum(pairing => squared_miss(pairing.liquid, pairing.rock, oxide))
+
   @pairings.sum(pairing => squared(pairing.miss(oxide)))
 }
 
 // The mean squared miss, over all the rocks and oxides.
 pub fn Fit.misfit(self) -> Int {
+  claim result == mean_squared_miss(@pairings)
+
+  proof sum_by_rows_or_columns(
+    @pairings,
+    Oxide.all,
+    (pairing, oxide) => squared_miss(pairing.liquid, pairing.rock, oxide),
+    pairing => squared_misses(pairing.liquid, pairing.rock),
+    oxide => @pairings.sum(pairing => squared_miss(pairing.liquid, pairing.rock, oxide)),
+  )
   Oxide.all.sum(oxide => @misfit_in(oxide)) / (oxide_count * @pairings.size)
 }
 
-pub fn Fit.score(self) -> Score { score_for(@misfit()) }
+spec fn mean_squared_miss(pairings: [Pairing]) -> Int {
+  pairings.sum(pairing => squared_misses(pairing.liquid, pairing.rock)) / (9 * pairings.size)
+}
+
+pub fn Fit.score(self) -> Score {
+  claim result == points_for(mean_squared_miss(@pairings))
+
+  score_for(@misfit())
+}
+
+// A path that's within tolerance of every rock is a good match, and one through them is perfect.
+pub proof fn a_close_path_scores_well(found: Fit) {
+  claim if no_miss_exceeds(0, found) { found.score() == 1000 }
+  claim if no_miss_exceeds(1_000_000, found) { found.score() >= 800 }
+
+  if no_miss_exceeds(0, found) { mean_is_at_most(0, found) }
+  if no_miss_exceeds(1_000_000, found) { mean_is_at_most(1_000_000, found) }
+}
+
+spec fn no_miss_exceeds(square: Int, found: Fit) -> Bool {
+  every pairing in found.pairings {
+    every oxide: Oxide { squared_miss(pairing.liquid, pairing.rock, oxide) <= square }
+  }
+}
+
+proof fn mean_is_at_most(square: Int, found: Fit) {
+  require no_miss_exceeds(square, found)
+  claim 0 <= mean_squared_miss(found.pairings) <= square
+
+  sum_bounds(found.pairings, each => squared_misses(each.liquid, each.rock), 0, 9 * square)
+}
+
+// However well the rest match, a miss in any one oxide of any one rock costs its share of points.
+pub proof fn no_miss_is_overlooked(found: Fit, pairing: Pairing, oxide: Oxide) {
+  require found.pairings.has(pairing)
+
+  spec square = squared_miss(pairing.liquid, pairing.rock, oxide)
+  claim found.score() <= points_for(square / (9 * found.pairings.size))
+
+  prove square <= found.pairings.sum(each => squared_misses(each.liquid, each.rock))
+  prove 0 <= square / (9 * found.pairings.size) <= mean_squared_miss(found.pairings)
+}
 
 // Of oxides that are matched equally badly, this names the first.
 pub fn Fit.worst_oxide(self) -> Oxide {
@@ -107,8 +187,12 @@ pub type Score = Int where 0 <= it <= 1000
 // A typical miss of one tolerance scores 80 points, and one of two scores 50.
 const half_marks = 4 * one_tolerance * one_tolerance
 
+// The score is 100 / (1 + m² / 4), rounded down to a tenth. `mean_square` is m², in millionths.
+spec fn points_for(mean_square: Int) -> Int { 4_000_000_000 / (4_000_000 + mean_square) }
+
 pub fn score_for(misfit: Int) -> Score {
   require misfit >= 0
+  claim result == points_for(misfit)
   claim (result == 1000) == (misfit == 0)
 
   1000 * half_marks / (half_marks + misfit)

@@ -42,5 +42,15 @@ test "misses on opposite sides don't cancel" {
   expect found.worst_oxide() == :k2o and found.typical_miss(:k2o) == 4.0
 }
 
+test "a miss of exactly one tolerance is within it" {
+  expect not fit_of([sample(600, 105), sample(300, 95)]).is_beyond_tolerance(:k2o)
+  expect fit_of([sample(600, 105), sample(300, 94)]).is_beyond_tolerance(:k2o)
+}
+
+test "too rich or too poor goes by the size of the misses, and not by their number" {
+  expect fit_of([sample(900, 110), sample(600, 110), sample(300, 70)]).is_too_rich_in(:k2o)
+  expect not fit_of([sample(900, 90), sample(600, 90), sample(300, 130)]).is_too_rich_in(:k2o)
+}
+
 expect score_for(one_tolerance * one_tolerance) == 800
 expect score_for(4 * one_tolerance * one_tolerance) == 500
