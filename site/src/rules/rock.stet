@@ -61,7 +61,11 @@ pub fn Rock.percent(self, oxide: Oxide) -> Percent? {
 }
 
 // This is in hundredths of a percent, and counts an oxide that hasn't been entered as zero.
-pub fn Rock.analysis(self) -> Amounts { Amounts.by(oxide => @percent(oxide)?.units else 0) }
+pub fn Rock.analysis(self) -> Amounts {
+  claim every oxide: Oxide { result.get(oxide) == (@percent(oxide)?.units else 0) }
+
+  Amounts.by(oxide => @percent(oxide)?.units else 0)
+}
 
 pub fn Rock.total(self) -> Hundredths { Hundredths.units(@analysis().total()) }
 
@@ -72,7 +76,21 @@ pub const highest_total: Hundredths = 103
 // Why a rock can't be plotted yet.
 pub type Flaw = lacks(Oxide) | total_too_low | total_too_high
 
+// All nine oxides have been entered, and they total from 90 to 103.
+pub spec fn Rock.is_whole(self) -> Bool {
+  (every oxide: Oxide { @percent(oxide) is not none })
+    and 9000 <= @analysis().values.sum() <= 10_300
+}
+
 pub fn Rock.flaw(self) -> Flaw? {
+  claim (result is none) == @is_whole()
+  claim match result {
+    none => true
+    some(:lacks(oxide)) => @percent(oxide) is none
+    some(:total_too_low) => @analysis().values.sum() < 9000
+    some(:total_too_high) => @analysis().values.sum() > 10_300
+  }
+
   if Oxide.all.first_where(oxide => @percent(oxide) is none) is some(oxide) { return :lacks(oxide) }
   if @total() < lowest_total { return :total_too_low }
   if @total() > highest_total { return :total_too_high }
@@ -80,6 +98,11 @@ pub fn Rock.flaw(self) -> Flaw? {
 }
 
 pub fn Rock.sample(self) -> Sample? {
+  claim (result is not none) == @is_whole()
+  claim if result is some(sample) {
+    sample.name == @name and sample.composition.has_proportions_of(@analysis())
+  }
+
   if @flaw() is not none { return none }
   Sample { name: @name, composition: Composition(@analysis()) }
 }

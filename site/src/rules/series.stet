@@ -25,20 +25,61 @@ pub data Outcome { run: Run, path: List<Composition>, fit: Fit? }
 
 // Returns none if the model's parent isn't among the rocks, or its analysis has a flaw.
 pub fn outcome(rocks: [Rock], model: Model) -> Outcome? {
+  claim (result is none) == every rock in rocks { not is_parent_in(model, rock) }
+
+  // The run is of the chosen parent and all of its stages, so what's proved of `crystallize` holds
+  // for what the page shows.
+  claim if result is some(found) {
+    any rock in rocks {
+      is_parent_in(model, rock) and found.run == melt.crystallize(rock.analysis(), model.stages)
+    }
+  }
+
+  // No gram that the student asked for goes missing from the path without a reason.
+  claim if result is some(found) and found.run.stop is none {
+    found.path.size == 1 + model.stages.sum(stage => Int(stage.steps))
+  }
+
+  claim if result is some(found) {
+    found.path == found.run.path().map(liquid => Composition(liquid))
+  }
+
+  claim if result is some(found) {
+    found.fit == fit.fit(targets(rocks, model.parent), found.path)
+  }
+
   parent = try rocks.first_where(rock => rock.name == model.parent and rock.flaw() is none)
   run = melt.crystallize(parent.analysis(), model.stages)
   path = run.path().map(liquid => Composition(liquid))
   Outcome { run, path, fit: fit.fit(targets(rocks, model.parent), path) }
 }
 
+spec fn is_parent_in(model: Model, rock: Rock) -> Bool {
+  rock.name == model.parent and rock.is_whole()
+}
+
 // The part of the path that a layer drew, with the liquids at both of its ends.
 pub fn Outcome.leg(self, layer: Int) -> [Composition] {
+  spec start = melt.steps_in(@run.layers[..layer])
+  claim result == @path[start..start + @run.layers[layer].steps + 1]
+
   @path[melt.steps_in(@run.layers[..layer])..melt.steps_in(@run.layers[..layer + 1]) + 1]
 }
 
 // The parent isn't scored, since every path starts on it.
 fn targets(rocks: [Rock], parent: Str) -> List<Sample> {
-  rocks.filter(rock => rock.is_counted and rock.name != parent).filter_map(rock => rock.sample())
+  spec scored = rocks.filter(rock => rock.is_counted and rock.is_whole() and rock.name != parent)
+  claim result.size == scored.size
+  claim every at, rock in scored { rock.sample() == result[at] }
+
+  var samples = List<Sample>()
+  for rock in rocks {
+    if rock.is_counted and rock.name != parent and rock.sample() is some(sample) {
+      samples.push(sample)
+    }
+  }
+
+  samples
 }
 
 // The rock with the most magnesium has usually lost the fewest crystals.

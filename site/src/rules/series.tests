@@ -33,6 +33,19 @@ fn strange_rock(name: Name, weights: [u8; oxide_count]) -> Rock {
   Rock.analyzed(name, oxide => Percent.of(Hundredths.units(hundredths[Int(oxide)])))
 }
 
+test "only the ticked, finished rocks are scored, and the parent needn't be first or ticked" {
+  var place = practice.raven_ridge()
+  place.model.parent = "RR-3"
+  place.count_rock("RR-3", false)
+  place.count_rock("RR-5", false)
+  place.rocks[6].k2o = none
+  place.rocks[7].sio2 = 5.63
+  found = outcome(place.rocks, place.model) else panic("RR-3 is whole")
+  expect found.path[0] == place.rocks[2].sample()?.composition
+  expect found.fit?.pairings.map(pairing => pairing.name)
+    == ["RR-1", "RR-2", "RR-4", "RR-6", "RR-9"]
+}
+
 test "any two whole analyses get a score" (
   first: [u8; oxide_count],
   second: [u8; oxide_count],
