@@ -36,6 +36,15 @@ pub fn Layer.liquid_after(self, steps: Int) -> Amounts {
     result.get(oxide) >= 0 and result.get(oxide) + steps * @mix.content(oxide) == @before.get(oxide)
   }
 
+  claim result.values.sum() == @before.values.sum() - steps * step_mass
+
+  proof mix.oxides_make_up_the_mix(@mix)
+  proof sum_scaled(
+    Oxide.all,
+    steps,
+    oxide => @mix.content(oxide),
+    oxide => steps * @mix.content(oxide),
+  )
   Amounts.by(oxide => @before.get(oxide) - steps * @mix.content(oxide))
 }
 
@@ -62,6 +71,12 @@ pub type Run {
   // No oxide goes below zero.
   claim every oxide: Oxide { @liquid.get(oxide) >= 0 }
   claim steps_in(@layers) <= max_steps
+  // The page gives the liquid's weight as a hundred grams, less the crystals.
+  claim @parent.values.sum() == parent_mass
+  claim @liquid.values.sum() == parent_mass - steps_in(@layers) * step_mass
+  claim every at, layer in @layers {
+    layer.before.values.sum() == parent_mass - steps_in(@layers[..at]) * step_mass
+  }
 
 pub spec fn mass_in(layers: [Layer], oxide: Oxide) -> Int {
   layers.sum(layer => layer.steps * layer.mix.content(oxide))
@@ -71,7 +86,6 @@ pub fn steps_in(layers: [Layer]) -> Int { layers.sum(layer => Int(layer.steps)) 
 
 // Cools a hundred grams of a liquid that has the proportions of `analysis`.
 pub fn crystallize(analysis: Amounts, stages: [Stage]) -> Run {
-  claim result.parent.total() == parent_mass
   claim every oxide: Oxide {
     is_fair(result.parent.get(oxide), parent_mass, analysis.get(oxide), analysis.total())
   }
@@ -157,6 +171,13 @@ fn steps_possible(liquid: Amounts, stage: Stage, steps_left: Int) -> (Int, Stop?
 pub fn Run.path(self) -> List<Amounts> {
   claim result.size == steps_in(@layers) + 1
   claim is_path(result, @parent, @layers)
+  claim every oxide: Oxide { result[result.size - 1].get(oxide) == @liquid.get(oxide) }
+
+  // Each step takes a tenth of a gram, and the last gram is never taken.
+  claim every steps, liquid in result {
+    liquid.values.sum() == parent_mass - steps * step_mass
+      and liquid.values.sum() >= parent_mass / 100
+  }
 
   var path: List<Amounts> = [@parent]
   for at, layer in @layers {
@@ -186,6 +207,8 @@ spec fn is_path(path: [Amounts], parent: Amounts, layers: [Layer]) -> Bool {
 
 // How much of an oxide is in the first `steps` of crystals.
 spec fn mass_in_first(steps: Int, layers: [Layer], oxide: Oxide) -> Int {
+  claim if steps == steps_in(layers) { result == mass_in(layers, oxide) }
+
   last = layers.last() else return 0
   earlier = layers[..layers.size - 1]
   if steps <= steps_in(earlier) { return mass_in_first(steps, earlier, oxide) }

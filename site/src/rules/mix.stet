@@ -50,6 +50,7 @@ pub fn Mix.share_of(self, mineral: Mineral) -> Share {
 
 // How much of the crystals is this oxide, out of `whole_share * whole_recipe`.
 pub fn Mix.content(self, oxide: Oxide) -> Int {
+  claim result == content_of(@parts, oxide)
   claim 0 <= result <= whole_share * whole_recipe
 
   proof content_is_bounded(@parts, oxide)

@@ -41,7 +41,8 @@ pub fn outcome(rocks: [Rock], model: Model) -> Outcome? {
   }
 
   claim if result is some(found) {
-    found.path == found.run.path().map(liquid => Composition(liquid))
+    found.path.size == found.run.path().size
+      and every steps, liquid in found.run.path() { found.path[steps].has_proportions_of(liquid) }
   }
 
   claim if result is some(found) {
