@@ -1,6 +1,6 @@
 // The shares of the minerals that crystallize together in one stage.
 import json { Json }
-import ./apportion { apportion }
+import ./apportion { apportion, is_fair }
 import ./minerals { Mineral, whole_recipe }
 import ./oxides { Oxide }
 
@@ -45,6 +45,9 @@ pub fn Mix.position_of(self, mineral: Mineral) -> Int? {
 }
 
 pub fn Mix.share_of(self, mineral: Mineral) -> Share {
+  claim every part in @parts { part.mineral != mineral or result == part.share }
+  claim result == 0 or @parts.any(part => part.mineral == mineral)
+
   @parts.first_where(part => part.mineral == mineral)?.share else 0
 }
 
@@ -113,6 +116,12 @@ fn Part.kept_share(self, moved: Mineral) -> Int {
 
 // The most that a mineral can have, which is all that the other held shares leave.
 pub fn Mix.room_for(self, mineral: Mineral) -> Int {
+  claim result == @parts.sum(part => if part.is_held and part.mineral != mineral {
+    0
+  } else {
+    Int(part.share)
+  })
+
   whole_share - @parts.sum(part => part.kept_share(mineral))
 }
 
@@ -134,6 +143,17 @@ pub fn Mix.trade(edit self, mineral: Mineral, wanted: Share) {
     }
   }
 
+  claim if not old @can_trade(mineral) { identical(self, old self) }
+
+  // The partners keep their proportions, to within a tenth of a percent.
+  spec had = old @parts.sum(part => free_share(part, mineral))
+  spec left = old @room_for(mineral) - min(wanted, old @room_for(mineral))
+  claim every at, before in old @parts {
+    if old @can_trade(mineral) and had > 0 and not before.is_held and before.mineral != mineral {
+      is_fair(@parts[at].share, left, before.share, had)
+    }
+  }
+
   moved = @position_of(mineral) else return
   if not @can_trade(mineral) { return }
   room = @room_for(mineral)
@@ -143,8 +163,17 @@ pub fn Mix.trade(edit self, mineral: Mineral, wanted: Share) {
   @parts = parts
 }
 
+spec fn free_share(part: Part, moved: Mineral) -> Int {
+  if part.is_held or part.mineral == moved { 0 } else { part.share }
+}
+
 // Divides `rest` among the partners in a trade, and leaves the mineral that's moved with nothing.
 fn share_out(parts: [Part], moved: Mineral, rest: Int) -> List<Part> {
+  spec had = parts.sum(part => free_share(part, moved))
+  claim every at, part in parts {
+    if had > 0 and part.trades_with(moved) { is_fair(result[at].share, rest, part.share, had) }
+  }
+
   portions = apportion(rest, trading_weights(parts, moved))
   var shared = List<Part>()
   for at, part in parts {
@@ -164,6 +193,11 @@ fn share_out(parts: [Part], moved: Mineral, rest: Int) -> List<Part> {
 
 // If the partners in a trade all have nothing, they take equal portions.
 fn trading_weights(parts: [Part], moved: Mineral) -> List<Int> {
+  spec had = parts.sum(part => free_share(part, moved))
+  claim if had > 0 {
+    result == parts.map(part => free_share(part, moved)) and result.sum() == had
+  }
+
   have_some = parts.any(part => part.trades_with(moved) and part.share > 0)
   parts.map(part => if not part.trades_with(moved) {
     0
@@ -176,6 +210,12 @@ fn trading_weights(parts: [Part], moved: Mineral) -> List<Int> {
 
 // A mineral joins with no share, so that adding it doesn't move the liquid.
 pub fn Mix.add(edit self, mineral: Mineral) {
+  claim if old @parts.any(part => part.mineral == mineral) {
+    @parts == old @parts
+  } else {
+    @parts == old @parts + [Part { mineral, share: 0, is_held: false }]
+  }
+
   if @position_of(mineral) is none { @parts.push(Part { mineral, share: 0 }) }
 }
 
@@ -183,6 +223,16 @@ pub fn Mix.add(edit self, mineral: Mineral) {
 // mineral can't be removed.
 pub fn Mix.remove(edit self, mineral: Mineral) {
   claim if old @parts.size > 1 { @parts.all(part => part.mineral != mineral) }
+  claim every before in old @parts {
+    before.mineral == mineral or @parts.any(part => part.mineral == before.mineral)
+  }
+
+  // A held share stays, as long as another mineral is free to take over.
+  claim every before in old @parts {
+    if before.is_held and before.mineral != mineral and old @can_trade(mineral) {
+      @parts.has(before)
+    }
+  }
 
   at = @position_of(mineral) else return
   if @parts.size == 1 { return }
@@ -195,6 +245,11 @@ pub fn Mix.remove(edit self, mineral: Mineral) {
 }
 
 pub fn Mix.hold(edit self, mineral: Mineral, is_held: Bool) {
+  claim @parts.size == old @parts.size
+  claim every at, before in old @parts {
+    @parts[at] == if before.mineral == mineral { Part { ..before, is_held } } else { before }
+  }
+
   at = @position_of(mineral) else return
   @parts[at].is_held = is_held
 }
