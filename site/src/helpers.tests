@@ -8,7 +8,7 @@ import ./rules/oxides { oxide_count }
 import ./rules/rock { Name, Percent, Rock }
 import ./rules/series { Series }
 
-fn lava(name: Name, percents: [Percent; oxide_count]) -> Rock {
+pub fn lava(name: Name, percents: [Percent; oxide_count]) -> Rock {
   Rock.analyzed(name, oxide => percents[Int(oxide)])
 }
 

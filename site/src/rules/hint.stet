@@ -2,8 +2,8 @@
 import ./fit { Score }
 import ./melt { Stage }
 import ./minerals { Mineral }
-import ./mix { Mix }
-import ./model { Model, Slider }
+import ./mix { Mix, Part }
+import ./model { Model, Slider, traded }
 import ./rock { Rock }
 import ./series
 
@@ -18,52 +18,176 @@ const slides = [100, -100, 30, -30, 5, -5]
 const first_shares = [100, 15]
 const new_stage_steps = 50
 
+// This is what the page means by a nudge. A slider moves by 0.5, 3 or 10 unless it's held, a
+// mineral joins a stage with 1.5% or 10%, or there's a new last stage of one mineral.
+spec fn is_nudge(nudge: Nudge, model: Model) -> Bool {
+  match nudge {
+    :slide(:amount(at), change) => 0 <= at < model.stages.size and is_small(change)
+    :slide(:share(at, mineral), change) =>
+      model.stages.get(at) is some(stage) and may_move(stage.mix, mineral, change)
+    :new_stage(_) => model.stages.size < 6
+  }
+}
+
+spec fn is_small(change: Int) -> Bool { change is -100 | -30 | -5 | 5 | 30 | 100 }
+
+spec fn may_move(mix: Mix, mineral: Mineral, change: Int) -> Bool {
+  if mix.parts.all(part => part.mineral != mineral) { return change is 15 | 100 }
+  mix.parts.any(part => part.mineral == mineral and not part.is_held) and is_small(change)
+}
+
 // Returns none if no nudge gains as much as a tenth of a point.
 pub fn best_hint(rocks: [Rock], model: Model) -> Hint? {
   claim if result is some(hint) { score_of(rocks, model) is some(now) and hint.score > now }
   claim if result is some(hint) { score_of(rocks, hint.model) == hint.score }
-
-  now = try score_of(rocks, model)
-  best =
-    try nudges(model).filter_map(nudge => try_out(rocks, model, nudge)).max_by(hint => hint.score)
-  if best.score > now { best } else { none }
-}
-
-fn score_of(rocks: [Rock], model: Model) -> Score? { series.outcome(rocks, model)?.fit?.score() }
-
-fn try_out(rocks: [Rock], model: Model, nudge: Nudge) -> Hint? {
-  var nudged = model
-  match nudge {
-    :slide(:amount(stage), change) =>
-      nudged.slide(:amount(stage), model.stages[stage].steps + change)
-    :slide(:share(stage, mineral), change) => {
-      nudged.stages[stage].mix.add(mineral)
-      nudged.slide(:share(stage, mineral), model.stages[stage].mix.share_of(mineral) + change)
-    }
-    :new_stage(mineral) =>
-      nudged.stages.push(Stage { mix: Mix.only(mineral), steps: new_stage_steps })
+  claim if result is some(hint) {
+    is_nudge(hint.nudge, model) and hint.model == nudged(model, hint.nudge)
   }
 
-  Hint { nudge, score: try score_of(rocks, nudged), model: nudged }
+  // No nudge scores more than the hint does. If there's no hint, then no single nudge helps.
+  claim every nudge: Nudge {
+    if is_nudge(nudge, model)
+        and score_of(rocks, model) is some(now)
+        and score_of(rocks, nudged(model, nudge)) is some(then) {
+      then <= (result?.score else now)
+    }
+  }
+
+  now = try score_of(rocks, model)
+  candidates = nudges(model)
+  var best: Hint? = none
+  for at, nudge in candidates {
+    invariant every tried in candidates[..at] {
+      (score_of(rocks, nudged(model, tried)) else 0) <= (best?.score else now)
+    }
+
+    if try_out(rocks, model, nudge) is some(hint) and hint.score > (best?.score else now) {
+      best = hint
+    }
+  }
+
+  best
+}
+
+fn score_of(rocks: [Rock], model: Model) -> Score? {
+  claim result == series.outcome(rocks, model)?.fit?.score()
+
+  series.outcome(rocks, model)?.fit?.score()
+}
+
+fn try_out(rocks: [Rock], model: Model, nudge: Nudge) -> Hint? {
+  claim result?.score == score_of(rocks, nudged(model, nudge))
+  claim if result is some(hint) { hint.nudge == nudge and hint.model == nudged(model, nudge) }
+
+  changed = nudged(model, nudge)
+  Hint { nudge, score: try score_of(rocks, changed), model: changed }
+}
+
+fn nudged(model: Model, nudge: Nudge) -> Model {
+  claim result.parent == model.parent
+  claim match nudge {
+    :slide(:amount(at), change) => {
+      before = model.stages[at]
+      after = Stage { ..before, steps: (before.steps + change).clamp(0, 990) }
+      result.stages == model.stages.with_item_at(at, after)
+    }
+    :slide(:share(at, mineral), change) => {
+      before = model.stages[at]
+      wanted = (before.mix.share_of(mineral) + change).clamp(0, 1000)
+      after = Stage { ..before, mix: traded(joined(before.mix, mineral), mineral, wanted) }
+      result.stages == model.stages.with_item_at(at, after)
+    }
+    :new_stage(mineral) =>
+      result.stages == model.stages + [Stage { mix: Mix.only(mineral), steps: 50 }]
+  }
+
+  var changed = model
+  match nudge {
+    :slide(:amount(stage), change) =>
+      changed.slide(:amount(stage), model.stages[stage].steps + change)
+    :slide(:share(stage, mineral), change) => {
+      changed.stages[stage].mix = joined(model.stages[stage].mix, mineral)
+      changed.slide(:share(stage, mineral), model.stages[stage].mix.share_of(mineral) + change)
+    }
+    :new_stage(mineral) =>
+      changed.stages.push(Stage { mix: Mix.only(mineral), steps: new_stage_steps })
+  }
+
+  changed
+}
+
+fn joined(take mix: Mix, mineral: Mineral) -> Mix {
+  claim result.parts == old mix.parts
+    or result.parts == old mix.parts + [Part { mineral, share: 0 }]
+  claim result.parts.any(part => part.mineral == mineral)
+
+  mix.add(mineral)
+  mix
 }
 
 // A share that's held is left alone.
 fn nudges(model: Model) -> List<Nudge> {
+  claim every nudge: Nudge { result.has(nudge) == is_nudge(nudge, model) }
+
   var found = List<Nudge>()
   for at, stage in model.stages {
-    for change in slides { found.push(:slide(:amount(at), change)) }
-    for part in stage.mix.parts.filter(part => not part.is_held) {
-      for change in slides { found.push(:slide(:share(at, part.mineral), change)) }
+    invariant every nudge: Nudge {
+      found.has(nudge)
+        == (nudge is :slide(:amount(done) | :share(done, _), _)
+          and done < at
+          and is_nudge(nudge, model))
     }
 
-    for mineral in Mineral.all.filter(mineral => stage.mix.position_of(mineral) is none) {
-      for change in first_shares { found.push(:slide(:share(at, mineral), change)) }
-    }
+    found.append(slides_in(stage.mix, at))
   }
 
   if model.has_room() {
-    for mineral in Mineral.all { found.push(:new_stage(mineral)) }
+    found.append(Mineral.all.map(mineral => :new_stage(mineral)))
   }
 
   found
+}
+
+fn slides_in(mix: Mix, at: Int) -> List<Nudge> {
+  claim every nudge: Nudge {
+    result.has(nudge) == match nudge {
+      :slide(:amount(stage), change) => stage == at and is_small(change)
+      :slide(:share(stage, mineral), change) => stage == at and may_move(mix, mineral, change)
+      :new_stage(_) => false
+    }
+  }
+
+  // Of hints that score the same, the first wins, so the minerals that are there already go first.
+  minerals = Mineral.all.sorted_by(mineral => mix.position_of(mineral) else mix.parts.size)
+  var found = moves(:amount(at), slides)
+  for done, mineral in minerals {
+    invariant every nudge: Nudge {
+      found.has(nudge) == match nudge {
+        :slide(:amount(stage), change) => stage == at and is_small(change)
+        :slide(:share(stage, moved), change) =>
+          stage == at and minerals[..done].has(moved) and may_move(mix, moved, change)
+        :new_stage(_) => false
+      }
+    }
+
+    found.append(moves(:share(at, mineral), changes_for(mix, mineral)))
+  }
+
+  found
+}
+
+fn changes_for(mix: Mix, mineral: Mineral) -> List<Int> {
+  claim every change: Int { result.has(change) == may_move(mix, mineral, change) }
+
+  at = mix.position_of(mineral) else return first_shares.list()
+  if mix.parts[at].is_held { [] } else { slides.list() }
+}
+
+fn moves(slider: Slider, changes: [Int]) -> List<Nudge> {
+  claim every nudge: Nudge {
+    result.has(nudge)
+      == (nudge is :slide(moved, change) and moved == slider and changes.has(change))
+  }
+
+  changes.map(change => :slide(slider, change))
 }

@@ -1,5 +1,9 @@
 import test_tabs { css, wait }
-import ../helpers { open_with, test_hill }
+import ../helpers { lava, open_with, test_hill }
+import ../rules/melt { Stage }
+import ../rules/minerals { Mineral }
+import ../rules/mix { Mix }
+import ../rules/series { Series }
 
 test "a hint says what it would score, does just that, and goes when the model changes"
     with test_tabs {
@@ -20,4 +24,48 @@ test "a perfect fit has no hint" with test_tabs {
   tab.click("Hint")
   wait(1s)
   expect tab.has_text(css(".hint"), "No single nudge helps.")
+}
+
+// Each of these models is one nudge from a perfect fit.
+fn expect_advice(take hill: Series, advice: Str) {
+  hill.rocks.truncate(2)
+  tab = open_with(hill)
+  tab.click("Hint")
+  wait(1s)
+  expect tab.texts(css(".hint")) == ["{advice} That scores 100.0. Try it"]
+  tab.click("Try it")
+  expect tab.texts(css(".dial b")) == ["100.0"]
+}
+
+test "a hint says which stage to shorten" with test_tabs {
+  var hill = test_hill()
+  hill.model.stages = [
+    Stage { mix: Mix.only(:olivine), steps: 50 },
+    Stage { mix: Mix.only(:augite), steps: 30 },
+    Stage { mix: Mix.only(:olivine), steps: 200 },
+  ]
+  expect_advice(hill, "Shorten stage 2 to 0.0 g.")
+}
+
+test "a hint says which share to raise or lower" with test_tabs {
+  (first, second, advice) = each(
+    ((Mineral.olivine, 970), (Mineral.quartz, 30), "Raise olivine in stage 1 to 100.0%."),
+    ((Mineral.quartz, 30), (Mineral.olivine, 970), "Lower quartz in stage 1 to 0.0%."),
+  )
+  var hill = test_hill()
+  mix = Mix.with_shares([first, second]) else panic("those total 100%")
+  hill.model.stages = [Stage { mix, steps: 250 }]
+  expect_advice(hill, advice)
+}
+
+test "a hint says which stage to add" with test_tabs {
+  var hill = test_hill()
+
+  // Taking 5 g of quartz out of this A leaves exactly this B.
+  hill.rocks = [
+    lava("A", [52.50, 1.90, 15.20, 9.50, 7.60, 9.50, 1.90, 0.95, 0.95]),
+    lava("B", [50.00, 2.00, 16.00, 10.00, 8.00, 10.00, 2.00, 1.00, 1.00]),
+  ]
+  hill.model.stages[0].steps = 0
+  expect_advice(hill, "Add a stage with 5.0 g of quartz.")
 }
