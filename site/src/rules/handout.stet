@@ -24,6 +24,16 @@ fn Handout.has_rocks_of(self, series: Series) -> Bool {
 // Adds the explanations to the series that they're about, and returns its position. That series
 // keeps its own analyses. If there's none, the handout becomes a new series.
 pub fn Handout.file_in(self, edit shelf: List<Series>, open: Int) -> Int {
+  claim 0 <= result < shelf.size and shelf.size == max(old shelf.size, result + 1)
+  claim every at, before in old shelf {
+    if at == result { keeps_all_of(before, shelf[at]) } else { shelf[at] == before }
+  }
+
+  // Every explanation in the file arrives.
+  claim every explanation in @explanations {
+    shelf[result].explanations.has(respelled(explanation, shelf[result].rocks))
+  }
+
   named = shelf.find_where(series => is_same_name(series.name, @name))
   home = if is_same_name(shelf[open].name, @name) or @has_rocks_of(shelf[open]) {
     open
@@ -38,8 +48,22 @@ pub fn Handout.file_in(self, edit shelf: List<Series>, open: Int) -> Int {
   home
 }
 
+// A file never changes the analyses, the model or the explanations that a student already has.
+spec fn keeps_all_of(before: Series, after: Series) -> Bool {
+  after.name == before.name
+    and after.model == before.model
+    and (before.rocks.is_empty() or after.rocks == before.rocks)
+    and after.explanations.size >= before.explanations.size
+    and every at, saved in before.explanations { after.explanations[at] == saved }
+}
+
 // The other team may have written the parent's name in different letters, as "rr-1" for "RR-1".
 fn respelled(take explanation: Explanation, rocks: [Rock]) -> Explanation {
+  claim result.team == old explanation.team and result.idea == old explanation.idea
+  claim result.model.stages == old explanation.model.stages
+  claim result.model.parent == old explanation.model.parent
+    or is_same_name(result.model.parent, old explanation.model.parent)
+
   if rocks.first_where(rock => is_same_name(rock.name, explanation.model.parent)) is some(parent) {
     explanation.model.parent = parent.name
   }

@@ -27,3 +27,18 @@ test "an unknown series is added whole, with each sample once" {
   expect theirs.file_in(edit shelf, 1) == 3
   expect shelf[3].rocks.size == 9 and shelf[3].explanations.size == 3
 }
+
+test "a file goes to the open series if it has all its samples, before one that has its name" {
+  var shelf = practice.all()
+  shelf[1].rocks = shelf[0].rocks
+  expect from_another_team().file_in(edit shelf, 1) == 1
+  shelf[1].remove_rock("RR-9")
+  expect from_another_team().file_in(edit shelf, 1) == 0
+}
+
+test "a file with no rocks doesn't join the open series, and an empty series gets a file's rocks" {
+  var shelf = practice.all()
+  expect Handout(Series { name: "Dry Creek" }).file_in(edit shelf, 0) == 3
+  expect Handout { ..from_another_team(), name: "dry creek" }.file_in(edit shelf, 1) == 3
+  expect shelf[3].name == "Dry Creek" and shelf[3].rocks == from_another_team().rocks
+}

@@ -105,6 +105,17 @@ pub fn Series.add_blank_rock(edit self) {
 
 // A rock that's here already keeps its name and its place in the score, and gets the new analysis.
 pub fn Series.take_in(edit self, arrivals: [Rock]) {
+  claim identical(self, Series { ..old self, rocks: @rocks })
+  claim @rocks.size >= old @rocks.size
+  claim every at, before in old @rocks {
+    @rocks[at].name == before.name and @rocks[at].is_counted == before.is_counted
+  }
+
+  // Only a rock that the table names can lose its analysis.
+  claim every at, before in old @rocks {
+    @rocks[at] == before or arrivals.any(arrival => is_same_name(before.name, arrival.name))
+  }
+
   for arrival in arrivals {
     if edit @rocks.first_where(rock => is_same_name(rock.name, arrival.name)) is some(rock) {
       rock = Rock { ..arrival, name: rock.name, is_counted: rock.is_counted }
@@ -129,6 +140,19 @@ pub data NameTaken { name: Text }
 // keeps the rock that it had as its parent.
 pub fn Series.correct(edit self, corrections: [Correction]) {
   claim if fails { identical(self, old self) }
+  claim @rocks.size == old @rocks.size and @explanations.size == old @explanations.size
+  claim every at, before in old @rocks {
+    if succeeds and corrections.any(each => each.old_name == before.name) {
+      corrections.has(Correction { old_name: before.name, rock: @rocks[at] })
+    } else {
+      @rocks[at] == before
+    }
+  }
+
+  claim is_same_model(old @model, old @rocks, @model, @rocks)
+  claim every at, before in old @explanations {
+    is_same_model(before.model, old @rocks, @explanations[at].model, @rocks)
+  }
 
   rocks = @rocks.map(rock => correction_for(corrections, rock.name)?.rock else rock)
   for at, rock in rocks {
@@ -142,6 +166,12 @@ pub fn Series.correct(edit self, corrections: [Correction]) {
   for edit explanation in @explanations { follow_renaming(edit explanation.model, corrections) }
 }
 
+// It has the same stages, and its parent is in the same row, whatever that rock is now called.
+spec fn is_same_model(before: Model, old_rocks: [Rock], after: Model, rocks: [Rock]) -> Bool {
+  after.stages == before.stages
+    and every at, rock in old_rocks { rock.name != before.parent or rocks[at].name == after.parent }
+}
+
 fn correction_for(corrections: [Correction], name: Str) -> read Correction? {
   corrections.first_where(correction => correction.old_name == name)
 }
@@ -153,6 +183,7 @@ fn follow_renaming(edit model: Model, corrections: [Correction]) {
 // Nothing that's saved is ever replaced. Returns false if this very explanation is saved already.
 pub fn Series.keep(edit self, explanation: Explanation) -> ignorable Bool {
   claim result == not (old @explanations).has(explanation)
+  claim identical(self, Series { ..old self, explanations: @explanations })
   claim @explanations == if result { old @explanations + [explanation] } else { old @explanations }
 
   if @explanations.has(explanation) { return false }

@@ -58,3 +58,11 @@ test "any two whole analyses get a score" (
   expect found.score() == found.pairings[0].score()
   expect first != second or found.score() == 1000
 }
+
+test "an import replaces the analyses that it names, in any letters, and adds the rest" {
+  var place = practice.raven_ridge()
+  place.count_rock("RR-2", false)
+  place.take_in([Rock { name: "New", mgo: 3 }, Rock { name: "rr-2", sio2: 51 }])
+  expect place.rocks[1] == Rock { name: "RR-2", sio2: 51, is_counted: false }
+  expect place.rocks[9..] == [Rock { name: "New", mgo: 3 }]
+}
