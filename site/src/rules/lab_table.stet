@@ -40,9 +40,17 @@ pub fn read_rocks(text: Str) -> Reading {
   Reading {
     rocks,
     ignored: rows[0][1..].filter(cell => heading_of(cell) == :other and not cell.is_empty()),
-    has_converted_iron: not headings.has(:total_ferrous)
-      and headings.any(each => each is :ferric | :total_ferric),
+    has_converted_iron: rows[1..].any(row => needs_converting(headings, row)),
   }
+}
+
+fn needs_converting(headings: [Heading], row: [Text]) -> Bool {
+  not has_some(:total_ferrous, headings, row)
+    and (has_some(:total_ferric, headings, row) or has_some(:ferric, headings, row))
+}
+
+fn has_some(heading: Heading, headings: [Heading], row: [Text]) -> Bool {
+  headings.find(heading) is some(at) and number_in(row[at]) is some(number) and number > 0.0
 }
 
 // Returns the headings and then a row for each rock, all of one length.
@@ -110,12 +118,18 @@ fn read_rock(titles: [Text], headings: [Heading], row: [Text]) -> Rock {
   )
 }
 
-// A total is trusted over the separate forms, which a table may have as well.
+// A total is trusted over the separate forms, which a table may have as well. But a dash or "n.d."
+// for a total may only mean that this rock's iron is in another column.
 fn iron_in(found: Map<Heading, F64>) -> F64? {
-  if found.get(:total_ferrous) is some(total) { return total }
-  if found.get(:total_ferric) is some(total) { return total * ferric_to_ferrous }
-  ferric = found.get(:ferric) else return found.get(:oxide(:feo))
-  ferric * ferric_to_ferrous + (found.get(:oxide(:feo)) else 0.0)
+  if not found.any(
+    (heading, _) => heading is :total_ferrous | :total_ferric | :ferric | :oxide(:feo)
+  ) {
+    return none
+  }
+
+  if found.get(:total_ferrous) is some(total) and total > 0.0 { return total }
+  if found.get(:total_ferric) is some(total) and total > 0.0 { return total * ferric_to_ferrous }
+  (found.get(:ferric) else 0.0) * ferric_to_ferrous + (found.get(:oxide(:feo)) else 0.0)
 }
 
 // An oxide that was too scarce to detect counts as zero.

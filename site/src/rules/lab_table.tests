@@ -30,6 +30,15 @@ test "all iron becomes FeO, and none is counted twice" {
   expect read_rocks("Sample,SiO2,MgO,Fe2O3\nA,50,5,10").has_converted_iron
 }
 
+// A table that's compiled from several papers gives each rock's iron in just one of its columns.
+test "a dash for total iron doesn't hide the iron in the other columns" {
+  headings = "Sample,SiO2,MgO,FeOt,Fe2O3T,Fe2O3,FeO\n"
+  reading = read_rocks("{headings}A,50,5,-,10,-,-\nB,50,5,n.d.,-,2,8\nC,50,5,7,-,-,-\nD,50,5,-,,,")
+  expect reading.rocks.map(rock => rock.analysis().get(:feo)) == [900, 980, 700, 0]
+  expect reading.rocks[3].feo == 0 and reading.has_converted_iron
+  expect not read_rocks("{headings}C,50,5,7,10,-,-\nE,50,5,-,-,-,8").has_converted_iron
+}
+
 test "a table that can't be trusted is refused" {
   expect read_rocks("") fails Problem.no_headings
   expect read_rocks("A,49,1.2\n") fails Problem.no_headings
