@@ -16,6 +16,15 @@ test "a hint says what it would score, does just that, and goes when the model c
   expect tab.count(css(".hint")) == 0
 }
 
+test "a hint goes when the rocks change, since its score would be wrong" with test_tabs {
+  tab = open_with(test_hill())
+  tab.click("Hint")
+  wait(1s)
+  expect tab.count(css(".hint")) == 1
+  for control in ["Rocks", "Score C", "Crystallize"] { tab.click(control) }
+  expect tab.count(css(".hint")) == 0
+}
+
 test "a perfect fit has no hint" with test_tabs {
   var hill = test_hill()
   hill.rocks.truncate(2)

@@ -1,5 +1,6 @@
 import test_tabs { css }
 import ../helpers { open_with, piece_sizes, row_text, test_hill }
+import ../rules/rock { Rock }
 
 with test_tabs
 
@@ -28,6 +29,26 @@ test "each rock's residuals are the nearest liquid minus the rock" {
   expect row_text(tab, ".residuals", 2)
     == "C 20.0 g +0.20 0.00 0.00 0.00 0.00 0.00 0.00 −0.20 0.00 0.08 69.0"
   expect tab.texts(css(".under")) == ["−0.20"] and tab.count(css(".over")) == 0
+}
+
+test "a residual is colored once it's beyond its oxide's tolerance" {
+  var hill = test_hill()
+  hill.model.stages[0].steps = 200
+
+  // The tolerances of these three are 0.10, 0.05 and 0.04.
+  hill.rocks[2] = Rock {
+    ..hill.rocks[1],
+    name: "C",
+    sio2: 50.11,
+    na2o: 2.60,
+    k2o: 0.69,
+    p2o5: 0.10,
+  }
+
+  tab = open_with(hill)
+  tab.click("Rock by rock")
+  expect tab.texts(css(".over")) == ["+0.06", "+0.15"] and tab.texts(css(".far")) == ["+0.15"]
+  expect tab.count(css(".under")) == 0
 }
 
 test "without a parent, the tables say what they need" {

@@ -1,5 +1,7 @@
 import test_tabs { BrowserTab, css, open_tab }
-import ../helpers { open_with, test_hill }
+import ../helpers { lava, open_with, save_as, test_hill }
+import ../rules/melt { Stage }
+import ../rules/mix { Mix }
 
 with test_tabs
 
@@ -45,6 +47,9 @@ test "a held share stays, and a slider stops at what's left" {
   expect tab.value("Olivine in stage 2").to_float() == 64.0
   tab.click("Hold Calcic plagioclase in stage 2")
   expect tab.is_disabled("Olivine in stage 2") and tab.is_enabled("Augite in stage 2")
+  tab.click("Hold Augite in stage 2")
+  tab.type("Olivine in stage 2", "90")
+  expect second_stage(tab) == ["90.0", "10.0", "0.0"]
 }
 
 test "an exact share can be typed, and nonsense changes nothing" {
@@ -79,6 +84,25 @@ test "a stage that would run out of an oxide stops, and says why" {
   expect tab.texts(css(".unreached")).size == 2
   tab.click("Remove stage 1")
   expect tab.count(css(".stage .alert")) == 0 and tab.count(css(".unreached")) == 0
+}
+
+test "a stop at the last gram gives its reason on the stage, in the strip and in the standings" {
+  var hill = test_hill()
+  hill.rocks[0] = lava("A", [100, 0, 0, 0, 0, 0, 0, 0, 0])
+  quartz = Stage { mix: Mix.only(:quartz), steps: 600 }
+  hill.model.stages = [quartz, quartz, quartz]
+  tab = open_with(hill)
+  expect tab.texts(css(".stage-2 .alert"))
+    == ["Stopped after 39.0 g: only the last gram of liquid is left."]
+  expect tab.texts(css(".unreached")) == ["Not reached, since stage 2 stopped."]
+  tab.resize(390, 800)
+  expect tab.texts(css(".score-strip .warning"))
+    == ["Stopped: only the last gram of liquid is left"]
+  tab.resize(1280, 800)
+  save_as(tab, "Picks", "All quartz")
+  expect tab.texts(css(".summary small")) == [
+    "From A, 99.0 g of crystals in 2 stages. It stopped early: only the last gram of liquid is left.",
+  ]
 }
 
 test "a stage is split in half" {

@@ -1,5 +1,6 @@
 import test_tabs { BrowserTab, css, open_tab }
 import ../helpers { open_with, piece_sizes, row_text, save_as, test_hill }
+import ../rules/series { Explanation }
 
 with test_tabs
 
@@ -70,4 +71,21 @@ test "opening an explanation works on a copy, and a deletion can be undone" {
   expect tab.texts(css(".points")) == ["70.5", "26.6"]
   tab.click("Undo")
   expect tab.count(css(".summary")) == 3
+}
+
+test "equal scores share a place, and a deletion takes just the one explanation" {
+  var hill = test_hill()
+  var best = copy hill.model
+  best.stages[0].steps = 200
+  hill.explanations = [
+    Explanation { team: "Picks", idea: "A little", model: hill.model },
+    Explanation { team: "Picks", idea: "A lot", model: best },
+    Explanation { team: "Shovels", idea: "Plenty", model: best },
+  ]
+  tab = open_with(hill)
+  tab.click("Teams")
+  expect tab.texts(css(".place")) == ["1", "1", "3"]
+  tab.click("Delete A lot")
+  expect tab.texts(css(".summary b")) == ["Shovels", "Picks"]
+  expect tab.texts(css(".place")) == ["1", "2"] and tab.texts(css(".points")) == ["81.6", "5.0"]
 }

@@ -1,5 +1,6 @@
 import test_tabs { css }
 import ../helpers { open_with, test_hill }
+import ../rules/rock { Hundredths, Percent }
 
 with test_tabs
 
@@ -23,6 +24,27 @@ test "the score, the worst oxide and each miss follow the sliders" {
   expect tab.count(css(".dial[style*='81.6%']")) == 1
   expect tab.count(css(".worst-oxide i[style*='47%']")) == 1
   expect tab.count(css(".beyond")) == 1 and tab.texts(css(".worst-plot b")) == ["K₂O"]
+}
+
+// With B left out, C alone is scored. It's B with some K₂O swapped for SiO₂.
+test "the remark and the worst match follow the size of the miss" {
+  (k2o, score, remark, worst) = each(
+    (79, "98.2", "A superb match", "0.04 wt% off, which is within tolerance."),
+    (65, "89.9", "A good match", "0.10 wt% off, and too rich in it overall."),
+    (95, "69.0", "Getting close", "0.20 wt% off, and too poor in it overall."),
+    (115, "35.7", "On the trail", "0.40 wt% off, and too poor in it overall."),
+  )
+  var hill = test_hill()
+  hill.model.stages[0].steps = 200
+  hill.rocks[1].is_counted = false
+  hill.rocks[2].k2o = Percent(Hundredths.units(k2o))
+  hill.rocks[2].sio2 = Percent(Hundredths.units(5075 - k2o))
+  tab = open_with(hill)
+  expect tab.texts(css(".dial b")) == [score] and tab.texts(css(".score h2")) == [remark]
+  expect tab.texts(css(".worst"))
+    == ["Worst match: K₂O (potassium). The liquid is typically {worst}"]
+  tab.resize(390, 800)
+  expect tab.texts(css(".score-strip b")) == [score, "K₂O"]
 }
 
 test "a perfect fit blames no oxide" {
