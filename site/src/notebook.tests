@@ -1,0 +1,80 @@
+import json
+import test_tabs { BrowserTab, css, open_tab, role }
+
+with test_tabs
+
+fn saved_shelf(tab: BrowserTab) -> List<Series> {
+  text = tab.stored(:local, "notebook") else return practice.all()
+  (json.try_decode<Notebook>(text) else panic("the page saved this")).shelf
+}
+
+fn choose(tab: BrowserTab, item: Str) {
+  tab.click(css(".shelf"))
+  tab.click(item)
+}
+
+// A run of moves starts each move again from an old copy of the notebook. So one slider is moved
+// between all the other changes, which it mustn't take back.
+test "no change loses an earlier one, and Undo and Redo retrace them all" {
+  set_time_limit(120s)
+  tab = open_tab("/")
+  var shelf = practice.all()
+  var versions: List<List<Series>> = [shelf]
+  for turn in 0..6 {
+    match turn {
+      0 => {
+        tab.type("Crystals in stage 1", "5")
+        shelf[0].model.stages[0].steps = 50
+      }
+      1 => {
+        tab.click("Remove stage 3")
+        shelf[0].model.stages.truncate(2)
+      }
+      2 => {
+        tab.type("Crystals in stage 1", "6")
+        shelf[0].model.stages[0].steps = 60
+      }
+      3 => {
+        choose(tab, "Cinder Lake")
+        tab.type("Crystals in stage 1", "7")
+        shelf[1].model.stages[0].steps = 70
+      }
+      4 => {
+        choose(tab, "Delete this series…")
+        tab.click(role(:button, "Delete"))
+        _ = shelf.remove(1)
+      }
+      else => {
+        tab.type("Crystals in stage 1", "8")
+        shelf[0].model.stages[0].steps = 80
+      }
+    }
+
+    expect saved_shelf(tab) == shelf
+    versions.push(shelf)
+  }
+
+  for earlier in reverse versions[..6] {
+    tab.press("ctrl+z")
+    expect saved_shelf(tab) == earlier
+  }
+
+  expect tab.is_disabled("Undo")
+  for later in versions[1..] {
+    tab.press("ctrl+shift+z")
+    expect saved_shelf(tab) == later
+  }
+
+  expect tab.is_disabled("Redo")
+}
+
+test "Undo can't erase what another tab has done since" {
+  set_time_limit(120s)
+  (first, second) = (open_tab("/"), open_tab("/"))
+  first.click("Remove stage 3")
+  expect first.is_enabled("Undo")
+  second.type("Crystals in stage 1", "5")
+  first.press("ctrl+z")
+  expect saved_shelf(first)[0].model.stages.map(stage => Int(stage.steps)) == [50, 380]
+  expect first.is_disabled("Undo")
+}
