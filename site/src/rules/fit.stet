@@ -133,6 +133,8 @@ pub proof fn a_close_path_scores_well(found: Fit) {
   claim if no_miss_exceeds(1_000_000, found) { found.score() >= 800 }
 
   if no_miss_exceeds(0, found) { mean_is_at_most(0, found) }
+
+  // One tolerance, squared, is a million.
   if no_miss_exceeds(1_000_000, found) { mean_is_at_most(1_000_000, found) }
 }
 
@@ -146,6 +148,7 @@ proof fn mean_is_at_most(square: Int, found: Fit) {
   require no_miss_exceeds(square, found)
   claim 0 <= mean_squared_miss(found.pairings) <= square
 
+  // Each rock adds nine squares.
   sum_bounds(found.pairings, each => squared_misses(each.liquid, each.rock), 0, 9 * square)
 }
 

@@ -107,6 +107,8 @@ pub fn crystallize(analysis: Amounts, stages: [Stage]) -> Run {
   spec parent = run.parent
   for at, stage in stages {
     invariant run.layers.size == at and run.stop is none and run.parent == parent
+
+    // Every stage so far has run in full.
     invariant every done, layer in run.layers {
       layer.mix == stages[done].mix and layer.steps == stages[done].steps
     }

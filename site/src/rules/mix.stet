@@ -178,6 +178,8 @@ fn share_out(parts: [Part], moved: Mineral, rest: Int) -> List<Part> {
   var shared = List<Part>()
   for at, part in parts {
     invariant shared.size == at
+
+    // The portions and the held shares make up the total.
     invariant shared.sum(done => done.share)
       == portions[..at].sum() + parts[..at].sum(done => done.kept_share(moved))
     invariant every done in 0..at {
