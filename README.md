@@ -21,38 +21,62 @@ It's written in Stet, whose pages are experimental. It has been tried only in Ch
 - **Teams.** Save an explanation under your team's name, and swap files with other teams. All of
   them are scored on your rocks, ranked, and drawn on the same plots.
 
-Undo takes back any change until the page is reloaded, or is changed in another tab. A run of moves
-of one slider is one step.
+Undo takes back the last 200 changes, until the page is reloaded or is changed in another tab. A run
+of moves of one slider is one step.
 
 ## The rules, and what's proved
 
 The rules are in site/src/rules, which has no vars or views. Masses are whole numbers, so no step of
-crystallizing rounds anything. The proofs are about calls that return, and not about panics.
+crystallizing rounds anything.
 
 1. **For every oxide, the crystals and the liquid add up to the parent.** That's proved for every
-   step along the path (melt.stet), where the parent is its analysis scaled to 100 g. It's also
-   proved that a gram of any mix takes exactly a gram of oxides (mix.stet), and that each row of the
-   mass balance still adds up after rounding, with every figure within 0.01 g (ledger.stet).
+   step along the path (melt.stet), where the parent is its analysis scaled to 100 g. So is that
+   each step takes exactly 0.1 g. The mass balance has a row for each oxide, under its own name,
+   which still adds up after rounding, with every figure within 0.01 g (ledger.stet).
 2. **The shares in a stage total exactly one hundred.** That's proved of every mix that the code can
-   make. So is that a slider gets the share it asks for, as far as the held shares allow, and that
-   it moves none of those (mix.stet). A saved notebook or a team's file is checked as it's read, and
-   refused if it breaks this rule. That check, and that the other minerals give way in proportion,
-   are only tested.
+   make. So is that a slider gets the share it asks for, as far as the held shares allow, that it
+   moves none of those, and that the rest give way in proportion (mix.stet). It changes no other
+   stage (model.stet). That minerals which all have nothing take equal portions is only tested. A
+   saved notebook or a team's file is checked as it's read, and refused if it breaks this rule.
 3. **Crystallizing stops, with the reason given, before any oxide would go below zero.** It's proved
    that none ever does, that every stage runs in full unless there's a reason, and that the reason
    is true: one more step of 0.1 g would take more of the named oxide than is left, or would start
    on the last gram of liquid (melt.stet).
 
-It's also proved that each rock is paired with the nearest liquid on the path, that no oxide is
-matched worse than the one that's named, that a smaller misfit never scores less, and that the
-standings have every explanation once, with the highest score first. Those take the page's measure
-of a miss as given. The measure itself, the recalculation to 100% and the choice of which rocks are
-scored are only tested. A hint's score is checked on every call, by running its model.
+These are proved too:
 
-Everything else is only tested: the plots and the other drawings, the rock names, the importer,
-saving, Undo and the team files. The page tests read the figures back, and compare them with answers
-that were worked out separately. Nothing checks the minerals' compositions against nature. They're
-typical values, and it's proved only that each totals 100%.
+- **The path** comes from the chosen parent and all of its stages, and there is one whenever that
+  rock is finished. Rocks and liquids are recalculated to 100%, to the nearest 0.001%. Just the
+  ticked, finished rocks besides the parent are scored (series.stet, rock.stet, composition.stet).
+- **The score** follows the formula below, over all nine oxides of every scored rock, each against
+  the nearest liquid on the path. No one miss is overlooked, and if every miss is within tolerance
+  the score is at least 80. No oxide is matched worse than the one that's named (fit.stet).
+- **The standings** have every explanation once, with its own path and score, and the highest first.
+  A higher score gets a better place, and equal scores share one (standings.stet).
+- **A hint** is the nudge that scores most, it scores what it says, and that's more than the model
+  does now. If a model that has a score gets no hint, no nudge gains a tenth of a point (hint.stet).
+  That's about the nudges listed below, so a move of another size may still help.
+- **Work isn't lost.** Saving an explanation replaces none. A team's file brings all of its
+  explanations, and changes no analysis, model or explanation that you have. An import changes only
+  the rocks that it names, and a renamed rock stays the parent (series.stet, handout.stet).
+
+The proofs stop at these places:
+
+- They're about calls that return. That nothing panics is only tested, on strange rocks and by
+  random use of the page.
+- They end at the rules' functions. That the page passes those the open series, and shows their
+  answers in the right places and words, is only tested. The page tests read the figures back, and
+  compare them with answers that were worked out separately.
+- The figures in floating point, which are the residuals, Σr² and the typical misses, are only
+  tested, as are "too rich", "too poor" and "within tolerance".
+- They take as given which field of a rock is which oxide, and when two names count as the same.
+  Both are tested.
+- Nothing checks the tolerances or the minerals' compositions against nature. They're typical
+  values, and it's proved only that each mineral totals 100%.
+
+Everything else is only tested: the plots and the other drawings, the rock names, reading a lab's
+table, which series a team's file joins, saving in the browser, and Undo. The path and the score are
+also compared with slow models, on generated stages (melt.tests, series.tests).
 
 ## What the brief left open
 
@@ -64,6 +88,10 @@ typical values, and it's proved only that each totals 100%.
 - A miss is measured in tolerances, which differ by oxide and are listed under "Rock by rock". They
   are the page's own choice. The score is 100 / (1 + m² / 4), where m is the root mean square miss.
   The parent isn't scored, and the rocks may lie along the path in any order.
+- A nudge moves one slider that isn't held by 0.5, 3 or 10, adds a mineral to a stage at 1.5% or
+  10%, or adds a last stage with 5 g of one mineral.
+- In a lab's table, a dash or "n.d." counts as zero. A rock's total iron is used if it's more than
+  zero, and otherwise its FeO and Fe₂O₃ are added up.
 - Saving an explanation never replaces another. A team's file joins the open series if that has its
   name or all of its samples, then any series with its name, and otherwise becomes a new series. It
   never changes analyses that you already have.
