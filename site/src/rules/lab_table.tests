@@ -64,3 +64,12 @@ test "no text makes it panic" (cells: List<List<u8>>) {
     return
   }
 }
+
+test "a rock with two figures for one oxide is refused" {
+  expect read_rocks("Sample,SiO2,K2O,K2O (%)\nA,49,0.9,0.02") fails _
+  expect read_rocks("Sample,A,B\nSiO2,49,50\nMgO,9,8\nSample,C,D\nSiO2,60,61\nMgO,3,2") fails _
+}
+
+test "a row that runs past the headings is refused" {
+  expect read_rocks("Sample,SiO2,MgO\nA,50,8\nDike, 2,49,9") fails _
+}
