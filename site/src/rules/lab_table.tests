@@ -73,3 +73,34 @@ test "a rock with two figures for one oxide is refused" {
 test "a row that runs past the headings is refused" {
   expect read_rocks("Sample,SiO2,MgO\nA,50,8\nDike, 2,49,9") fails _
 }
+
+type Figure = silica | magnesia | potash
+type Figures = List<Figure> where it.size <= 3
+
+// Every cell has a figure of its own, so one that's dropped or misplaced can't go unseen.
+test "a table is read with every figure in its place, unless one has no place of its own" (
+  more: Figures,
+  is_in_columns: Bool,
+) {
+  oxides = [Oxide.sio2, :mgo] + more.map(figure => [Oxide.sio2, :mgo, :k2o][Int(figure)])
+  length = oxides.size + each(-1, 0, 1)
+  rows: List<List<Text>> = [
+    [Text("Sample")] + oxides.map(oxide => Text(oxide.formula)),
+    [Text("A")] + List.filled_by(length, at => "{at + 1}"),
+  ]
+
+  // In columns, a figure past the last heading is a line of its own, and moves no other.
+  if is_in_columns and length > oxides.size { return }
+  lines = if is_in_columns { transposed(rows) } else { rows }
+  has_places = length <= oxides.size and Set.of(oxides[..length]).size == length
+
+  reading = read_rocks(lines.map(line => line.join(",")).join("\n")) catch _ {
+    expect not has_places
+    return
+  }
+
+  expect has_places and reading.rocks.size == 1
+  for at, oxide in oxides[..length] {
+    expect reading.rocks[0].analysis().get(oxide) == 100 * (at + 1)
+  }
+}
