@@ -91,7 +91,8 @@ also compared with slow models, on generated stages (melt.tests, series.tests).
 - A nudge moves one slider that isn't held by 0.5, 3 or 10, adds a mineral to a stage at 1.5% or
   10%, or adds a last stage with 5 g of one mineral.
 - In a lab's table, a dash or "n.d." counts as zero. A rock's total iron is used if it's more than
-  zero, and otherwise its FeO and Fe₂O₃ are added up.
+  zero, and otherwise its FeO and Fe₂O₃ are added up. A table is refused if it gives a rock two
+  different figures under one heading, or if a rock's row runs past the headings.
 - Saving an explanation never replaces another. A team's file joins the open series if that has its
   name or all of its samples, then any series with its name, and otherwise becomes a new series. It
   never changes analyses that you already have.

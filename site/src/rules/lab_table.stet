@@ -15,6 +15,8 @@ pub type Problem =
   | bad_name(Text)
   | repeated_name(Text)
   | bad_number(rock: Text, heading: Text, cell: Text)
+  | two_figures(rock: Text, heading: Text)
+  | long_row(first_cell: Text)
 
 // Iron may be given as a total in either form, or as the two forms apart.
 type Heading = sample | oxide(Oxide) | ferric | total_ferrous | total_ferric | other
@@ -50,7 +52,11 @@ fn needs_converting(headings: [Heading], row: [Text]) -> Bool {
 }
 
 fn has_some(heading: Heading, headings: [Heading], row: [Text]) -> Bool {
-  headings.find(heading) is some(at) and number_in(row[at]) is some(number) and number > 0.0
+  for at, cell in row {
+    if headings[at] == heading and number_in(cell) is some(number) and number > 0.0 { return true }
+  }
+
+  false
 }
 
 // Returns the headings and then a row for each rock, all of one length.
@@ -64,7 +70,15 @@ fn rows_of(text: Str) -> List<List<Text>> {
   top = rows.find_where(
     row => has_silica(row) and row.count(cell => heading_of(cell) is :oxide(_)) > 1
   )
-  if top is some(at) { return transposed(transposed(rows[at..])) }
+  if top is some(at) {
+    // A stray separator, as in an unquoted name, would put each figure under the next heading.
+    width = rows[at].size
+    if rows[at..].first_where(row => row.size > width and has_text(row[width..])) is some(long) {
+      fail Problem.long_row(long[0])
+    }
+
+    return transposed(transposed(rows[at..]))
+  }
 
   // With the rocks in columns, a row that has only its first cell is a title.
   columns = transposed(rows.filter(row => has_text(row[1..]))).filter(column => has_text(column))
@@ -109,7 +123,12 @@ fn read_rock(titles: [Text], headings: [Heading], row: [Text]) -> Rock {
   var found = Map<Heading, F64>()
   for at, heading in headings {
     if heading is :sample | :other or row[at].is_empty() { continue }
-    found[heading] = number_in(row[at]) else fail Problem.bad_number(name, titles[at], row[at])
+    number = number_in(row[at]) else fail Problem.bad_number(name, titles[at], row[at])
+    if found.get(heading) is some(earlier) and earlier != number {
+      fail Problem.two_figures(name, titles[at])
+    }
+
+    found[heading] = number
   }
 
   Rock.analyzed(

@@ -66,12 +66,25 @@ test "no text makes it panic" (cells: List<List<u8>>) {
 }
 
 test "a rock with two figures for one oxide is refused" {
-  expect read_rocks("Sample,SiO2,K2O,K2O (%)\nA,49,0.9,0.02") fails _
-  expect read_rocks("Sample,A,B\nSiO2,49,50\nMgO,9,8\nSample,C,D\nSiO2,60,61\nMgO,3,2") fails _
+  expect read_rocks("Sample,SiO2,K2O,K2O (%)\nA,49,0.9,0.02") fails Problem.two_figures(
+    "A",
+    "K2O (%)",
+  )
+  expect read_rocks(
+    "Sample,A,B\nSiO2,49,50\nMgO,9,8\nSample,C,D\nSiO2,60,61\nMgO,3,2"
+  ) fails Problem.two_figures("A", "SiO2")
+}
+
+test "a heading may be repeated, if each rock has just one figure for it" {
+  reading = read_rocks("Sample,SiO2,MgO,Fe2O3,SiO2,Fe2O3\nA,49,9,,49,\nB,,8,,50,10")
+  expect reading.rocks
+    == [Rock { name: "A", sio2: 49, mgo: 9 }, Rock { name: "B", sio2: 50, mgo: 8, feo: 9 }]
+  expect reading.has_converted_iron
 }
 
 test "a row that runs past the headings is refused" {
-  expect read_rocks("Sample,SiO2,MgO\nA,50,8\nDike, 2,49,9") fails _
+  expect read_rocks("Sample,SiO2,MgO\nA,50,8\nDike, 2,49,9") fails Problem.long_row("Dike")
+  expect first_rock("Sample,SiO2,MgO\nA,50,8,,").mgo == 8
 }
 
 type Figure = silica | magnesia | potash

@@ -96,5 +96,9 @@ fn explain(problem: Problem) -> Text {
     :repeated_name(name) => "There's more than one rock called “{name}”."
     :bad_number(rock, heading, cell) =>
       "{heading} in {rock} is “{cell}”, which isn't a number from 0 to 100."
+    :two_figures(rock, heading) =>
+      "{rock} has two figures for {heading}. Remove one, or import one block of rocks at a time."
+    :long_row(first_cell) =>
+      "The row that starts with “{first_cell}” has more cells than there are headings."
   }
 }

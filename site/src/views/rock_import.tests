@@ -30,6 +30,12 @@ test "a bad cell or a bad file is explained, and nothing is imported" {
   tab.type("Table of analyses", "Sample,SiO2,MgO\nD,6O,2")
   expect tab.is_visible("SiO2 in D is “6O”, which isn't a number from 0 to 100.")
   expect tab.is_disabled("Import")
+  tab.type("Table of analyses", "Sample,SiO2,MgO,MgO\nD,60,2,0.1")
+  expect tab.is_visible(
+    "D has two figures for MgO. Remove one, or import one block of rocks at a time."
+  )
+  tab.type("Table of analyses", "Sample,SiO2,MgO\nD,60,2,5")
+  expect tab.is_visible("The row that starts with “D” has more cells than there are headings.")
   tab.add_file("lab.xlsx", "application/zip", [80, 75, 255, 254])
   tab.drop_files(css(".drop-zone"), ["lab.xlsx"])
   expect tab.is_visible("That file isn't UTF-8 text. Open it, and paste its cells here.")
