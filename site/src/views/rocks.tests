@@ -1,4 +1,4 @@
-import test_tabs { BrowserTab, css }
+import test_tabs { BrowserTab, css, open_tab }
 import ../helpers { open_with, row_text, test_hill }
 
 with test_tabs
@@ -76,4 +76,16 @@ test "the checkbox and the button in a row work from the keyboard" {
   expect not tab.is_checked("Score C")
   for key in ["right", "enter"] { tab.press(key) }
   expect tab.texts(css(".rocks b")) == ["A", "B"]
+}
+
+test "finishing a cell keeps what another tab has entered in that row meanwhile" {
+  (first, second) = (open_rocks(), open_tab("/"))
+  first.click(css(".rocks td", text: "48.00"))
+  first.press("f2")
+  first.type(css(".rocks input:focus"), "47")
+  second.click("Rocks")
+  second.click(css(".rocks td", text: "12.28"))
+  enter(second, "13")
+  first.press("enter")
+  expect row_text(second, ".rocks", 1).contains(" 47.00 1.20 14.00 10.86 13.00 ")
 }
