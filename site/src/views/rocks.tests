@@ -89,3 +89,46 @@ test "finishing a cell keeps what another tab has entered in that row meanwhile"
   first.press("enter")
   expect row_text(second, ".rocks", 1).contains(" 47.00 1.20 14.00 10.86 13.00 ")
 }
+
+// A cell stays open for as long as its text can't be read, whatever else is done on the page.
+test "a cell that was left open changes only itself, whatever happened meanwhile" {
+  set_time_limit(120s)
+  tab = open_rocks()
+  tab.click(css(".rocks td", text: "12.28"))
+  enter(tab, "13")
+  tab.click(css(".rocks td", text: "48.00"))
+  enter(tab, "4x7")
+
+  match each("undo", "untick", "import", "remove another") {
+    "undo" => tab.click("Undo")
+    "untick" => tab.click("Score A")
+    "import" => import_table(tab, "Sample,SiO2,MgO\nA,48,2")
+    else => tab.click("Remove B")
+  }
+
+  before = tab.stored(:local, "notebook") else ""
+  tab.type(css(".rocks input:not([type=checkbox])"), "47")
+  tab.press("enter")
+  expect tab.stored(:local, "notebook") == before.replace(`"sio2":48.00`, `"sio2":47.00`)
+}
+
+test "a cell that was left open doesn't follow the student into another series" {
+  tab = open_rocks()
+  tab.click(css(".shelf"))
+  tab.click("Start your own series…")
+  tab.type("Where are the lavas from?", "Dry Creek")
+  tab.click("Start")
+  import_table(tab, "Sample,SiO2,MgO\nA,60,2")
+  tab.click(css(".rocks td", text: "60.00"))
+  enter(tab, "6x1")
+  expect tab.count(css(".rocks input:not([type=checkbox])")) == 1
+  tab.click(css(".shelf"))
+  tab.click("Test Hill")
+  expect tab.count(css(".rocks input:not([type=checkbox])")) == 0
+}
+
+fn import_table(tab: BrowserTab, table: Str) {
+  tab.click("Import a table")
+  tab.type("Table of analyses", table)
+  tab.click("Import")
+}
