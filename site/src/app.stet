@@ -51,7 +51,7 @@ view Page() {
     <main>
       <tabs.Panel id="screens">
         match screen.showing {
-          :rocks => <Rocks/>
+          :rocks => <Rocks key={notebook.current.name}/>
           :crystallize => <Workbench/>
           :teams => <Teams key={notebook.current.name}/>
         }

@@ -35,14 +35,14 @@ live has_slid = @sliding is some(slide) and slide.before != @store.value
 pub live can_undo = @has_slid or @history.can_undo()
 pub live can_redo = not @has_slid and @history.can_redo()
 
-fn change_notebook(make_change: pure fn(edit Notebook)) {
+fn change_notebook<E>(make_change: pure fn(edit Notebook) fails E) fails E {
   finish_sliding()
   before = copy @store.value
   @store.change(notebook => make_change(edit notebook))
   if @store.value != before { @history.record(before) }
 }
 
-pub fn change(make_change: pure fn(edit Series)) {
+pub fn change<E>(make_change: pure fn(edit Series) fails E) fails E {
   change_notebook(notebook => make_change(edit notebook.shelf[notebook.open]))
 }
 

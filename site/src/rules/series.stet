@@ -6,6 +6,7 @@ import ./composition { Composition }
 import ./fit { Fit, Sample }
 import ./melt { Run }
 import ./model { Model }
+import ./oxides { Oxide }
 import ./rock { Name, Rock }
 
 pub data Explanation { team: Name, idea: Name, model: Model }
@@ -133,7 +134,29 @@ pub fn Series.count_rock(edit self, name: Str, is_counted: Bool) {
   }
 }
 
-pub data Correction { old_name: Text, rock: Rock }
+// `before` is the rock as the student saw it, and it may have changed since.
+pub data Correction { before: Rock, after: Rock }
+
+fn Correction.applied_to(self, rock: Rock) -> Rock {
+  claim result.name == @after.name and result.is_counted == rock.is_counted
+
+  // Only the figures that were typed change.
+  claim every oxide: Oxide {
+    if @after.percent(oxide) == @before.percent(oxide) {
+      result.percent(oxide) == rock.percent(oxide)
+    } else {
+      result.percent(oxide) == @after.percent(oxide)
+    }
+  }
+
+  corrected = Rock.analyzed(@after.name, oxide => {
+    typed = @after.percent(oxide)
+    if typed == @before.percent(oxide) { rock.percent(oxide) } else { typed }
+  })
+
+  Rock { ..corrected, is_counted: rock.is_counted }
+}
+
 pub data NameTaken { name: Text }
 
 // Makes all the corrections at once, so two rocks can swap names, or else makes none. Every model
@@ -142,8 +165,10 @@ pub fn Series.correct(edit self, corrections: [Correction]) {
   claim if fails { identical(self, old self) }
   claim @rocks.size == old @rocks.size and @explanations.size == old @explanations.size
   claim every at, before in old @rocks {
-    if succeeds and corrections.any(each => each.old_name == before.name) {
-      corrections.has(Correction { old_name: before.name, rock: @rocks[at] })
+    if succeeds and corrections.any(each => each.before.name == before.name) {
+      any each in corrections {
+        each.before.name == before.name and @rocks[at] == each.applied_to(before)
+      }
     } else {
       @rocks[at] == before
     }
@@ -154,7 +179,7 @@ pub fn Series.correct(edit self, corrections: [Correction]) {
     is_same_model(before.model, old @rocks, @explanations[at].model, @rocks)
   }
 
-  rocks = @rocks.map(rock => correction_for(corrections, rock.name)?.rock else rock)
+  rocks = @rocks.map(rock => correction_for(corrections, rock.name)?.applied_to(rock) else rock)
   for at, rock in rocks {
     if rocks[..at].any(other => is_same_name(other.name, rock.name)) {
       fail NameTaken { name: rock.name }
@@ -173,11 +198,11 @@ spec fn is_same_model(before: Model, old_rocks: [Rock], after: Model, rocks: [Ro
 }
 
 fn correction_for(corrections: [Correction], name: Str) -> read Correction? {
-  corrections.first_where(correction => correction.old_name == name)
+  corrections.first_where(correction => correction.before.name == name)
 }
 
 fn follow_renaming(edit model: Model, corrections: [Correction]) {
-  if correction_for(corrections, model.parent) is some(found) { model.parent = found.rock.name }
+  if correction_for(corrections, model.parent) is some(found) { model.parent = found.after.name }
 }
 
 // Nothing that's saved is ever replaced. Returns false if this very explanation is saved already.

@@ -7,7 +7,7 @@ import ./practice
 import ./rock { Hundredths, Percent }
 
 fn renaming(place: Series, at: Int, name: Name) -> Correction {
-  Correction { old_name: place.rocks[at].name, rock: Rock { ..place.rocks[at], name } }
+  Correction { before: place.rocks[at], after: Rock { ..place.rocks[at], name } }
 }
 
 test "parents follow their rocks, even when two swap names" {

@@ -26,13 +26,10 @@ fn columns() -> List<Column> {
 fn is_typed_in(field: Str) -> Bool { field == "name" or Oxide.from_name(field) is not none }
 
 fn correct(edits: [grid.Edit<Rock>]) {
-  corrections = edits.map(each => Correction { old_name: each.before.name, rock: each.after })
-  var corrected = copy notebook.current
-  corrected.correct(corrections) catch taken {
-    return toasts.show("There's already a rock called “{taken.name}”.", kind: :error)
+  corrections = edits.map(each => Correction { before: each.before, after: each.after })
+  notebook.change(it => it.correct(corrections)) catch taken {
+    toasts.show("There's already a rock called “{taken.name}”.", kind: :error)
   }
-
-  notebook.change(it => it = copy corrected)
 }
 
 fn toggle_scoring(rock: Rock) {

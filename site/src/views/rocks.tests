@@ -90,7 +90,7 @@ test "finishing a cell keeps what another tab has entered in that row meanwhile"
   expect row_text(second, ".rocks", 1).contains(" 47.00 1.20 14.00 10.86 13.00 ")
 }
 
-// A cell stays open for as long as its text can't be read, whatever else is done on the page.
+// A cell stays open while its text can't be read, until there's a click elsewhere in its own grid.
 test "a cell that was left open changes only itself, whatever happened meanwhile" {
   set_time_limit(120s)
   tab = open_rocks()
@@ -101,9 +101,9 @@ test "a cell that was left open changes only itself, whatever happened meanwhile
 
   match each("undo", "untick", "import", "remove another") {
     "undo" => tab.click("Undo")
-    "untick" => tab.click("Score A")
+    "untick" => click_in_another_tab("Score A")
     "import" => import_table(tab, "Sample,SiO2,MgO\nA,48,2")
-    else => tab.click("Remove B")
+    else => click_in_another_tab("Remove B")
   }
 
   before = tab.stored(:local, "notebook") else ""
@@ -125,6 +125,12 @@ test "a cell that was left open doesn't follow the student into another series" 
   tab.click(css(".shelf"))
   tab.click("Test Hill")
   expect tab.count(css(".rocks input:not([type=checkbox])")) == 0
+}
+
+fn click_in_another_tab(control: Str) {
+  other = open_tab("/")
+  other.click("Rocks")
+  other.click(control)
 }
 
 fn import_table(tab: BrowserTab, table: Str) {
