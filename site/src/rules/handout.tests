@@ -42,3 +42,18 @@ test "a file with no rocks doesn't join the open series, and an empty series get
   expect Handout { ..from_another_team(), name: "dry creek" }.file_in(edit shelf, 1) == 3
   expect shelf[3].name == "Dry Creek" and shelf[3].rocks == from_another_team().rocks
 }
+
+// These are the names that the page gives to new rocks.
+fn numbered(name: Name, rocks: [Rock]) -> Series {
+  Series {
+    name,
+    rocks: List.filled_by(rocks.size, at => Rock { ..rocks[at], name: Name("Rock {at + 1}") }),
+  }
+}
+
+test "a file from another place doesn't join a series just because its rocks are numbered alike" {
+  var shelf: List<Series> = [numbered("Dry Creek", practice.all()[1].rocks)]
+  theirs = numbered("Black Butte", practice.all()[2].rocks)
+  expect Handout(theirs).file_in(edit shelf, 0) == 1
+  expect shelf[1].rocks == theirs.rocks
+}
