@@ -1,5 +1,6 @@
 // A file that carries a series and its explanations from one team's laptop to another's.
 import json { Json }
+import ./oxides { Oxide }
 import ./rock { Name, Rock }
 import ./series { Explanation, Series, is_same_name }
 
@@ -16,6 +17,21 @@ pub fn Handout.new(series: Series) -> Handout {
   }
 }
 
+// A name alone proves nothing, since any team may have a "Rock 1".
+fn is_same_sample(ours: Rock, theirs: Rock) -> Bool {
+  claim if result {
+    ours.is_whole() and every oxide: Oxide {
+      -oxide.tolerance
+        <= ours.analysis().get(oxide) - theirs.analysis().get(oxide)
+        <= oxide.tolerance
+    }
+  }
+
+  if not is_same_name(ours.name, theirs.name) or ours.flaw() is not none { return false }
+  (first, second) = (ours.analysis(), theirs.analysis())
+  Oxide.all.all(oxide => (first.get(oxide) - second.get(oxide)).abs() <= oxide.tolerance)
+}
+
 // Teams that typed in the same samples may have called the place different things.
 fn Handout.has_rocks_of(self, series: Series) -> Bool {
   not @rocks.is_empty() and @rocks.all(rock => series.has_rock(rock.name))
@@ -27,6 +43,13 @@ pub fn Handout.file_in(self, edit shelf: List<Series>, open: Int) -> Int {
   claim 0 <= result < shelf.size and shelf.size == max(old shelf.size, result + 1)
   claim every at, before in old shelf {
     if at == result { keeps_all_of(before, shelf[at]) } else { shelf[at] == before }
+  }
+
+  // Explanations are never ranked on another place's rocks. A series that the file joins has its
+  // name, or most of its analyses.
+  claim if result < old shelf.size and not is_same_name((old shelf)[result].name, @name) {
+    2 * @rocks.count(theirs => (old shelf)[result].rocks.any(ours => is_same_sample(ours, theirs)))
+      > @rocks.size
   }
 
   // Every explanation in the file arrives.
