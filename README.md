@@ -94,8 +94,9 @@ also compared with slow models, on generated stages (melt.tests, series.tests).
   zero, and otherwise its FeO and Fe₂O₃ are added up. A table is refused if it gives a rock two
   different figures under one heading, or if a rock's row runs past the headings.
 - Saving an explanation never replaces another. A team's file joins the open series if that has its
-  name or all of its samples, then any series with its name, and otherwise becomes a new series. It
-  never changes analyses that you already have.
+  name or its samples, then any series with its name, and otherwise becomes a new series. To have
+  its samples, a series needs all their names, and more than half of the analyses within tolerance.
+  A file never changes analyses that you already have.
 
 ## The code
 

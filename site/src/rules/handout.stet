@@ -32,9 +32,11 @@ fn is_same_sample(ours: Rock, theirs: Rock) -> Bool {
   Oxide.all.all(oxide => (first.get(oxide) - second.get(oxide)).abs() <= oxide.tolerance)
 }
 
-// Teams that typed in the same samples may have called the place different things.
+// Teams that typed in the same samples may have called the place different things, and may have
+// mistyped a few.
 fn Handout.has_rocks_of(self, series: Series) -> Bool {
-  not @rocks.is_empty() and @rocks.all(rock => series.has_rock(rock.name))
+  shared = @rocks.count(theirs => series.rocks.any(ours => is_same_sample(ours, theirs)))
+  @rocks.all(rock => series.has_rock(rock.name)) and 2 * shared > @rocks.size
 }
 
 // Adds the explanations to the series that they're about, and returns its position. That series

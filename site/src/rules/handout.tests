@@ -1,4 +1,5 @@
 import ./practice
+import ./rock { Hundredths, Percent }
 
 fn from_another_team() -> Handout {
   var theirs = Handout(practice.raven_ridge())
@@ -56,4 +57,14 @@ test "a file from another place doesn't join a series just because its rocks are
   theirs = numbered("Black Butte", practice.all()[2].rocks)
   expect Handout(theirs).file_in(edit shelf, 0) == 1
   expect shelf[1].rocks == theirs.rocks
+}
+
+test "samples are recognized if most of them agree within tolerance" {
+  (mgo, mistyped, home) = each((20, 9, 0), (21, 4, 0), (21, 5, 3))
+  var shelf = practice.all(), theirs = Handout { ..Handout(shelf[0]), name: "The ridge" }
+  for edit rock in theirs.rocks[..mistyped] {
+    rock.mgo = Percent(Hundredths.units(rock.analysis().get(:mgo) + mgo))
+  }
+
+  expect theirs.file_in(edit shelf, 0) == home
 }
