@@ -58,3 +58,16 @@ test "deleting a series asks first, and can be undone" {
   tab.click("Undo")
   expect tab.is_visible("Series: Raven Ridge")
 }
+
+// A team's file goes to the series with its name, in any letters, so that has to be just one.
+test "a series can't take another's name in different letters, but can respell its own" {
+  tab = open_tab("/")
+  choose(tab, each("Start your own series…", "Rename this series…"))
+  tab.type("Where are the lavas from?", "cinder lake")
+  expect tab.is_visible("You already have a series with that name.")
+  tab.press("escape")
+  choose(tab, "Rename this series…")
+  tab.type("Where are the lavas from?", "RAVEN RIDGE")
+  tab.click("Rename")
+  expect tab.is_visible("Series: RAVEN RIDGE")
+}
