@@ -4,6 +4,7 @@ import widgets/dialog
 import widgets/menus
 import ../notebook
 import ../rules/rock { Name }
+import ../rules/series { is_same_name }
 import ../screen
 import ./name_field { NameField, name_in }
 
@@ -56,7 +57,8 @@ view NameDialog(question: Question) {
   var typed = if question == :new_name { Text(notebook.current.name) } else { "" }
   live title = if question == :new_name { "Rename this series" } else { "Start your own series" }
   live is_taken = notebook.series_names.any(
-    name => name == name_in(@typed) and (question == :new_series or name != notebook.current.name)
+    name => is_same_name(name, @typed)
+      and (question == :new_series or name != notebook.current.name)
   )
 
   fn finish(name: Name) {
