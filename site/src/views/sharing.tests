@@ -36,3 +36,16 @@ test "a file whose shares don't total one hundred is refused" {
   expect other.is_visible("“hill.json” isn't a team's file from this page, or it's damaged.")
   expect other.is_disabled("Undo")
 }
+
+test "a file that has nothing new isn't a step to undo, even if it's for another series" {
+  tab = open_tab("/")
+  for control in ["Remove stage 3", "Undo", "Teams", "Download for other teams"] {
+    tab.click(control)
+  }
+
+  tab.click(css(".shelf"))
+  tab.click("Cinder Lake")
+  open_file(tab, "ridge.json", tab.downloads()[0].body)
+  expect tab.is_visible("Raven Ridge: added 0 new explanations.")
+  expect tab.is_enabled("Redo") and tab.is_disabled("Undo")
+}
