@@ -78,3 +78,41 @@ test "Undo can't erase what another tab has done since" {
   expect saved_shelf(first)[0].model.stages.map(stage => Int(stage.steps)) == [50, 380]
   expect first.is_disabled("Undo")
 }
+
+type Step = open_ridge | open_lake | open_file | add_stage | undo | redo
+type Steps = List<Step> where it.size <= 6
+
+// The model has only the versions of the saved work, and knows nothing of which series is open.
+test "there's a step to undo for each change to the work, and for nothing else" (steps: Steps) {
+  set_time_limit(180s)
+  tab = open_tab("/")
+  tab.add_file("ridge.json", "application/json", json.encode(Handout(practice.raven_ridge())))
+  var versions: List<List<Series>> = [practice.all()], at = 0
+  for step in steps {
+    match step {
+      :open_ridge => choose(tab, "Raven Ridge")
+      :open_lake => choose(tab, "Cinder Lake")
+      :open_file => {
+        tab.click("Teams")
+        tab.type(css("input[type=file]"), "ridge.json")
+        tab.click("Crystallize")
+      }
+      :add_stage => if tab.is_enabled("Add a stage") { tab.click("Add a stage") }
+      :undo => tab.press("ctrl+z")
+      :redo => tab.press("ctrl+shift+z")
+    }
+
+    if step == :undo {
+      at = max(at - 1, 0)
+    } else if step == :redo {
+      at = min(at + 1, versions.size - 1)
+    } else if saved_shelf(tab) != versions[at] {
+      at += 1
+      versions.truncate(at)
+      versions.push(saved_shelf(tab))
+    }
+
+    expect saved_shelf(tab) == versions[at]
+    expect tab.is_enabled("Undo") == (at > 0) and tab.is_enabled("Redo") == (at < versions.size - 1)
+  }
+}
