@@ -22,7 +22,8 @@ live store = storage.slot(
   on.outside_change: forget_history(),
 )
 
-var history = undo.History<Notebook>.new(200)
+// Which series is open isn't kept here, since opening one isn't a step to undo.
+var history = undo.History<List<Series>>.new(200)
 var sliding: Slide? = none
 
 pub live current = @store.value.shelf[@store.value.open]
@@ -37,9 +38,9 @@ pub live can_redo = not @has_slid and @history.can_redo()
 
 fn change_notebook<E>(make_change: pure fn(edit Notebook) fails E) fails E {
   finish_sliding()
-  before = copy @store.value
+  before = copy @store.value.shelf
   @store.change(notebook => make_change(edit notebook))
-  if @store.value != before { @history.record(before) }
+  if @store.value.shelf != before { @history.record(before) }
 }
 
 pub fn change<E>(make_change: pure fn(edit Series) fails E) fails E {
@@ -48,7 +49,6 @@ pub fn change<E>(make_change: pure fn(edit Series) fails E) fails E {
 
 pub fn change_model(make_change: pure fn(edit Model)) { change(it => make_change(edit it.model)) }
 
-// Opening a series isn't a step to undo.
 pub fn open(position: Int) {
   finish_sliding()
   @store.change(notebook => notebook.open = position)
@@ -85,19 +85,19 @@ pub fn slide(slider: Slider, tenths: Int) {
 // The whole run of moves becomes one step to undo.
 fn finish_sliding() {
   slide = @sliding.take() else return
-  if slide.before != @store.value { @history.record(slide.before) }
+  if slide.before != @store.value { @history.record(slide.before.shelf) }
 }
 
 pub fn go_back() {
   finish_sliding()
-  var notebook = copy @store.value
-  if @history.undo(edit notebook) { restore(notebook.shelf) }
+  var shelf = copy @store.value.shelf
+  if @history.undo(edit shelf) { restore(shelf) }
 }
 
 pub fn go_forward() {
   finish_sliding()
-  var notebook = copy @store.value
-  if @history.redo(edit notebook) { restore(notebook.shelf) }
+  var shelf = copy @store.value.shelf
+  if @history.redo(edit shelf) { restore(shelf) }
 }
 
 // This opens the series that's changed, so that an undo or a redo is never out of sight.
