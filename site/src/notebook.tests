@@ -116,3 +116,13 @@ test "there's a step to undo for each change to the work, and for nothing else" 
     expect tab.is_enabled("Undo") == (at > 0) and tab.is_enabled("Redo") == (at < versions.size - 1)
   }
 }
+
+test "a new name goes to its own series, while another tab looks at a different one" {
+  (first, second) = (open_tab("/"), open_tab("/"))
+  choose(first, "Rename this series…")
+  first.type("Where are the lavas from?", "Crow Ridge")
+  choose(second, "Cinder Lake")
+  first.click("Rename")
+  expect saved_shelf(first).map(series => Text(series.name))
+    == ["Crow Ridge", "Cinder Lake", "Gannet Island"]
+}
