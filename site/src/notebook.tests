@@ -126,3 +126,36 @@ test "a new name goes to its own series, while another tab looks at a different 
   expect saved_shelf(first).map(series => Text(series.name))
     == ["Crow Ridge", "Cinder Lake", "Gannet Island"]
 }
+
+test "whatever another tab does with other series, this one stays with its own" {
+  set_time_limit(120s)
+  (first, second) = (open_tab("/"), open_tab("/"))
+  choose(first, "Cinder Lake")
+  choose(second, "Raven Ridge")
+  match each("nothing", "slide", "start", "delete", "undo") {
+    "nothing" => {}
+    "slide" => second.type("Crystals in stage 1", "5")
+    "start" => {
+      choose(second, "Start your own series…")
+      second.type("Where are the lavas from?", "Dry Creek")
+      second.click("Start")
+    }
+    "delete" => {
+      choose(second, "Delete this series…")
+      second.click(role(:button, "Delete"))
+    }
+    else => for control in ["Remove stage 1", "Undo"] { second.click(control) }
+  }
+
+  var expected = saved_shelf(first)
+  edit lake = expected.first_where(series => series.name == "Cinder Lake") else panic("it's kept")
+  if each(true, false) {
+    first.type("Crystals in stage 1", "7")
+    lake.model.stages[0].steps = 70
+  } else {
+    first.click("Add a stage")
+    lake.model.add_stage()
+  }
+
+  expect first.is_visible("Series: Cinder Lake") and saved_shelf(first) == expected
+}
