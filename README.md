@@ -21,8 +21,9 @@ It's written in Stet, whose pages are experimental. It has been tried only in Ch
 - **Teams.** Save an explanation under your team's name, and swap files with other teams. All of
   them are scored on your rocks, ranked, and drawn on the same plots.
 
-Undo takes back the last 200 changes, until the page is reloaded or is changed in another tab. A run
-of moves of one slider is one step.
+Undo takes back the last 200 changes, until the page is reloaded, or another tab changes or opens a
+series. A run of moves of one slider is one step. Tabs share the work, but each has its own series
+open.
 
 ## The rules, and what's proved
 

@@ -8,9 +8,17 @@ import ./rules/practice
 import ./rules/rock { Name }
 import ./rules/series { Series }
 
+// `open` is the series that was used last, in any tab.
 data Notebook { shelf: List<Series>, open: Int } where 0 <= open < shelf.size
 
 Notebook is Json
+
+// A series that another tab has renamed isn't found, but it's the one that was used last.
+fn Notebook.position_of(self, name: Str) -> Int {
+  @shelf.find_where(series => series.name == name) else @open
+}
+
+fn Notebook.last_used(self) -> Text { @shelf[@open].name }
 
 // A run of moves of one slider. Each move starts again from `before`, so rounding doesn't build up,
 // and the other minerals get their proportions back after being squeezed to nothing.
@@ -19,27 +27,36 @@ data Slide { slider: Slider, before: Notebook }
 live store = storage.slot(
   "notebook",
   Notebook { shelf: practice.all(), open: 0 },
-  on.outside_change: forget_history(),
+  on.outside_change: hear_other_tab(),
 )
+
+// Each tab has its own open series.
+var open_name = @store.value.last_used()
+live position = @store.value.position_of(@open_name)
 
 // Which series is open isn't kept here, since opening one isn't a step to undo.
 var history = undo.History<List<Series>>.new(200)
 var sliding: Slide? = none
 
-pub live current = @store.value.shelf[@store.value.open]
+pub live current = @store.value.shelf[@position]
 pub live series_names = @store.value.shelf.map(series => series.name)
 pub live explanation_count = @store.value.shelf.sum(series => series.explanations.size)
 pub live rocks = @current.rocks
 pub live working = @current.model
 
-live has_slid = @sliding is some(slide) and slide.before != @store.value
+live has_slid = @sliding is some(slide) and slide.before.shelf != @store.value.shelf
 pub live can_undo = @has_slid or @history.can_undo()
 pub live can_redo = not @has_slid and @history.can_redo()
 
 fn change_notebook<E>(make_change: pure fn(edit Notebook) fails E) fails E {
   finish_sliding()
-  before = copy @store.value.shelf
-  @store.change(notebook => make_change(edit notebook))
+  (before, name) = (copy @store.value.shelf, copy @open_name)
+  @store.change(notebook => {
+    notebook.open = notebook.position_of(name)
+    make_change(edit notebook)
+  })
+
+  @open_name = @store.value.last_used()
   if @store.value.shelf != before { @history.record(before) }
 }
 
@@ -49,9 +66,8 @@ pub fn change<E>(make_change: pure fn(edit Series) fails E) fails E {
 
 pub fn change_model(make_change: pure fn(edit Model)) { change(it => make_change(edit it.model)) }
 
-pub fn open(position: Int) {
-  finish_sliding()
-  @store.change(notebook => notebook.open = position)
+pub fn open(name: Str) {
+  change_notebook(notebook => notebook.open = notebook.position_of(name))
 }
 
 pub fn start_series(name: Name) {
@@ -77,6 +93,7 @@ pub fn slide(slider: Slider, tenths: Int) {
   if @sliding?.slider != slider { finish_sliding() }
   slide = @sliding else Slide { slider, before: @store.value }
   var notebook = copy slide.before
+  notebook.open = @position
   notebook.shelf[notebook.open].model.slide(slider, tenths)
   @sliding = slide
   @store.set(notebook)
@@ -85,7 +102,7 @@ pub fn slide(slider: Slider, tenths: Int) {
 // The whole run of moves becomes one step to undo.
 fn finish_sliding() {
   slide = @sliding.take() else return
-  if slide.before != @store.value { @history.record(slide.before.shelf) }
+  if slide.before.shelf != @store.value.shelf { @history.record(slide.before.shelf) }
 }
 
 pub fn go_back() {
@@ -104,10 +121,13 @@ pub fn go_forward() {
 fn restore(shelf: List<Series>) {
   changed = shelf.common_prefix(@store.value.shelf).size
   @store.set(Notebook { shelf, open: min(changed, shelf.size - 1) })
+  @open_name = @store.value.last_used()
 }
 
-// Going back past another tab's change would erase it.
-fn forget_history() {
+fn hear_other_tab() {
+  @open_name = @current.name
+
+  // Going back past another tab's change would erase it.
   @history.clear()
   @sliding = none
 }

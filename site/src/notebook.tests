@@ -159,3 +159,13 @@ test "whatever another tab does with other series, this one stays with its own" 
 
   expect first.is_visible("Series: Cinder Lake") and saved_shelf(first) == expected
 }
+
+test "a tab follows its series when another renames it, and a new tab opens the last one used" {
+  (first, second) = (open_tab("/"), open_tab("/"))
+  choose(second, "Rename this series…")
+  second.type("Where are the lavas from?", "Crow Ridge")
+  second.click("Rename")
+  choose(second, "Gannet Island")
+  expect first.is_visible("Series: Crow Ridge")
+  expect open_tab("/").is_visible("Series: Gannet Island")
+}

@@ -20,7 +20,7 @@ pub view Shelf() {
       <Icon name={icons.chevron_down}/>
     }
     for at, name in notebook.series_names key at {
-      <menus.RadioItem checked={name == notebook.current.name} on.click={notebook.open(at)}>
+      <menus.RadioItem checked={name == notebook.current.name} on.click={notebook.open(name)}>
         {name}
       </menus.RadioItem>
     }
