@@ -1,4 +1,5 @@
 import json
+import random
 import test_tabs { BrowserTab, css, open_tab, role }
 
 with test_tabs
@@ -80,15 +81,16 @@ test "Undo can't erase what another tab has done since" {
 }
 
 type Step = open_ridge | open_lake | open_file | add_stage | undo | redo
-type Steps = List<Step> where it.size <= 6
 
 // The model has only the versions of the saved work, and knows nothing of which series is open.
-test "there's a step to undo for each change to the work, and for nothing else" (steps: Steps) {
+test "there's a step to undo for each change to the work, and for nothing else" {
   set_time_limit(180s)
   tab = open_tab("/")
   tab.add_file("ridge.json", "application/json", json.encode(Handout(practice.raven_ridge())))
   var versions: List<List<Series>> = [practice.all()], at = 0
-  for step in steps {
+  var draws = random.new(each(0..4))
+  for _ in 0..40 {
+    step = Step.all[draws.below(Step.all.size)]
     match step {
       :open_ridge => choose(tab, "Raven Ridge")
       :open_lake => choose(tab, "Cinder Lake")
