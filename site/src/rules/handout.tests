@@ -68,3 +68,11 @@ test "samples are recognized if most of them agree within tolerance" {
 
   expect theirs.file_in(edit shelf, 0) == home
 }
+
+test "a file's explanations are scored once their parent is entered, in whatever letters" {
+  var shelf = practice.all()
+  shelf[0].remove_rock("RR-1")
+  _ = from_another_team().file_in(edit shelf, 0)
+  shelf[0].take_in(practice.raven_ridge().rocks)
+  expect shelf[0].explanations.all(saved => series.outcome(shelf[0].rocks, saved.model) is not none)
+}

@@ -89,3 +89,16 @@ test "equal scores share a place, and a deletion takes just the one explanation"
   expect tab.texts(css(".summary b")) == ["Shovels", "Picks"]
   expect tab.texts(css(".place")) == ["1", "2"] and tab.texts(css(".points")) == ["81.6", "5.0"]
 }
+
+test "a parent that's entered again in different letters is still the parent" {
+  var hill = test_hill()
+  hill.explanations = [Explanation { team: "Picks", idea: "A little", model: hill.model }]
+  hill.rocks[0].name = "a"
+  tab = open_with(hill)
+  expect tab.value("Start with 100 g of") == "a" and tab.is_visible("Scored on 2 rocks")
+  expect tab.count(css("[data-oxide=mgo] [data-role=parent]")) == 1
+  tab.click("Rocks")
+  expect tab.texts(css(".rocks .badge")) == ["parent"]
+  tab.click("Teams")
+  expect tab.texts(css(".points")) == ["5.0"]
+}
