@@ -57,7 +57,7 @@ pub fn outcome(rocks: [Rock], model: Model) -> Outcome? {
 }
 
 spec fn is_parent_in(model: Model, rock: Rock) -> Bool {
-  rock.name == model.parent and rock.is_whole()
+  is_same_name(rock.name, model.parent) and rock.is_whole()
 }
 
 // The part of the path that a layer drew, with the liquids at both of its ends.
@@ -70,7 +70,9 @@ pub fn Outcome.leg(self, layer: Int) -> [Composition] {
 
 // The parent isn't scored, since every path starts on it.
 fn targets(rocks: [Rock], parent: Str) -> List<Sample> {
-  spec scored = rocks.filter(rock => rock.is_counted and rock.is_whole() and rock.name != parent)
+  spec scored = rocks.filter(
+    rock => rock.is_counted and rock.is_whole() and not is_same_name(rock.name, parent)
+  )
   claim result.size == scored.size
   claim every at, rock in scored { rock.sample() == result[at] }
 
@@ -193,8 +195,9 @@ pub fn Series.correct(edit self, corrections: [Correction]) {
 
 // It has the same stages, and its parent is in the same row, whatever that rock is now called.
 spec fn is_same_model(before: Model, old_rocks: [Rock], after: Model, rocks: [Rock]) -> Bool {
-  after.stages == before.stages
-    and every at, rock in old_rocks { rock.name != before.parent or rocks[at].name == after.parent }
+  after.stages == before.stages and every at, rock in old_rocks {
+    if is_same_name(rock.name, before.parent) { is_same_name(rocks[at].name, after.parent) }
+  }
 }
 
 fn correction_for(corrections: [Correction], name: Str) -> read Correction? {
