@@ -20,7 +20,7 @@ pub type Role = parent | counted | left_out
 pub data Marker { key name: Text, composition: Composition, role: Role }
 
 pub live markers = notebook.rocks.filter_map(rock => {
-  role: Role = if rock.name == notebook.working.parent {
+  role: Role = if series.is_same_name(rock.name, notebook.working.parent) {
     :parent
   } else if rock.is_counted {
     :counted

@@ -50,7 +50,8 @@ pub fn outcome(rocks: [Rock], model: Model) -> Outcome? {
     found.fit == fit.fit(targets(rocks, model.parent), found.path)
   }
 
-  parent = try rocks.first_where(rock => rock.name == model.parent and rock.flaw() is none)
+  parent =
+    try rocks.first_where(rock => is_same_name(rock.name, model.parent) and rock.flaw() is none)
   run = melt.crystallize(parent.analysis(), model.stages)
   path = run.path().map(liquid => Composition(liquid))
   Outcome { run, path, fit: fit.fit(targets(rocks, model.parent), path) }
@@ -78,7 +79,7 @@ fn targets(rocks: [Rock], parent: Str) -> List<Sample> {
 
   var samples = List<Sample>()
   for rock in rocks {
-    if rock.is_counted and rock.name != parent and rock.sample() is some(sample) {
+    if rock.is_counted and not is_same_name(rock.name, parent) and rock.sample() is some(sample) {
       samples.push(sample)
     }
   }
@@ -176,9 +177,11 @@ pub fn Series.correct(edit self, corrections: [Correction]) {
     }
   }
 
-  claim is_same_model(old @model, old @rocks, @model, @rocks)
+  claim if succeeds { is_same_model(old @model, old @rocks, @model, @rocks) }
   claim every at, before in old @explanations {
-    is_same_model(before.model, old @rocks, @explanations[at].model, @rocks)
+    if succeeds {
+      is_same_model(before.model, old @rocks, @explanations[at].model, @rocks)
+    }
   }
 
   rocks = @rocks.map(rock => correction_for(corrections, rock.name)?.applied_to(rock) else rock)
@@ -188,24 +191,35 @@ pub fn Series.correct(edit self, corrections: [Correction]) {
     }
   }
 
+  follow_renaming(edit @model, @rocks, rocks)
+  for edit explanation in @explanations { follow_renaming(edit explanation.model, @rocks, rocks) }
   @rocks = rocks
-  follow_renaming(edit @model, corrections)
-  for edit explanation in @explanations { follow_renaming(edit explanation.model, corrections) }
 }
 
 // It has the same stages, and its parent is in the same row, whatever that rock is now called.
 spec fn is_same_model(before: Model, old_rocks: [Rock], after: Model, rocks: [Rock]) -> Bool {
-  after.stages == before.stages and every at, rock in old_rocks {
-    if is_same_name(rock.name, before.parent) { is_same_name(rocks[at].name, after.parent) }
-  }
+  after.stages == before.stages
+    and after.parent == match row_of(old_rocks, before.parent) {
+      some(at) => rocks[at].name
+      none => before.parent
+    }
 }
 
 fn correction_for(corrections: [Correction], name: Str) -> read Correction? {
   corrections.first_where(correction => correction.before.name == name)
 }
 
-fn follow_renaming(edit model: Model, corrections: [Correction]) {
-  if correction_for(corrections, model.parent) is some(found) { model.parent = found.after.name }
+fn follow_renaming(edit model: Model, old_rocks: [Rock], rocks: [Rock]) {
+  if row_of(old_rocks, model.parent) is some(at) { model.parent = rocks[at].name }
+}
+
+fn row_of(rocks: [Rock], name: Str) -> Int? {
+  claim if result is some(at) { is_same_name(rocks[at].name, name) }
+  claim if result is none {
+    every rock in rocks { not is_same_name(rock.name, name) }
+  }
+
+  rocks.find_where(rock => is_same_name(rock.name, name))
 }
 
 // Nothing that's saved is ever replaced. Returns false if this very explanation is saved already.

@@ -9,7 +9,7 @@ import ../rules/lab_table
 import ../rules/naming
 import ../rules/oxides { Oxide }
 import ../rules/rock { Flaw, Rock, highest_total, lowest_total }
-import ../rules/series { Correction }
+import ../rules/series { Correction, is_same_name }
 import ./rock_import { RockImport }
 
 fn columns() -> List<Column> {
@@ -108,7 +108,9 @@ view RockCell(rock: Rock, field: Str) {
   match field {
     "name" => {
       <b>{rock.name}</b>
-      if rock.name == notebook.working.parent { <span class="badge primary">"parent"</span> }
+      if is_same_name(rock.name, notebook.working.parent) {
+        <span class="badge primary">"parent"</span>
+      }
     }
     "total" => "{rock.total()}"
     "kind" => {

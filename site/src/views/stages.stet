@@ -27,7 +27,7 @@ pub view Stages() {
 }
 
 view ParentChoice() {
-  live chosen = if bench.outcome is none { "" } else { notebook.working.parent }
+  live chosen = bench.markers.first_where(marker => marker.role == :parent)?.name else ""
 
   <label class="parent">
     "Start with 100 g of"
