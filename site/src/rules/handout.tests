@@ -1,5 +1,6 @@
 import ./practice
 import ./rock { Hundredths, Percent }
+import ./series { Correction }
 
 fn from_another_team() -> Handout {
   var theirs = Handout(practice.raven_ridge())
@@ -75,4 +76,23 @@ test "a file's explanations are scored once their parent is entered, in whatever
   _ = from_another_team().file_in(edit shelf, 0)
   shelf[0].take_in(practice.raven_ridge().rocks)
   expect shelf[0].explanations.all(saved => series.outcome(shelf[0].rocks, saved.model) is not none)
+}
+
+test "an explanation isn't listed twice after its parent is renamed and named back" {
+  var shelf = practice.all()
+  (file, parent) = (Handout(shelf[0]), copy shelf[0].rocks[0])
+  renamed = Rock { ..parent, name: "Dike" }
+  shelf[0].correct([Correction { before: parent, after: renamed }])
+  _ = file.file_in(edit shelf, 0)
+  shelf[0].correct([Correction { before: renamed, after: parent }])
+  expect shelf[0].explanations == file.explanations
+}
+
+test "a file adds nothing the second time, though its parent was entered in between" {
+  var shelf = practice.all()
+  shelf[0].remove_rock("RR-1")
+  _ = from_another_team().file_in(edit shelf, 0)
+  shelf[0].take_in(practice.raven_ridge().rocks)
+  _ = from_another_team().file_in(edit shelf, 0)
+  expect shelf[0].explanations.count(saved => saved.team == "Picks") == 1
 }
