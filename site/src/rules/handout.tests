@@ -1,3 +1,4 @@
+import ./model { Model }
 import ./practice
 import ./rock { Hundredths, Percent }
 import ./series { Correction }
@@ -95,4 +96,44 @@ test "a file adds nothing the second time, though its parent was entered in betw
   shelf[0].take_in(practice.raven_ridge().rocks)
   _ = from_another_team().file_in(edit shelf, 0)
   expect shelf[0].explanations.count(saved => saved.team == "Picks") == 1
+}
+
+type Spelling = upper | lower | other
+type Event = open_file(Spelling) | save | rename(Spelling) | remove | enter(Spelling)
+type Events = List<Event> where it.size <= 8
+
+table spelled(spelling: Spelling) -> Name {
+  :upper => "RR-1"
+  :lower => "rr-1"
+  :other => "Dike"
+}
+
+fn explanation_from(parent: Str) -> Explanation {
+  Explanation { team: "Picks", idea: "Olivine", model: Model { ..Model.first_try(), parent } }
+}
+
+test "no run of files, saves and renamings lists an explanation twice, or loses it" (
+  events: Events,
+) {
+  var shelf: List<Series> = [Series { name: "Ridge", rocks: [Rock { name: "RR-1" }] }]
+  for event in events {
+    had_one = not shelf[0].explanations.is_empty()
+    match event {
+      :open_file(spelling) => {
+        theirs = Series { name: "Ridge", explanations: [explanation_from(spelled(spelling))] }
+        _ = Handout(theirs).file_in(edit shelf, 0)
+      }
+      :save => if shelf[0].rocks.first() is some(rock) {
+        shelf[0].keep(explanation_from(rock.name))
+      }
+      :rename(spelling) => if shelf[0].rocks.first() is some(rock) {
+        shelf[0].correct([Correction { before: rock, after: Rock { name: spelled(spelling) } }])
+      }
+      :remove => shelf[0].rocks.clear()
+      :enter(spelling) => shelf[0].rocks = [Rock { name: spelled(spelling) }]
+    }
+
+    parents = shelf[0].explanations.map(saved => saved.model.parent.lower_ascii())
+    expect Set.of(parents).size == parents.size and (not had_one or parents.size > 0)
+  }
 }
