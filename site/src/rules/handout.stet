@@ -55,9 +55,7 @@ pub fn Handout.file_in(self, edit shelf: List<Series>, open: Int) -> Int {
   }
 
   // Every explanation in the file arrives.
-  claim every explanation in @explanations {
-    shelf[result].explanations.has(respelled(explanation, shelf[result].rocks))
-  }
+  claim every explanation in @explanations { explanation.is_among(shelf[result].explanations) }
 
   named = shelf.find_where(series => is_same_name(series.name, @name))
   home = if is_same_name(shelf[open].name, @name) or @has_rocks_of(shelf[open]) {
@@ -69,7 +67,7 @@ pub fn Handout.file_in(self, edit shelf: List<Series>, open: Int) -> Int {
   if home == shelf.size { shelf.push(Series { name: @name, about: @about }) }
   edit series = shelf[home]
   if series.rocks.is_empty() { series.take_in(@rocks) }
-  for explanation in @explanations { series.keep(respelled(explanation, series.rocks)) }
+  series.keep_all(@explanations)
   home
 }
 
@@ -80,18 +78,4 @@ spec fn keeps_all_of(before: Series, after: Series) -> Bool {
     and (before.rocks.is_empty() or after.rocks == before.rocks)
     and after.explanations.size >= before.explanations.size
     and every at, saved in before.explanations { after.explanations[at] == saved }
-}
-
-// The other team may have written the parent's name in different letters, as "rr-1" for "RR-1".
-fn respelled(take explanation: Explanation, rocks: [Rock]) -> Explanation {
-  claim result.team == old explanation.team and result.idea == old explanation.idea
-  claim result.model.stages == old explanation.model.stages
-  claim result.model.parent == old explanation.model.parent
-    or is_same_name(result.model.parent, old explanation.model.parent)
-
-  if rocks.first_where(rock => is_same_name(rock.name, explanation.model.parent)) is some(parent) {
-    explanation.model.parent = parent.name
-  }
-
-  explanation
 }

@@ -14,7 +14,8 @@ fn from_another_team() -> Handout {
 test "only new explanations are added, to the series with that name, whose rocks stay" {
   var shelf = practice.all()
   expect from_another_team().file_in(edit shelf, 2) == 0
-  expect shelf[0].explanations.size == 4 and shelf[0].explanations[3].model.parent == "RR-1"
+  expect shelf[0].explanations.size == 4
+    and shelf[0].explanations[3] == from_another_team().explanations[0]
   expect shelf[0].rocks == practice.raven_ridge().rocks and shelf[1..] == practice.all()[1..]
 }
 

@@ -11,6 +11,18 @@ import ./rock { Name, Rock }
 
 pub data Explanation { team: Name, idea: Name, model: Model }
 
+// Another team may have written the parent's name in different letters, as "rr-1" for "RR-1".
+pub fn Explanation.is_same_as(self, other: Explanation) -> Bool {
+  @team == other.team
+    and @idea == other.idea
+    and @model.stages == other.model.stages
+    and is_same_name(@model.parent, other.model.parent)
+}
+
+pub spec fn Explanation.is_among(self, explanations: [Explanation]) -> Bool {
+  any saved in explanations { saved == self or saved.is_same_as(self) }
+}
+
 pub data Series {
   name: Name,
   about: Text = "",
@@ -166,7 +178,7 @@ pub data NameTaken { name: Text }
 // keeps the rock that it had as its parent.
 pub fn Series.correct(edit self, corrections: [Correction]) {
   claim if fails { identical(self, old self) }
-  claim @rocks.size == old @rocks.size and @explanations.size == old @explanations.size
+  claim @rocks.size == old @rocks.size and @explanations.size <= old @explanations.size
   claim every at, before in old @rocks {
     if succeeds and corrections.any(each => each.before.name == before.name) {
       any each in corrections {
@@ -177,10 +189,11 @@ pub fn Series.correct(edit self, corrections: [Correction]) {
     }
   }
 
-  claim if succeeds { is_same_model(old @model, old @rocks, @model, @rocks) }
-  claim every at, before in old @explanations {
+  claim if succeeds { @model == followed(old @model, old @rocks, @rocks) }
+  claim every before in old @explanations {
     if succeeds {
-      is_same_model(before.model, old @rocks, @explanations[at].model, @rocks)
+      after = Explanation { ..before, model: followed(before.model, old @rocks, @rocks) }
+      after.is_among(@explanations)
     }
   }
 
@@ -191,44 +204,60 @@ pub fn Series.correct(edit self, corrections: [Correction]) {
     }
   }
 
-  follow_renaming(edit @model, @rocks, rocks)
-  for edit explanation in @explanations { follow_renaming(edit explanation.model, @rocks, rocks) }
-  @rocks = rocks
-}
+  @model = followed(@model, @rocks, rocks)
 
-// It has the same stages, and its parent is in the same row, whatever that rock is now called.
-spec fn is_same_model(before: Model, old_rocks: [Rock], after: Model, rocks: [Rock]) -> Bool {
-  after.stages == before.stages
-    and after.parent == match row_of(old_rocks, before.parent) {
-      some(at) => rocks[at].name
-      none => before.parent
-    }
+  // A renaming can make two explanations the same, and then just one is kept.
+  renamed =
+    @explanations.map(saved => Explanation { ..saved, model: followed(saved.model, @rocks, rocks) })
+  @explanations.clear()
+  @keep_all(renamed)
+  @rocks = rocks
 }
 
 fn correction_for(corrections: [Correction], name: Str) -> read Correction? {
   corrections.first_where(correction => correction.before.name == name)
 }
 
-fn follow_renaming(edit model: Model, old_rocks: [Rock], rocks: [Rock]) {
-  if row_of(old_rocks, model.parent) is some(at) { model.parent = rocks[at].name }
-}
-
-fn row_of(rocks: [Rock], name: Str) -> Int? {
-  claim if result is some(at) { is_same_name(rocks[at].name, name) }
-  claim if result is none {
-    every rock in rocks { not is_same_name(rock.name, name) }
+// It has the same stages, and its parent is in the same row, whatever that rock is now called.
+fn followed(model: Model, old_rocks: [Rock], rocks: [Rock]) -> Model {
+  require rocks.size == old_rocks.size
+  claim result.stages == model.stages
+  claim if old_rocks.any(rock => is_same_name(rock.name, model.parent)) {
+    any at, rock in old_rocks {
+      is_same_name(rock.name, model.parent) and result.parent == rocks[at].name
+    }
+  } else {
+    result == model
   }
 
-  rocks.find_where(rock => is_same_name(rock.name, name))
+  at = old_rocks.find_where(rock => is_same_name(rock.name, model.parent)) else return model
+  Model { ..copy model, parent: rocks[at].name }
 }
 
-// Nothing that's saved is ever replaced. Returns false if this very explanation is saved already.
+pub fn Series.has_explanation(self, explanation: Explanation) -> Bool {
+  @explanations.any(saved => saved.is_same_as(explanation))
+}
+
+// Nothing that's saved is ever replaced. Returns false if this explanation is saved already.
 pub fn Series.keep(edit self, explanation: Explanation) -> ignorable Bool {
-  claim result == not (old @explanations).has(explanation)
+  claim result == not (old @explanations).any(saved => saved.is_same_as(explanation))
   claim identical(self, Series { ..old self, explanations: @explanations })
   claim @explanations == if result { old @explanations + [explanation] } else { old @explanations }
 
-  if @explanations.has(explanation) { return false }
+  if @has_explanation(explanation) { return false }
   @explanations.push(explanation)
   true
+}
+
+pub fn Series.keep_all(edit self, arrivals: [Explanation]) {
+  claim identical(self, Series { ..old self, explanations: @explanations })
+  claim old @explanations.size <= @explanations.size <= old @explanations.size + arrivals.size
+  claim every at, before in old @explanations { @explanations[at] == before }
+  claim every arrival in arrivals { arrival.is_among(@explanations) }
+
+  for at, arrival in arrivals {
+    invariant every done in arrivals[..at] { done.is_among(@explanations) }
+
+    @keep(arrival)
+  }
 }

@@ -25,6 +25,20 @@ test "two rocks can't have one name" {
   expect place.rocks.last()?.name == "Rock 11"
 }
 
+test "an explanation is new if its team, its idea, its parent or a stage differs" {
+  var place = practice.raven_ridge(), other = copy place.explanations[0]
+  other.model.parent = "rr-1"
+  expect not place.keep(other)
+  match each("team", "idea", "parent", "stage") {
+    "team" => other.team = "Picks"
+    "idea" => other.idea = "Gabbro"
+    "parent" => other.model.parent = "RR-2"
+    else => other.model.stages[0].steps += 1
+  }
+
+  expect place.keep(other)
+}
+
 // These are far stranger than any lava, and may be a single oxide.
 fn strange_rock(name: Name, weights: [u8; oxide_count]) -> Rock {
   even = weights.all(weight => weight == 0)

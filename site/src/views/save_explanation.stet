@@ -28,7 +28,7 @@ view SaveDialog(on.close) {
 
   fn save() {
     chosen = copy @explanation else return
-    is_repeat = notebook.current.explanations.has(chosen)
+    is_repeat = notebook.current.has_explanation(chosen)
     notebook.change(it => it.keep(chosen))
     @last_team.set(chosen.team)
     on.close()
