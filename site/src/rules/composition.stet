@@ -5,10 +5,12 @@ import ./oxides { Amounts, Oxide }
 pub const one_percent = 1000
 
 pub type Composition { pub readonly amounts: Amounts }
+  claim every oxide: Oxide { 0 <= @amounts.get(oxide) <= 100 * one_percent }
 
 // `masses` may be in any unit. Each oxide is rounded to the nearest.
 pub fn Composition.new(masses: Amounts) -> Composition {
-  claim if masses.total() > 0 { result.has_proportions_of(masses) }
+  proved require masses.values.sum() > 0 and every oxide: Oxide { masses.get(oxide) >= 0 }
+  claim result.has_proportions_of(masses)
 
   total = masses.total()
   Composition {
@@ -21,7 +23,7 @@ pub spec fn Composition.has_proportions_of(self, masses: Amounts) -> Bool {
   whole = masses.values.sum()
   every oxide: Oxide {
     error = @get(oxide) * whole - masses.get(oxide) * 100_000
-    masses.get(oxide) < 0 or -whole <= 2 * error <= whole
+    -whole <= 2 * error <= whole
   }
 }
 
