@@ -2,7 +2,6 @@
 import ./bench
 import ./rules/composition { Composition }
 import ./rules/minerals { Mineral }
-import ./rules/oxides { Amounts }
 
 pub var rock_name: Text? = none
 var mineral_in_stage: (Int, Mineral)? = none
@@ -13,8 +12,8 @@ pub fn point_at_mineral(stage: Int, mineral: Mineral) { @mineral_in_stage = (sta
 
 pub fn leave_mineral() { @mineral_in_stage = none }
 
-// Which way a stage's liquid would go if this mineral crystallized alone.
-pub data Pull { mineral: Mineral, from: Composition, toward: Composition }
+// A mineral, and the liquid that its stage starts with.
+pub data Pull { mineral: Mineral, from: Composition }
 
 pub live pull = find_pull()
 
@@ -22,12 +21,5 @@ fn find_pull() -> Pull? {
   (stage, mineral) = try @mineral_in_stage
   outcome = try bench.outcome
   if (try outcome.run.layers.get(stage)).mix.position_of(mineral) is none { return none }
-  from = outcome.leg(stage)[0]
-
-  // This takes out a tenth, since a recipe's unit is ten times a composition's.
-  Pull {
-    mineral,
-    from,
-    toward: Composition(Amounts.by(oxide => from.get(oxide) - mineral.content(oxide))),
-  }
+  Pull { mineral, from: outcome.leg(stage)[0] }
 }

@@ -1,5 +1,6 @@
 // Where a composition falls on a diagram. Points are in the units of the diagram's viewBox.
 import ../rules/composition { Composition }
+import ../rules/minerals { Mineral }
 import ../rules/naming
 import ../rules/oxides { Oxide }
 import ./axis { Axis }
@@ -49,13 +50,28 @@ pub fn in_triangle(alkalis: F64, iron: F64, magnesium: F64) -> Point {
 }
 
 pub fn Diagram.place(self, composition: Composition) -> Point {
+  @place_by(oxide => composition.percent(oxide))
+}
+
+fn Diagram.place_by(self, percent: fn(Oxide) -> F64) -> Point {
+  alkalis = percent(:na2o) + percent(:k2o)
   match self {
-    :variation(frame, across, up) =>
-      frame.place(composition.percent(across), composition.percent(up))
-    :tas => tas_frame.place(composition.percent(:sio2), naming.alkalis(composition))
-    :afm =>
-      in_triangle(naming.alkalis(composition), composition.percent(:feo), composition.percent(:mgo))
+    :variation(frame, across, up) => frame.place(percent(across), percent(up))
+    :tas => tas_frame.place(percent(:sio2), alkalis)
+    :afm => in_triangle(alkalis, percent(:feo), percent(:mgo))
   }
+}
+
+// Which way the liquid would go if this mineral crystallized alone, in degrees clockwise from the
+// right. Returns none if it wouldn't move on this diagram.
+pub fn Diagram.heading(self, liquid: Composition, mineral: Mineral) -> F64? {
+  // The liquid may have too little of an oxide to take any out. But it's on a straight line from
+  // where it would be with some of the mineral mixed in.
+  behind = @place_by(oxide => (liquid.percent(oxide) + F64(mineral.content(oxide)) / 100.0) / 2.0)
+  here = @place(liquid)
+  (right, down) = (here.x - behind.x, here.y - behind.y)
+  if right.abs() + down.abs() < 0.000001 { return none }
+  down.atan2(right).to_degrees()
 }
 
 // What a rock's tooltip says.

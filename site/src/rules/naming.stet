@@ -36,7 +36,7 @@ pub table corners(kind: Kind) -> List<(F64, F64)> {
   :phonolite               => [(52.5, 14.0), (52.5, 17.7), (69.0, 17.7), (57.6, 11.7)]
 }
 
-pub fn alkalis(composition: Composition) -> F64 {
+fn alkalis(composition: Composition) -> F64 {
   composition.percent(:na2o) + composition.percent(:k2o)
 }
 

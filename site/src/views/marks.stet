@@ -98,11 +98,8 @@ view RockMark(diagram: Diagram, marker: Marker, shows_parent: Bool) {
 
 // The arrow shows only a direction, so it's always the same length.
 view PullArrow(diagram: Diagram, pull: Pull) {
-  (from, toward) = (diagram.place(pull.from), diagram.place(pull.toward))
-
-  if from == toward { return }
-
-  degrees = (toward.y - from.y).atan2(toward.x - from.x).to_degrees()
+  from = diagram.place(pull.from)
+  degrees = diagram.heading(pull.from, pull.mineral) else return
 
   <path
     class="pull"
