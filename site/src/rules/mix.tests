@@ -49,6 +49,15 @@ test "a removed mineral's share goes to the rest, and the last one stays" {
   expect mix == Mix.only(:augite)
 }
 
+test "removing a mineral that has nothing leaves the locks on" {
+  var mix = gabbro()
+  for part in copy mix.parts { mix.hold(part.mineral, true) }
+  locked = copy mix
+  mix.add(:quartz)
+  mix.remove(:quartz)
+  expect mix == locked
+}
+
 test "saved shares are refused unless they total 100%, with each mineral once" {
   saved = json.encode(gabbro())
   expect json.try_decode<Mix>(saved) == gabbro()
