@@ -229,9 +229,11 @@ pub fn Mix.remove(edit self, mineral: Mineral) {
     before.mineral == mineral or @parts.any(part => part.mineral == before.mineral)
   }
 
-  // A held share stays, as long as another mineral is free to take over.
+  // A held share stays held, unless there's a share to take over and no mineral is free to.
   claim every before in old @parts {
-    if before.is_held and before.mineral != mineral and old @can_trade(mineral) {
+    if before.is_held
+        and before.mineral != mineral
+        and (old @can_trade(mineral) or old @share_of(mineral) == 0) {
       @parts.has(before)
     }
   }
