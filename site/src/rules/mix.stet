@@ -221,8 +221,8 @@ pub fn Mix.add(edit self, mineral: Mineral) {
   if @position_of(mineral) is none { @parts.push(Part { mineral, share: 0 }) }
 }
 
-// The other minerals take over its share. If they're all held, they're released to do so. The last
-// mineral can't be removed.
+// The other minerals take over its share. If it has any and they're all held, they're released to
+// do so. The last mineral can't be removed.
 pub fn Mix.remove(edit self, mineral: Mineral) {
   claim if old @parts.size > 1 { @parts.all(part => part.mineral != mineral) }
   claim every before in old @parts {
@@ -240,7 +240,7 @@ pub fn Mix.remove(edit self, mineral: Mineral) {
 
   at = @position_of(mineral) else return
   if @parts.size == 1 { return }
-  if not @can_trade(mineral) {
+  if @parts[at].share > 0 and not @can_trade(mineral) {
     for edit part in @parts { part.is_held = false }
   }
 
