@@ -1,6 +1,6 @@
 import test_tabs { css }
 import ../helpers { open_with, test_hill }
-import ../rules/rock { Hundredths, Percent }
+import ../rules/rock { Hundredths, Percent, Rock }
 
 with test_tabs
 
@@ -64,4 +64,14 @@ test "without a parent or another rock, it says why there's no score" {
   expect tab.is_visible("There's no score until you choose a parent.")
   tab.type("Start with 100 g of", "A")
   expect tab.is_visible("There's no score until there's a rock to match, besides the parent.")
+}
+
+test "misses that balance are called neither too rich nor too poor" {
+  var hill = test_hill()
+  hill.model.stages[0].steps = 0
+  hill.rocks[1] = Rock { ..hill.rocks[0], name: "B", sio2: 48.2, k2o: 0.4 }
+  hill.rocks[2] = Rock { ..hill.rocks[0], name: "C", sio2: 47.8, k2o: 0.8 }
+  expect open_with(hill).texts(css(".worst")) == [
+    "Worst match: K₂O (potassium). The liquid is typically 0.20 wt% off, too rich for some rocks and too poor for others.",
+  ]
 }
