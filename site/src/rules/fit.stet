@@ -179,9 +179,16 @@ pub fn Fit.is_beyond_tolerance(self, oxide: Oxide) -> Bool {
   @misfit_in(oxide) > squared(one_tolerance) * @pairings.size
 }
 
-// Whether the liquid has more of the oxide than the rocks do, on average.
-pub fn Fit.is_too_rich_in(self, oxide: Oxide) -> Bool {
-  @pairings.sum(pairing => pairing.miss(oxide)) > 0
+// How the liquids compare with their rocks in one oxide, on average.
+pub type Lean = too_rich | too_poor | even
+
+pub fn Fit.lean_in(self, oxide: Oxide) -> Lean {
+  spec liquids = @pairings.sum(pairing => pairing.liquid.get(oxide))
+  spec rocks = @pairings.sum(pairing => pairing.rock.get(oxide))
+  claim (result == :too_rich) == (liquids > rocks) and (result == :too_poor) == (liquids < rocks)
+
+  excess = @pairings.sum(pairing => pairing.liquid.get(oxide) - pairing.rock.get(oxide))
+  if excess > 0 { :too_rich } else { :too_poor }
 }
 
 // A score is in tenths of a point, out of a hundred points.

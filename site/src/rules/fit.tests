@@ -30,7 +30,7 @@ test "the worst oxide is judged by its tolerance, and not by weight" {
   // MgO is out by 0.4%, or 2 tolerances, and K₂O by 0.2%, or 4. SiO₂ is out by 0.2%, or 0.4.
   found = fit_of([sample(560, 120)])
   expect found.worst_oxide() == :k2o and found.typical_miss(:k2o) == 4.0
-  expect found.is_too_rich_in(:mgo) and not found.is_too_rich_in(:k2o)
+  expect found.lean_in(:mgo) == :too_rich and found.lean_in(:k2o) == :too_poor
 
   // The mean square is (4 + 16 + 0.16) / 9 = 2.24, which scores 100 / (1 + 2.24 / 4).
   expect found.score() == 641 and found.pairings[0].score() == 641
@@ -48,8 +48,8 @@ test "a miss of exactly one tolerance is within it" {
 }
 
 test "too rich or too poor goes by the size of the misses, and not by their number" {
-  expect fit_of([sample(900, 110), sample(600, 110), sample(300, 70)]).is_too_rich_in(:k2o)
-  expect not fit_of([sample(900, 90), sample(600, 90), sample(300, 130)]).is_too_rich_in(:k2o)
+  expect fit_of([sample(900, 110), sample(600, 110), sample(300, 70)]).lean_in(:k2o) == :too_rich
+  expect fit_of([sample(900, 90), sample(600, 90), sample(300, 130)]).lean_in(:k2o) == :too_poor
 }
 
 expect score_for(one_tolerance * one_tolerance) == 800

@@ -64,10 +64,12 @@ view Worst(fit: Fit) {
       ". The liquid is typically {percent.to_fixed(2)} wt% off"
       if not fit.is_beyond_tolerance(oxide) {
         ", which is within tolerance."
-      } else if fit.is_too_rich_in(oxide) {
-        ", and too rich in it overall."
       } else {
-        ", and too poor in it overall."
+        match fit.lean_in(oxide) {
+          :too_rich => ", and too rich in it overall."
+          :too_poor => ", and too poor in it overall."
+          :even => ", too rich for some rocks and too poor for others."
+        }
       }
     }
   </p>
