@@ -188,7 +188,7 @@ pub fn Fit.lean_in(self, oxide: Oxide) -> Lean {
   claim (result == :too_rich) == (liquids > rocks) and (result == :too_poor) == (liquids < rocks)
 
   excess = @pairings.sum(pairing => pairing.liquid.get(oxide) - pairing.rock.get(oxide))
-  if excess > 0 { :too_rich } else { :too_poor }
+  if excess > 0 { :too_rich } else if excess < 0 { :too_poor } else { :even }
 }
 
 // A score is in tenths of a point, out of a hundred points.
