@@ -75,3 +75,17 @@ test "random use never breaks the page, or a stage's total" {
     expect tab.texts(css(".sum")).all(sum => sum == "100.0 %")
   }
 }
+
+test "a student is told when their saved work can't be read" {
+  tab = open_with(test_hill())
+  expect tab.count(css("[role=alert]")) == 0
+  tab.store(
+    :local,
+    "notebook",
+    (tab.stored(:local, "notebook") else "").replace("olivine", "garnet"),
+  )
+  tab.reload()
+  expect tab.texts(css("[role=alert] p")) == [
+    "The work that's saved in this browser can't be read, so these are the practice series. Download it before you change anything.",
+  ]
+}
