@@ -89,3 +89,18 @@ test "a student is told when their saved work can't be read" {
     "The work that's saved in this browser can't be read, so these are the practice series. Download it before you change anything.",
   ]
 }
+
+test "saved work that's damaged anywhere is either read, or can be downloaded as it is" {
+  set_time_limit(120s)
+  tab = open_with(test_hill())
+  saved = tab.stored(:local, "notebook") else ""
+  for at in 0..saved.size by 53 {
+    damaged = "{saved[..at]}9{saved[at + 1..]}"
+    tab.store(:local, "notebook", damaged)
+    tab.reload()
+    if tab.is_visible("Series: Raven Ridge") {
+      tab.click("Download the saved work")
+      expect tab.downloads().last()?.text() == damaged
+    }
+  }
+}
