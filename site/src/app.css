@@ -17,6 +17,9 @@
 main { max-width: 110rem; margin-inline: auto; padding: 0.75rem 1rem 1rem; }
 main > :global([role="tabpanel"]) { margin: 0; padding: 0; }
 
+.unreadable { display: flex; flex-wrap: wrap; align-items: center; gap: 0.5rem 1rem; margin: 0 0 0.75rem; }
+.unreadable p { max-width: none; margin: 0; }
+
 @media (max-width: 759px) {
   .top { flex-wrap: wrap; gap: 0 0.5rem; padding: 0.45rem 0.75rem 0.1rem; }
   .top h1 { font-size: 1.15rem; }

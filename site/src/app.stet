@@ -49,6 +49,7 @@ view Page() {
       </div>
     </header>
     <main>
+      if notebook.is_unreadable { <UnreadableWork/> }
       <tabs.Panel id="screens">
         match screen.showing {
           :rocks => <Rocks key={notebook.current.name}/>
@@ -61,6 +62,20 @@ view Page() {
     <ShelfDialogs/>
     <toasts.ToastList/>
     <tooltips.Tooltips/>
+  </div>
+}
+
+view UnreadableWork() {
+  fn download() {
+    text = notebook.saved_text() else return
+    Files.download(Files.from_bytes("unreadable-notebook.json", "application/json", text))
+  }
+
+  <div class="alert warning unreadable" role="alert">
+    <p>
+      "The work that's saved in this browser can't be read, so these are the practice series. Download it before you change anything."
+    </p>
+    <button on.click={download()}><Icon name={icons.download}/>"Download the saved work"</button>
   </div>
 }
 

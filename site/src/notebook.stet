@@ -24,8 +24,10 @@ fn Notebook.last_used(self) -> Text { @shelf[@open].name }
 // and the other minerals get their proportions back after being squeezed to nothing.
 data Slide { slider: Slider, before: Notebook }
 
+const storage_key = "notebook"
+
 live store = storage.slot(
-  "notebook",
+  storage_key,
   Notebook { shelf: practice.all(), open: 0 },
   on.outside_change: hear_other_tab(),
 )
@@ -38,6 +40,7 @@ live position = @store.value.position_of(@open_name)
 var history = undo.History<List<Series>>.new(200)
 var sliding: Slide? = none
 
+pub live is_unreadable = @store.is_unreadable
 pub live current = @store.value.shelf[@position]
 pub live series_names = @store.value.shelf.map(series => series.name)
 pub live explanation_count = @store.value.shelf.sum(series => series.explanations.size)
@@ -47,6 +50,8 @@ pub live working = @current.model
 live has_slid = @sliding is some(slide) and slide.before.shelf != @store.value.shelf
 pub live can_undo = @has_slid or @history.can_undo()
 pub live can_redo = not @has_slid and @history.can_redo()
+
+pub fn saved_text() -> Text? { Storage.get(:local, storage_key) }
 
 fn change_notebook<E>(make_change: pure fn(edit Notebook) fails E) fails E {
   finish_sliding()
