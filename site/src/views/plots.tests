@@ -57,3 +57,10 @@ test "a later stage starts where the last one ended, and each rock is tied to it
   expect tab.attribute(css("[data-oxide=mgo] .pull"), "transform")
     == "translate(79.5 50.0) rotate(42)"
 }
+
+test "a rock can be picked out on the plots without a mouse" {
+  tab = open_with(test_hill())
+  tab.type("Pick out", "A")
+  expect tab.count(css(".pointed[data-role=parent]")) == 8 and tab.count(css(".pointed")) == 8
+  expect tab.texts(css("[data-oxide=mgo] small")) == ["12.28 at 48.00 SiO₂"]
+}
