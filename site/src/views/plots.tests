@@ -1,5 +1,6 @@
 import test_tabs { css }
 import ../helpers { open_with, test_hill }
+import ../rules/oxides { Oxide }
 
 with test_tabs
 
@@ -63,4 +64,26 @@ test "a rock can be picked out on the plots without a mouse" {
   tab.type("Pick out", "A")
   expect tab.count(css(".pointed[data-role=parent]")) == 8 and tab.count(css(".pointed")) == 8
   expect tab.texts(css("[data-oxide=mgo] small")) == ["12.28 at 48.00 SiO₂"]
+}
+
+test "whatever pointing at a rock shows, choosing it shows too" {
+  set_time_limit(120s)
+  var hill = test_hill()
+  hill.rocks[2].sio2 = 45
+  tab = open_with(hill)
+  tab.click(each("Crystallize", "Teams"))
+  for name in ["A", "B", "C"] {
+    tab.type("Pick out", name)
+    for oxide in Oxide.all[1..] {
+      dot = "[data-oxide={oxide.name}] [data-tip^='{name},']"
+      expect tab.count(css("{dot}.pointed")) == 1 and tab.count(css(".pointed")) == 8
+      [amount, "at", silica, ..] = tab.texts(css("[data-oxide={oxide.name}] small"))[0]
+          .split(' ')
+          .list()
+        else panic("it has two figures")
+      expect (tab.attribute(css(dot), "data-tip") else "").ends_with(
+        ": {amount}% {oxide.formula}, {silica}% SiO₂"
+      )
+    }
+  }
 }
