@@ -3,10 +3,17 @@ import ./bench
 import ./rules/composition { Composition }
 import ./rules/minerals { Mineral }
 
-pub var rock_name: Text? = none
+var name_under_pointer: Text? = none
+var picked_name = ""
 var mineral_in_stage: (Int, Mineral)? = none
 
-pub fn point_at_rock(name: Text?) { @rock_name = name }
+// A rock that's chosen by name stays picked out, except while the pointer is on another.
+pub live picked = bench.markers.first_where(marker => marker.name == @picked_name)
+pub live rock_name = if @name_under_pointer is none { @picked?.name } else { @name_under_pointer }
+
+pub fn pick_rock(name: Text) { @picked_name = name }
+
+pub fn point_at_rock(name: Text?) { @name_under_pointer = name }
 
 pub fn point_at_mineral(stage: Int, mineral: Mineral) { @mineral_in_stage = (stage, mineral) }
 

@@ -60,3 +60,16 @@ figcaption small { color: var(--muted-foreground); }
   border-radius: 50%;
   background: var(--foreground);
 }
+
+.picker {
+  display: flex;
+  flex-wrap: wrap;
+  grid-column: 1 / -1;
+  align-content: center;
+  align-items: center;
+  gap: 0.1rem 0.75rem;
+  font-size: 0.8125rem;
+}
+
+.picker label { display: flex; align-items: center; gap: 0.5rem; white-space: nowrap; }
+.picker select { max-width: 7rem; height: 1.9rem; min-height: 0; padding-block: 0; }

@@ -1,6 +1,7 @@
 // The variation diagrams, which plot each oxide against one other.
 import ../bench
 import ../drawing/diagram { Diagram }
+import ../pointing
 import ../rules/oxides { Oxide }
 import ./marks { Axes, Inside }
 
@@ -13,6 +14,7 @@ pub view Plots(worst: Oxide? = none, marks: view(Diagram), legend: view()) {
       if up != @across { <Plot up={up} is_worst={worst == up} marks={marks}/> }
     }
     <Key>legend()</Key>
+    <RockPicker/>
   </div>
 }
 
@@ -46,5 +48,23 @@ view Key(children: view()) {
       <li><i class="key-rock"></i>"A rock, in wt%"</li>
       children()
     </ul>
+  </div>
+}
+
+// This does for the keyboard what pointing at a rock does.
+view RockPicker() {
+  <div class="picker">
+    <label>
+      "Pick out"
+      <select value={pointing.picked?.name else ""} on.change={pointing.pick_rock(value)}>
+        <option value="">"No rock"</option>
+        for marker in bench.markers { <option value={marker.name}>{marker.name}</option> }
+      </select>
+    </label>
+    if pointing.picked?.composition is some(rock) {
+      for oxide in Oxide.all {
+        <span>"{rock.percent(oxide).to_fixed(2)}% {oxide.formula}"</span>
+      }
+    }
   </div>
 }

@@ -63,7 +63,13 @@ test "a rock can be picked out on the plots without a mouse" {
   tab = open_with(test_hill())
   tab.type("Pick out", "A")
   expect tab.count(css(".pointed[data-role=parent]")) == 8 and tab.count(css(".pointed")) == 8
-  expect tab.texts(css("[data-oxide=mgo] small")) == ["12.28 at 48.00 SiO₂"]
+  expect tab.texts(css(".picker span"))[..2] == ["48.00% SiO₂", "1.20% TiO₂"]
+  tab.hover(css("[data-oxide=mgo] [data-tip^='B,']"))
+  expect tab.count(css(".pointed[data-role=parent]")) == 0
+  tab.hover("Hint")
+  expect tab.count(css(".pointed[data-role=parent]")) == 8
+  tab.type("Pick out", "")
+  expect tab.count(css(".pointed")) == 0 and tab.count(css(".picker span")) == 0
 }
 
 test "whatever pointing at a rock shows, choosing it shows too" {
@@ -74,16 +80,12 @@ test "whatever pointing at a rock shows, choosing it shows too" {
   tab.click(each("Crystallize", "Teams"))
   for name in ["A", "B", "C"] {
     tab.type("Pick out", name)
+    figures = tab.texts(css(".picker span"))
     for oxide in Oxide.all[1..] {
       dot = "[data-oxide={oxide.name}] [data-tip^='{name},']"
       expect tab.count(css("{dot}.pointed")) == 1 and tab.count(css(".pointed")) == 8
-      [amount, "at", silica, ..] = tab.texts(css("[data-oxide={oxide.name}] small"))[0]
-          .split(' ')
-          .list()
-        else panic("it has two figures")
-      expect (tab.attribute(css(dot), "data-tip") else "").ends_with(
-        ": {amount}% {oxide.formula}, {silica}% SiO₂"
-      )
+      tip = tab.attribute(css(dot), "data-tip") else ""
+      expect tip.ends_with(": {figures[Int(oxide)]}, {figures[0]}")
     }
   }
 }
