@@ -2,6 +2,8 @@
 
 pub fn apportion(total: Int, weights: [Int]) -> List<Int> {
   require total >= 0 and weights.all(weight => weight >= 0) and weights.sum() > 0
+  require total <= 10_000_000_000 and weights.sum() <= 100_000_000  // Their product fits an Int.
+  claim never panics
   claim result.size == weights.size and result.sum() == total
   claim every at in 0..weights.size { is_fair(result[at], total, weights[at], weights.sum()) }
 

@@ -86,6 +86,10 @@ pub fn steps_in(layers: [Layer]) -> Int { layers.sum(layer => Int(layer.steps)) 
 
 // Cools a hundred grams of a liquid that has the proportions of `analysis`.
 pub fn crystallize(analysis: Amounts, stages: [Stage]) -> Run {
+  // Every finished rock's analysis is like this, in hundredths of a percent.
+  proved require (every oxide: Oxide { analysis.get(oxide) >= 0 })
+    and 0 < analysis.values.sum() <= 10_300
+  claim never panics
   claim every oxide: Oxide {
     is_fair(result.parent.get(oxide), parent_mass, analysis.get(oxide), analysis.total())
   }

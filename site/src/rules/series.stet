@@ -132,6 +132,19 @@ pub fn Series.take_in(edit self, arrivals: [Rock]) {
     @rocks[at] == before or arrivals.any(arrival => is_same_name(before.name, arrival.name))
   }
 
+  // Every rock in the table arrives, and the last one's analysis is there as it was given.
+  claim every arrival in arrivals {
+    any rock in @rocks {
+      rock.name == arrival.name or is_same_name(rock.name, arrival.name)
+    }
+  }
+
+  claim if arrivals.last() is some(last) {
+    any rock in @rocks {
+      rock == Rock { ..last, name: rock.name, is_counted: rock.is_counted }
+    }
+  }
+
   for arrival in arrivals {
     if edit @rocks.first_where(rock => is_same_name(rock.name, arrival.name)) is some(rock) {
       rock = Rock { ..arrival, name: rock.name, is_counted: rock.is_counted }
@@ -141,7 +154,12 @@ pub fn Series.take_in(edit self, arrivals: [Rock]) {
   }
 }
 
-pub fn Series.remove_rock(edit self, name: Str) { @rocks.retain(rock => rock.name != name) }
+pub fn Series.remove_rock(edit self, name: Str) {
+  claim identical(self, Series { ..old self, rocks: @rocks })
+  claim every before in old @rocks { @rocks.has(before) == (before.name != name) }
+
+  @rocks.retain(rock => rock.name != name)
+}
 
 pub fn Series.count_rock(edit self, name: Str, is_counted: Bool) {
   if edit @rocks.first_where(rock => rock.name == name) is some(rock) {
@@ -178,6 +196,7 @@ pub data NameTaken { name: Text }
 // keeps the rock that it had as its parent.
 pub fn Series.correct(edit self, corrections: [Correction]) {
   claim if fails { identical(self, old self) }
+  claim @name == old @name and @about == old @about
   claim @rocks.size == old @rocks.size and @explanations.size <= old @explanations.size
   claim every at, before in old @rocks {
     if succeeds and corrections.any(each => each.before.name == before.name) {
