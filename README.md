@@ -11,19 +11,37 @@ It's written in Stet, whose pages are experimental. It has been tried only in Ch
     stet prove          # proves the claims
     stet release        # writes the site to site/dist
 
+## Questions for the owner
+
+1. **Should a team's file that has your series' name bring its rocks too?** It joins your series
+   whatever rocks it has, and only its explanations are kept. So two places that are both called
+   "Camp" get mixed up, and an explanation whose parent you lack has no score. It could instead add
+   the rocks that you lack, or become a series of its own when the analyses differ.
+2. **Should importing part of an analysis keep the rest?** A table with only SiO₂ and MgO blanks a
+   rock's other oxides, after a warning. Keeping them could mix two labs' figures.
+3. **Should a team's parent count in its score?** It doesn't, so a team whose parent is unticked is
+   averaged over one more rock than the others, and scores higher for the same total miss.
+4. **Must the last minute's work outlast a crash or a flat battery?** A browser that's killed can
+   lose it. Stet's `area: :unsent` would keep it, but saved notebooks would have to be moved there.
+5. **Should a hint try large moves?** With a poor parent it can say that no nudge helps, where one
+   long slide would. In the practice series such a slide gained up to 1.3 points.
+6. **Will a geologist check the tolerances and the minerals' compositions?** None has yet.
+
 ## Using it
 
 - **Rocks.** Type the analyses into the grid, or import a lab's table. Untick a rock to leave it out
   of the score. The menu at the top has three invented practice series, and starts your own.
 - **Crystallize.** Choose a parent, set how many grams each stage takes, and slide the shares. A lock
   holds one share while the rest are traded, and pointing at a mineral shows which way it drives the
-  liquid. The page scores the fit, names the worst-matched oxide, and gives a hint if you ask.
+  liquid. The page scores the fit, names the worst-matched oxide, and gives a hint if you ask. To
+  find a rock on the plots, point at it or choose it under "Pick out".
 - **Teams.** Save an explanation under your team's name, and swap files with other teams. All of
   them are scored on your rocks, ranked, and drawn on the same plots.
 
 Undo takes back the last 200 changes, until the page is reloaded, or another tab changes or opens a
 series. A run of moves of one slider is one step. Tabs share the work, but each has its own series
-open.
+open. If the saved work can't be read, the page says so, and offers it as a download until the next
+change.
 
 ## The rules, and what's proved
 
@@ -51,38 +69,48 @@ These are proved too:
   ticked, finished rocks besides the parent are scored (series.stet, rock.stet, composition.stet).
 - **The score** follows the formula below, over all nine oxides of every scored rock, each against
   the nearest liquid on the path. No one miss is overlooked, and if every miss is within tolerance
-  the score is at least 80. No oxide is matched worse than the one that's named (fit.stet).
+  the score is at least 80. No oxide is matched worse than the one that's named, and the liquid is
+  called too rich or too poor in it only if it is so on average (fit.stet).
 - **The standings** have every explanation once, with its own path and score, and the highest first.
   A higher score gets a better place, and equal scores share one (standings.stet).
 - **A hint** is the nudge that scores most, it scores what it says, and that's more than the model
   does now. If a model that has a score gets no hint, no nudge gains a tenth of a point (hint.stet).
   That's about the nudges listed below, so a move of another size may still help.
 - **Work isn't lost.** Saving an explanation replaces none. A team's file brings all of its
-  explanations, and changes no analysis, model or explanation that you have. An import changes only
-  the rocks that it names, and a renamed rock stays the parent (series.stet, handout.stet).
+  explanations, and changes no analysis, model or explanation that you have. It joins only a series
+  that has its name, or most of its analyses. An import changes only the rocks that it names, and
+  each of those is there afterward. An edit in the grid changes only the figures that were typed,
+  and a renamed rock stays the parent (series.stet, handout.stet).
 
 The proofs stop at these places:
 
-- They're about calls that return. That nothing panics is only tested, on strange rocks and by
-  random use of the page.
+- They're about calls that return. It's proved that crystallizing a finished rock never panics.
+  That the scoring and the rest don't is only tested, on strange rocks and by random use of the page.
 - They end at the rules' functions. That the page passes those the open series, and shows their
   answers in the right places and words, is only tested. The page tests read the figures back, and
   compare them with answers that were worked out separately.
 - The figures in floating point, which are the residuals, Σr² and the typical misses, are only
-  tested, as are "too rich", "too poor" and "within tolerance".
-- They take as given which field of a rock is which oxide, and when two names count as the same.
-  Both are tested.
+  tested, as is "within tolerance".
+- They take as given which field of a rock is which oxide, and when two names or two explanations
+  count as the same. Those are tested.
+- They'd permit an import that got a rock's figures wrong, unless it's the table's last, a grid that
+  refused every edit, a file that became a series without its rocks, and a removed mineral's share
+  going to the others in any proportions. Tests cover those.
 - Nothing checks the tolerances or the minerals' compositions against nature. They're typical
-  values, and it's proved only that each mineral totals 100%.
+  values. It's proved that each mineral totals 100%, and tested that the nine silicates with labels
+  such as Fo₈₅ match them.
 
 Everything else is only tested: the plots and the other drawings, the rock names, reading a lab's
-table, which series a team's file joins, saving in the browser, and Undo. The path and the score are
-also compared with slow models, on generated stages (melt.tests, series.tests).
+table, that a team's file finds its series, that no explanation is saved twice, saving in the
+browser, and Undo. The path and the score are also compared with slow models, on generated stages
+(melt.tests, series.tests).
 
 ## What the brief left open
 
 - There are nine oxides, with all iron as FeO. MnO and volatiles are left out, and every rock is
   recalculated to 100%. A rock is plotted once it has all nine, and they total from 90 to 103.
+- Names of rocks and series are the same whatever their case. A model's parent is whichever rock has
+  that name, even one that's entered later. A renaming that makes two explanations the same keeps one.
 - A stage's amount is in grams of the original 100 g, and not a percent of what's left. There are up
   to six stages, and those after one that stops don't run.
 - Each of the 13 minerals has one fixed composition, and any of them may grow with any other.
