@@ -47,8 +47,7 @@ pub fn Handout.file_in(self, edit shelf: List<Series>, open: Int) -> Int {
     if at == result { keeps_all_of(before, shelf[at]) } else { shelf[at] == before }
   }
 
-  // Explanations are never ranked on another place's rocks. A series that the file joins has its
-  // name, or most of its analyses.
+  // A series that the file joins has its name, or most of its analyses.
   claim if result < old shelf.size and not is_same_name((old shelf)[result].name, @name) {
     2 * @rocks.count(theirs => (old shelf)[result].rocks.any(ours => is_same_sample(ours, theirs)))
       > @rocks.size
