@@ -11,22 +11,6 @@ It's written in Stet, whose pages are experimental. It has been tried only in Ch
     stet prove          # proves the claims
     stet release        # writes the site to site/dist
 
-## Questions for the owner
-
-1. **Should a team's file that has your series' name bring its rocks too?** It joins your series
-   whatever rocks it has, and only its explanations are kept. So two places that are both called
-   "Camp" get mixed up, and an explanation whose parent you lack has no score. It could instead add
-   the rocks that you lack, or become a series of its own when the analyses differ.
-2. **Should importing part of an analysis keep the rest?** A table with only SiO₂ and MgO blanks a
-   rock's other oxides, after a warning. Keeping them could mix two labs' figures.
-3. **Should a team's parent count in its score?** It doesn't, so a team whose parent is unticked is
-   averaged over one more rock than the others, and scores higher for the same total miss.
-4. **Must the last minute's work outlast a crash or a flat battery?** A browser that's killed can
-   lose it. Stet's `area: :unsent` would keep it, but saved notebooks would have to be moved there.
-5. **Should a hint try large moves?** With a poor parent it can say that no nudge helps, where one
-   long slide would. In the practice series such a slide gained up to 1.3 points.
-6. **Will a geologist check the tolerances and the minerals' compositions?** None has yet.
-
 ## Using it
 
 - **Rocks.** Type the analyses into the grid, or import a lab's table. Untick a rock to leave it out
@@ -42,6 +26,12 @@ Undo takes back the last 200 changes, until the page is reloaded, or another tab
 series. A run of moves of one slider is one step. Tabs share the work, but each has its own series
 open. If the saved work can't be read, the page says so, and offers it as a download until the next
 change.
+
+## Limits
+
+- A browser that's killed may lose the last minute's work.
+- Hints try only the nudges that are listed below, so a move of another size may still help.
+- The tolerances and the minerals are typical values, which no geologist has checked.
 
 ## The rules, and what's proved
 
@@ -75,7 +65,6 @@ These are proved too:
   A higher score gets a better place, and equal scores share one (standings.stet).
 - **A hint** is the nudge that scores most, it scores what it says, and that's more than the model
   does now. If a model that has a score gets no hint, no nudge gains a tenth of a point (hint.stet).
-  That's about the nudges listed below, so a move of another size may still help.
 - **Work isn't lost.** Saving an explanation replaces none. A team's file brings all of its
   explanations, and changes no analysis, model or explanation that you have. It joins only a series
   that has its name, or most of its analyses. An import changes only the rocks that it names, and
@@ -96,9 +85,8 @@ The proofs stop at these places:
 - They'd permit an import that got a rock's figures wrong, unless it's the table's last, a grid that
   refused every edit, a file that became a series without its rocks, and a removed mineral's share
   going to the others in any proportions. Tests cover those.
-- Nothing checks the tolerances or the minerals' compositions against nature. They're typical
-  values. It's proved that each mineral totals 100%, and tested that the nine silicates with labels
-  such as Fo₈₅ match them.
+- Nothing checks the tolerances or the minerals' compositions against nature. It's proved that each
+  mineral totals 100%, and tested that the nine silicates with labels such as Fo₈₅ match them.
 
 Everything else is only tested: the plots and the other drawings, the rock names, reading a lab's
 table, that a team's file finds its series, that no explanation is saved twice, saving in the
@@ -116,12 +104,15 @@ browser, and Undo. The path and the score are also compared with slow models, on
 - Each of the 13 minerals has one fixed composition, and any of them may grow with any other.
 - A miss is measured in tolerances, which differ by oxide and are listed under "Rock by rock". They
   are the page's own choice. The score is 100 / (1 + m² / 4), where m is the root mean square miss.
-  The parent isn't scored, and the rocks may lie along the path in any order.
+  The rocks may lie along the path in any order.
+- A parent is never scored. A team whose parent is unticked is scored on every ticked, finished
+  rock, which is one more than a team whose parent is ticked.
 - A nudge moves one slider that isn't held by 0.5, 3 or 10, adds a mineral to a stage at 1.5% or
   10%, or adds a last stage with 5 g of one mineral.
 - In a lab's table, a dash or "n.d." counts as zero. A rock's total iron is used if it's more than
   zero, and otherwise its FeO and Fe₂O₃ are added up. A table is refused if it gives a rock two
   different figures under one heading, or if a rock's row runs past the headings.
+- Importing part of an analysis blanks the rest, after a warning, so two labs' figures never mix.
 - Saving an explanation never replaces another. A team's file joins the open series if that has its
   name or its samples, then any series with its name, and otherwise becomes a new series. To have
   its samples, a series needs all their names, and more than half of the analyses within tolerance.
