@@ -1,5 +1,7 @@
 import test_tabs { BrowserTab, css, open_tab }
-import ../helpers { open_with, save_as, test_hill }
+import ../helpers { lava, open_with, save_as, test_hill }
+import ../rules/practice
+import ../rules/series { Explanation, Series }
 
 with test_tabs
 
@@ -48,4 +50,44 @@ test "a file that has nothing new isn't a step to undo, even if it's for another
   open_file(tab, "ridge.json", tab.downloads()[0].body)
   expect tab.is_visible("Raven Ridge: added 0 new explanations.")
   expect tab.is_enabled("Redo") and tab.is_disabled("Undo")
+}
+
+fn open_file_of(tab: BrowserTab, theirs: Series) {
+  tab.click("Teams")
+  open_file(tab, "theirs.json", json.encode(Handout(theirs)))
+}
+
+fn ridge_with_tenth_rock() -> Series {
+  var ridge = practice.raven_ridge(), model = copy ridge.model
+  ridge.rocks.push(lava("RR-10", [48.08, 1.11, 12.89, 10.32, 14.49, 9.54, 1.91, 0.37, 0.14]))
+  model.parent = "RR-10"
+  model.stages[2].mix = ridge.explanations[1].model.stages[2].mix
+  for at, steps in [200, 340, 230] { model.stages[at].steps = steps }
+  ridge.explanations = [Explanation { team: "Picks", idea: "A tenth rock", model }]
+  ridge
+}
+
+test "a file's new rock arrives unticked, so its team is scored and no other score moves" {
+  tab = open_tab("/")
+  open_file_of(tab, ridge_with_tenth_rock())
+  expect tab.texts(css(".points")) == ["70.5", "66.4", "26.6", "8.4"]
+  expect tab.texts(css(".summary b")) == ["Rock Hammers", "Picks", "Wet Boots", "Hand Lenses"]
+  expect tab.is_visible("Raven Ridge: added 1 new explanation and 1 new rock, unticked.")
+  tab.click("Crystallize")
+  expect tab.texts(css(".dial b")) == ["26.6"] and tab.is_visible("Scored on 8 rocks")
+  tab.click("Rocks")
+  expect tab.texts(css(".rocks b")).last() == "RR-10" and not tab.is_checked("Score RR-10")
+  tab.click("Score RR-10")
+  tab.click("Crystallize")
+  expect tab.texts(css(".dial b")) == ["21.7"] and tab.is_visible("Scored on 9 rocks")
+}
+
+test "a file's rocks and explanations arrive once, as one step to undo" {
+  tab = open_tab("/")
+  for _ in 0..2 { open_file_of(tab, ridge_with_tenth_rock()) }
+  expect tab.is_visible("Raven Ridge: added 0 new explanations.")
+  expect tab.count(css("[data-oxide=mgo] .rock")) == 10 and tab.count(css(".summary")) == 4
+  tab.click("Undo")
+  expect tab.count(css("[data-oxide=mgo] .rock")) == 9 and tab.count(css(".summary")) == 3
+  expect tab.is_disabled("Undo")
 }
