@@ -1,8 +1,9 @@
 // A file that carries a series and its explanations from one team's laptop to another's.
 import json { Json }
+import ./model { Model }
 import ./oxides { Oxide }
 import ./rock { Name, Rock }
-import ./series { Explanation, Series, is_same_name }
+import ./series { Explanation, Series, is_same_name, outcome }
 
 pub data Handout { name: Name, about: Text, rocks: List<Rock>, explanations: List<Explanation> }
 
@@ -53,8 +54,16 @@ pub fn Handout.file_in(self, edit shelf: List<Series>, open: Int) -> Int {
       > @rocks.size
   }
 
-  // Every explanation in the file arrives.
+  // Every explanation in the file arrives, and there's a rock for every name in it.
   claim every explanation in @explanations { explanation.is_among(shelf[result].explanations) }
+  claim every rock in @rocks { shelf[result].has_rock(rock.name) }
+
+  // No path or score that could be shown changes.
+  claim every model: Model {
+    if (old shelf).get(result) is some(before) and outcome(before.rocks, model) is some(shown) {
+      outcome(shelf[result].rocks, model) == shown
+    }
+  }
 
   named = shelf.find_where(series => is_same_name(series.name, @name))
   home = if is_same_name(shelf[open].name, @name) or @has_rocks_of(shelf[open]) {
