@@ -66,10 +66,11 @@ These are proved too:
 - **A hint** is the nudge that scores most, it scores what it says, and that's more than the model
   does now. If a model that has a score gets no hint, no nudge gains a tenth of a point (hint.stet).
 - **Work isn't lost.** Saving an explanation replaces none. A team's file brings all of its
-  explanations, and changes no analysis, model or explanation that you have. It joins only a series
-  that has its name, or most of its analyses. An import changes only the rocks that it names, and
-  each of those is there afterward. An edit in the grid changes only the figures that were typed,
-  and a renamed rock stays the parent (series.stet, handout.stet).
+  explanations, and its series then has a rock for every name in it. It changes no analysis, tick,
+  model or explanation that you had, nor any path or score. It joins only a series that has its
+  name, or most of its analyses. An import changes only the rocks that it names, and each of those
+  is there afterward. An edit in the grid changes only the figures that were typed, and a renamed
+  rock stays the parent (series.stet, handout.stet).
 
 The proofs stop at these places:
 
@@ -83,8 +84,9 @@ The proofs stop at these places:
 - They take as given which field of a rock is which oxide, and when two names or two explanations
   count as the same. Those are tested.
 - They'd permit an import that got a rock's figures wrong, unless it's the table's last, a grid that
-  refused every edit, a file that became a series without its rocks, and a removed mineral's share
-  going to the others in any proportions. Tests cover those.
+  refused every edit, a file's rocks arriving in any order, or in an empty series with the wrong
+  figures or ticks, and a removed mineral's share going to the others in any proportions. Tests
+  cover those.
 - Nothing checks the tolerances or the minerals' compositions against nature. It's proved that each
   mineral totals 100%, and tested that the nine silicates with labels such as Fo₈₅ match them.
 
@@ -116,7 +118,10 @@ browser, and Undo. The path and the score are also compared with slow models, on
 - Saving an explanation never replaces another. A team's file joins the open series if that has its
   name or its samples, then any series with its name, and otherwise becomes a new series. To have
   its samples, a series needs all their names, and more than half of the analyses within tolerance.
-  A file never changes analyses that you already have.
+- A file that joins a series brings every rock whose name the series lacks, even one that you've
+  removed or renamed. They go after yours, in the file's order, unticked, and arrive with the
+  explanations as one step of Undo. A new series, or one with no rocks, takes the file's ticks too.
+  The message counts the new rocks, unless the series is new as well.
 
 ## The code
 

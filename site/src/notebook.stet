@@ -43,7 +43,6 @@ var sliding: Slide? = none
 pub live is_unreadable = @store.is_unreadable
 pub live current = @store.value.shelf[@position]
 pub live series_names = @store.value.shelf.map(series => series.name)
-pub live explanation_count = @store.value.shelf.sum(series => series.explanations.size)
 pub live rocks = @current.rocks
 pub live working = @current.model
 
@@ -82,8 +81,11 @@ pub fn start_series(name: Name) {
   })
 }
 
-pub fn receive(handout: Handout) {
+// Opens the series that gets the handout, and returns it as it was before, or none if it's new.
+pub fn receive(handout: Handout) -> Series? {
+  before = copy @store.value.shelf
   change_notebook(notebook => notebook.open = handout.file_in(edit notebook.shelf, notebook.open))
+  before.get(@store.value.open)
 }
 
 // The last series can't be deleted.

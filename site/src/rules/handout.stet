@@ -3,7 +3,7 @@ import json { Json }
 import ./model { Model }
 import ./oxides { Oxide }
 import ./rock { Name, Rock }
-import ./series { Explanation, Series, is_same_name, outcome }
+import ./series { Explanation, Series, is_named_in, is_same_name, keeps_outcome }
 
 pub data Handout { name: Name, about: Text, rocks: List<Rock>, explanations: List<Explanation> }
 
@@ -40,8 +40,8 @@ fn Handout.has_rocks_of(self, series: Series) -> Bool {
   @rocks.all(rock => series.has_rock(rock.name)) and 2 * shared > @rocks.size
 }
 
-// Adds the explanations to the series that they're about, and returns its position. That series
-// keeps its own analyses. If there's none, the handout becomes a new series.
+// Adds the new rocks and explanations to the series that they're about, and returns its position.
+// That series keeps its own analyses. If there's none, the handout becomes a new series.
 pub fn Handout.file_in(self, edit shelf: List<Series>, open: Int) -> Int {
   claim 0 <= result < shelf.size and shelf.size == max(old shelf.size, result + 1)
   claim every at, before in old shelf {
@@ -56,12 +56,12 @@ pub fn Handout.file_in(self, edit shelf: List<Series>, open: Int) -> Int {
 
   // Every explanation in the file arrives, and there's a rock for every name in it.
   claim every explanation in @explanations { explanation.is_among(shelf[result].explanations) }
-  claim every rock in @rocks { shelf[result].has_rock(rock.name) }
+  claim every rock in @rocks { is_named_in(shelf[result].rocks, rock.name) }
 
   // No path or score that could be shown changes.
   claim every model: Model {
-    if (old shelf).get(result) is some(before) and outcome(before.rocks, model) is some(shown) {
-      outcome(shelf[result].rocks, model) == shown
+    if (old shelf).get(result) is some(before) {
+      keeps_outcome(before.rocks, shelf[result].rocks, model)
     }
   }
 
@@ -74,16 +74,17 @@ pub fn Handout.file_in(self, edit shelf: List<Series>, open: Int) -> Int {
 
   if home == shelf.size { shelf.push(Series { name: @name, about: @about }) }
   edit series = shelf[home]
-  if series.rocks.is_empty() { series.take_in(@rocks) }
+  if series.rocks.is_empty() { series.take_in(@rocks) } else { series.add_unticked(@rocks) }
   series.keep_all(@explanations)
   home
 }
 
-// A file never changes the analyses, the model or the explanations that a student already has.
+// A file never changes the rocks, the model or the explanations that a student already has.
 spec fn keeps_all_of(before: Series, after: Series) -> Bool {
   after.name == before.name
     and after.model == before.model
-    and (before.rocks.is_empty() or after.rocks == before.rocks)
+    and after.rocks.size >= before.rocks.size
+    and after.rocks[..before.rocks.size] == before.rocks
     and after.explanations.size >= before.explanations.size
     and every at, saved in before.explanations { after.explanations[at] == saved }
 }

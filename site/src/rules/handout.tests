@@ -19,6 +19,22 @@ test "only new explanations are added, to the series with that name, whose rocks
   expect shelf[0].rocks == practice.raven_ridge().rocks and shelf[1..] == practice.all()[1..]
 }
 
+test "the rocks that a series lacks go after its own, in the file's order, once each and unticked" {
+  var shelf = practice.all(), theirs = from_another_team()
+  shelf[0].count_rock("RR-2", false)
+  ours = copy shelf[0].rocks
+  theirs.rocks = [
+    Rock { name: "Sill", mgo: 3 },
+    Rock { name: "rr-2", sio2: 51 },
+    Rock { name: "Dike", is_counted: false },
+    Rock { name: "SILL", mgo: 4 },
+  ]
+  expect theirs.file_in(edit shelf, 1) == 0
+  expect shelf[0].rocks[..9] == ours
+  expect shelf[0].rocks[9..]
+    == [Rock { name: "Sill", mgo: 3, is_counted: false }, Rock { name: "Dike", is_counted: false }]
+}
+
 test "another name for the open series is recognized by its samples" {
   var shelf = practice.all()
   expect Handout { ..from_another_team(), name: "The ridge" }.file_in(edit shelf, 0) == 0
@@ -86,6 +102,10 @@ test "an explanation isn't listed twice after its parent is renamed and named ba
   renamed = Rock { ..parent, name: "Dike" }
   shelf[0].correct([Correction { before: parent, after: renamed }])
   _ = file.file_in(edit shelf, 0)
+
+  // The file brought the old name back, as a rock of its own.
+  expect shelf[0].rocks[9..] == [Rock { ..parent, is_counted: false }]
+  shelf[0].remove_rock("RR-1")
   shelf[0].correct([Correction { before: renamed, after: parent }])
   expect shelf[0].explanations == file.explanations
 }

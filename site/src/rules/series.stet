@@ -99,6 +99,42 @@ fn targets(rocks: [Rock], parent: Str) -> List<Sample> {
   samples
 }
 
+// If the model had a path and a score, it still has the same ones.
+pub spec fn keeps_outcome(before: [Rock], after: [Rock], model: Model) -> Bool {
+  if outcome(before, model) returns some(shown) {
+    if outcome(after, model) returns now { now == shown }
+  }
+}
+
+proof fn unticked_rocks_change_no_outcome(rocks: [Rock], more: [Rock], model: Model) {
+  require more.size >= rocks.size and more[..rocks.size] == rocks
+  require every added in more[rocks.size..] { not added.is_counted }
+  claim keeps_outcome(rocks, more, model)
+
+  prove more == rocks + more[rocks.size..]
+
+  filter_join(
+    rocks,
+    more[rocks.size..],
+    rock => rock.is_counted and rock.is_whole() and not is_same_name(rock.name, model.parent),
+  )
+  filter_none(
+    more[rocks.size..],
+    rock => rock.is_counted and rock.is_whole() and not is_same_name(rock.name, model.parent),
+  )
+  prove if targets(rocks, model.parent) returns first {
+    if targets(more, model.parent) returns second { first == second }
+  }
+
+  prove if outcome(rocks, model) returns some(shown) {
+    if outcome(more, model) returns after { after?.run == shown.run }
+  }
+
+  prove if outcome(rocks, model) returns some(shown) {
+    if outcome(more, model) returns after { after?.path == shown.path }
+  }
+}
+
 // The rock with the most magnesium has usually lost the fewest crystals.
 pub fn likeliest_parent(rocks: [Rock]) -> Text? {
   targets(rocks, "").max_by(sample => sample.composition.get(:mgo))?.name
@@ -106,6 +142,10 @@ pub fn likeliest_parent(rocks: [Rock]) -> Text? {
 
 pub fn is_same_name(first: Str, second: Str) -> Bool {
   unicode.name_key(first) == unicode.name_key(second)
+}
+
+pub spec fn is_named_in(rocks: [Rock], name: Str) -> Bool {
+  any rock in rocks { rock.name == name or is_same_name(rock.name, name) }
 }
 
 pub fn Series.has_rock(self, name: Str) -> Bool {
@@ -133,12 +173,7 @@ pub fn Series.take_in(edit self, arrivals: [Rock]) {
   }
 
   // Every rock in the table arrives, and the last one's analysis is there as it was given.
-  claim every arrival in arrivals {
-    any rock in @rocks {
-      rock.name == arrival.name or is_same_name(rock.name, arrival.name)
-    }
-  }
-
+  claim every arrival in arrivals { is_named_in(@rocks, arrival.name) }
   claim if arrivals.last() is some(last) {
     any rock in @rocks {
       rock == Rock { ..last, name: rock.name, is_counted: rock.is_counted }
@@ -151,6 +186,27 @@ pub fn Series.take_in(edit self, arrivals: [Rock]) {
     } else {
       @rocks.push(arrival)
     }
+  }
+}
+
+// Adds the rocks whose names aren't here yet. They're unticked, so that no score changes.
+pub fn Series.add_unticked(edit self, arrivals: [Rock]) {
+  claim identical(self, Series { ..old self, rocks: @rocks })
+  claim @rocks.size >= old @rocks.size and @rocks[..old @rocks.size] == old @rocks
+  claim every arrival in arrivals { is_named_in(@rocks, arrival.name) }
+  claim every model: Model { keeps_outcome(old @rocks, @rocks, model) } by {
+    unticked_rocks_change_no_outcome(old @rocks, @rocks, model)
+  }
+
+  claim every at in old @rocks.size..@rocks.size {
+    (any arrival in arrivals { @rocks[at] == Rock { ..arrival, is_counted: false } })
+      and every earlier in 0..at { not is_same_name(@rocks[earlier].name, @rocks[at].name) }
+  }
+
+  for at, arrival in arrivals {
+    invariant every done in arrivals[..at] { is_named_in(@rocks, done.name) }
+
+    if not @has_rock(arrival.name) { @rocks.push(Rock { ..arrival, is_counted: false }) }
   }
 }
 

@@ -5,6 +5,7 @@ import uploads
 import widgets/toasts
 import ../notebook
 import ../rules/handout { Handout }
+import ../rules/series { Series }
 
 pub view Sharing() {
   <button on.click={download()}><Icon name={icons.download}/>"Download for other teams"</button>
@@ -28,10 +29,16 @@ action receive(file: File) {
     kind: :error,
   )
 
-  before = notebook.explanation_count
-  notebook.receive(received)
-  added = notebook.explanation_count - before
-  toasts.show(
-    "{notebook.current.name}: added {added.with_noun("new explanation", "new explanations")}."
-  )
+  joined = notebook.receive(received)
+  toasts.show("{notebook.current.name}: added {additions(joined, notebook.current)}.")
+}
+
+fn additions(joined: Series?, now: Series) -> Text {
+  count = now.explanations.size - (joined?.explanations.size else 0)
+  explanations = count.with_noun("new explanation", "new explanations")
+  before = joined else return explanations
+  rocks = now.rocks[before.rocks.size..]
+  if rocks.is_empty() { return explanations }
+  both = "{explanations} and {rocks.size.with_noun("new rock", "new rocks")}"
+  if rocks.any(rock => rock.is_counted) { both } else { "{both}, unticked" }
 }

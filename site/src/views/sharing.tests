@@ -91,3 +91,13 @@ test "a file's rocks and explanations arrive once, as one step to undo" {
   expect tab.count(css("[data-oxide=mgo] .rock")) == 9 and tab.count(css(".summary")) == 3
   expect tab.is_disabled("Undo")
 }
+
+test "a series with no rocks takes a file's with their ticks, and isn't told that they're unticked" {
+  var theirs = test_hill()
+  theirs.rocks[1].is_counted = false
+  tab = open_with(Series { name: "Test Hill" })
+  open_file_of(tab, theirs)
+  expect tab.is_visible("Test Hill: added 0 new explanations and 3 new rocks.")
+  tab.click("Rocks")
+  expect ["A", "B", "C"].map(name => tab.is_checked("Score {name}")) == [true, false, true]
+}
