@@ -26,6 +26,22 @@ pub fn test_hill() -> Series {
   }
 }
 
+// These run from a basalt to a rhyolite, so a first try is very far from them.
+pub fn far_series() -> Series {
+  Series {
+    name: "Far Fell",
+    rocks: [
+      lava("T-1", [47.07, 1.66, 14.86, 10.87, 8.52, 11.47, 2.24, 0.20, 0.18]),
+      lava("T-2", [49.25, 2.69, 13.30, 13.64, 5.60, 10.10, 2.70, 0.40, 0.30]),
+      lava("T-3", [49.80, 3.30, 12.70, 14.60, 4.70, 8.90, 2.90, 0.60, 0.45]),
+      lava("T-4", [54.00, 2.50, 13.20, 12.15, 3.20, 6.80, 3.50, 1.10, 0.85]),
+      lava("T-5", [61.80, 1.30, 14.00, 7.96, 1.30, 4.30, 4.40, 1.80, 0.44]),
+      lava("T-6", [72.50, 0.25, 12.60, 2.67, 0.15, 1.20, 4.60, 3.30, 0.04]),
+    ],
+    model: Model { parent: "T-1", stages: [Stage { mix: Mix.only(:olivine), steps: 100 }] },
+  }
+}
+
 pub fn open_with(series: Series) -> BrowserTab {
   tab = open_blank_tab()
   tab.store(:local, "notebook", "\{\"open\":0,\"shelf\":[{json.encode(series)}]}")

@@ -1,6 +1,7 @@
-import test_tabs { BrowserTab, css, open_tab }
-import ../helpers { lava, open_with, save_as, test_hill }
+import test_tabs { BrowserTab, css, open_tab, wait }
+import ../helpers { far_series, lava, open_with, save_as, test_hill }
 import ../rules/practice
+import ../rules/rock { Name, Rock }
 import ../rules/series { Explanation, Series }
 
 with test_tabs
@@ -73,6 +74,7 @@ test "a file's new rock arrives unticked, so its team is scored and no other sco
   expect tab.texts(css(".points")) == ["70.5", "66.4", "26.6", "8.4"]
   expect tab.texts(css(".summary b")) == ["Rock Hammers", "Picks", "Wet Boots", "Hand Lenses"]
   expect tab.is_visible("Raven Ridge: added 1 new explanation and 1 new rock, unticked.")
+  expect warnings(tab) == []
   tab.click("Crystallize")
   expect tab.texts(css(".dial b")) == ["26.6"] and tab.is_visible("Scored on 8 rocks")
   tab.click("Rocks")
@@ -100,4 +102,49 @@ test "a series with no rocks takes a file's with their ticks, and isn't told tha
   expect tab.is_visible("Test Hill: added 0 new explanations and 3 new rocks.")
   tab.click("Rocks")
   expect ["A", "B", "C"].map(name => tab.is_checked("Score {name}")) == [true, false, true]
+}
+
+fn warnings(tab: BrowserTab) -> List<Text> { tab.texts(css("[data-kind=warning]")) }
+
+fn warning_of(names: Str) -> Text {
+  "“theirs.json” differs from your analysis of {names}. Your analyses were kept, and are the ones scored."
+}
+
+test "a lasting warning names a finished rock whose analysis differs by more than its tolerance" {
+  var theirs = Series { ..practice.raven_ridge(), explanations: [] }
+  theirs.rocks[1].mgo = 9.36
+  theirs.rocks[3] = Rock { ..theirs.rocks[3], name: "rr-4", mgo: 6.62 }
+  theirs.rocks[4].sio2 = none
+  tab = open_with(practice.raven_ridge())
+  open_file_of(tab, theirs)
+  wait(1m)
+  expect warnings(tab) == [warning_of("RR-4")]
+  expect (tab.stored(:local, "notebook") else "").contains(json.encode(practice.raven_ridge()))
+  expect tab.is_disabled("Undo")
+  tab.click("Dismiss")
+  wait(1s)
+  expect warnings(tab) == []
+}
+
+test "another place's file joins with a warning, and stays apart once the series is renamed" {
+  var theirs = Series { ..far_series(), name: "Raven Ridge" }
+  for at in 0..6 { theirs.rocks[at].name = Name("RR-{at + 1}") }
+  theirs.model.parent = "RR-1"
+  theirs.explanations = [Explanation { team: "Picks", idea: "Olivine", model: theirs.model }]
+  tab = open_tab("/")
+  open_file_of(tab, theirs)
+  expect tab.is_visible("Raven Ridge: added 1 new explanation.")
+  expect tab.count(css("[data-oxide=mgo] .rock")) == 9
+  expect warnings(tab) == [warning_of("RR-1, RR-2, RR-3, RR-4, RR-5 and 1 more")]
+
+  wait(1m)
+  for control in ["Dismiss", "Undo", "Series: Raven Ridge", "Rename this series…"] {
+    tab.click(control)
+  }
+
+  tab.type("Where are the lavas from?", "Our Ridge")
+  tab.click("Rename")
+  open_file_of(tab, theirs)
+  expect tab.is_visible("Series: Raven Ridge") and tab.count(css("[data-oxide=mgo] .rock")) == 6
+  expect warnings(tab) == []
 }
