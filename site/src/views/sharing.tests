@@ -1,7 +1,9 @@
+import random
 import test_tabs { BrowserTab, css, open_tab, wait }
 import ../helpers { far_series, lava, open_with, save_as, test_hill }
+import ../rules/oxides { Oxide }
 import ../rules/practice
-import ../rules/rock { Name, Rock }
+import ../rules/rock { Hundredths, Name, Percent, Rock }
 import ../rules/series { Explanation, Series }
 
 with test_tabs
@@ -147,4 +149,46 @@ test "another place's file joins with a warning, and stays apart once the series
   open_file_of(tab, theirs)
   expect tab.is_visible("Series: Raven Ridge") and tab.count(css("[data-oxide=mgo] .rock")) == 6
   expect warnings(tab) == []
+}
+
+fn shifted(rock: Rock, oxide: Oxide, hundredths: Int) -> Rock {
+  Rock.analyzed(Name(rock.name.lower_ascii()), other => {
+    shift = if other == oxide { hundredths } else { 0 }
+    Percent(Hundredths.units(rock.analysis().get(other) + shift))
+  })
+}
+
+// Each of the file's rocks is off in one oxide, by just its tolerance or by a hundredth more.
+test "the warning names just the rocks that differ, in our order, whichever oxide is off" {
+  set_time_limit(120s)
+  tab = open_tab("/")
+  var draws = random.new(1)
+  for chances in 0..=9 {
+    var theirs = practice.raven_ridge(), differing = List<Text>()
+    for at, ours in practice.raven_ridge().rocks {
+      oxide = Oxide.all[(at + chances) % 9]
+      beyond = if draws.below(9) < chances { 1 } else { 0 }
+      if beyond > 0 { differing.push(ours.name) }
+      theirs.rocks[8 - at] =
+        shifted(ours, oxide, [1, -1][draws.below(2)] * (oxide.tolerance + beyond))
+    }
+
+    open_file_of(tab, theirs)
+    wait(1m)
+    expect warnings(tab) == match differing.size {
+      0 => []
+      1..=5 => [warning_of(differing.join(", "))]
+      else => [warning_of("{differing[..5].join(", ")} and {differing.size - 5} more")]
+    }
+
+    if not differing.is_empty() { tab.click("Dismiss") }
+  }
+}
+
+test "a file that joins by its samples, under another name, is warned of too" {
+  var theirs = Series { ..practice.raven_ridge(), name: "The ridge" }
+  theirs.rocks[8].k2o = 1.64
+  tab = open_tab("/")
+  open_file_of(tab, theirs)
+  expect tab.is_visible("Series: Raven Ridge") and warnings(tab) == [warning_of("RR-9")]
 }
