@@ -29,6 +29,9 @@ change.
 
 ## Limits
 
+- The page can't tell a typing slip from another place. So a team's file with your series' name joins
+  it even if the analyses differ, and its explanations are scored on yours, after a warning. To keep
+  two places apart, undo the opening, rename your series, and open the file again.
 - A browser that's killed may lose the last minute's work.
 - Hints try only the nudges that are listed below, so a move of another size may still help.
 - The tolerances and the minerals are typical values, which no geologist has checked.
@@ -71,6 +74,8 @@ These are proved too:
   name, or most of its analyses. An import changes only the rocks that it names, and each of those
   is there afterward. An edit in the grid changes only the figures that were typed, and a renamed
   rock stays the parent (series.stet, handout.stet).
+- **The rocks that a file's warning is about** are just those that are finished on both sides and
+  differ by more than a tolerance, in your order (handout.stet).
 
 The proofs stop at these places:
 
@@ -122,6 +127,9 @@ browser, and Undo. The path and the score are also compared with slow models, on
   removed or renamed. They go after yours, in the file's order, unticked, and arrive with the
   explanations as one step of Undo. A new series, or one with no rocks, takes the file's ticks too.
   The message counts the new rocks, unless the series is new as well.
+- If a rock is finished both here and in the file, and differs as entered by more than the tolerance
+  in any oxide, a warning stays until it's dismissed. It names the first five such rocks, in your
+  order, and counts the rest.
 
 ## The code
 

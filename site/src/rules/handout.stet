@@ -28,9 +28,35 @@ fn is_same_sample(ours: Rock, theirs: Rock) -> Bool {
     }
   }
 
-  if not is_same_name(ours.name, theirs.name) or ours.flaw() is not none { return false }
+  is_same_name(ours.name, theirs.name) and ours.flaw() is none and is_within_tolerance(ours, theirs)
+}
+
+// This compares the figures as they were entered, and not as they're recalculated.
+fn is_within_tolerance(ours: Rock, theirs: Rock) -> Bool {
   (first, second) = (ours.analysis(), theirs.analysis())
   Oxide.all.all(oxide => (first.get(oxide) - second.get(oxide)).abs() <= oxide.tolerance)
+}
+
+// Returns those of our rocks for which the file has a different analysis.
+pub fn Handout.disputed(self, rocks: [Rock]) -> List<Rock> {
+  claim result == rocks.filter(ours => any theirs in @rocks { disagree(ours, theirs) })
+
+  rocks.filter(ours => @rocks.any(theirs => disagree(ours, theirs)))
+}
+
+fn disagree(ours: Rock, theirs: Rock) -> Bool {
+  spec is_off = any oxide: Oxide {
+    gap = ours.analysis().get(oxide) - theirs.analysis().get(oxide)
+    gap > oxide.tolerance or gap < -oxide.tolerance
+  }
+
+  claim result
+    == (is_same_name(ours.name, theirs.name) and ours.is_whole() and theirs.is_whole() and is_off)
+
+  is_same_name(ours.name, theirs.name)
+    and ours.flaw() is none
+    and theirs.flaw() is none
+    and not is_within_tolerance(ours, theirs)
 }
 
 // Teams that typed in the same samples may have called the place different things, and may have

@@ -88,6 +88,14 @@ test "samples are recognized if most of them agree within tolerance" {
   expect theirs.file_in(edit shelf, 0) == home
 }
 
+test "a rock is disputed by its figures as entered, and only if both sides have finished it" {
+  ours = Rock.analyzed("A", _ => 10)
+  unfinished = each(Rock { ..ours, p2o5: none, sio2: 20 }, Rock { ..ours, sio2: 1 })
+  file = Handout(Series { name: "Camp", rocks: [Rock.analyzed("A", _ => 11)] })
+  expect file.disputed([ours]) == [ours] and file.disputed([unfinished]) == []
+  expect Handout { ..file, rocks: [unfinished] }.disputed([ours]) == []
+}
+
 test "a file's explanations are scored once their parent is entered, in whatever letters" {
   var shelf = practice.all()
   shelf[0].remove_rock("RR-1")

@@ -5,7 +5,11 @@ import uploads
 import widgets/toasts
 import ../notebook
 import ../rules/handout { Handout }
+import ../rules/rock { Rock }
 import ../rules/series { Series }
+
+// A warning names this many rocks, and counts the rest.
+const most_named = 5
 
 pub view Sharing() {
   <button on.click={download()}><Icon name={icons.download}/>"Download for other teams"</button>
@@ -31,6 +35,20 @@ action receive(file: File) {
 
   joined = notebook.receive(received)
   toasts.show("{notebook.current.name}: added {additions(joined, notebook.current)}.")
+
+  disputed = received.disputed(joined?.rocks else [])
+  if not disputed.is_empty() {
+    toasts.show(
+      "“{Files.name(file)}” differs from your analysis of {listed(disputed)}. Your analyses were kept, and are the ones scored.",
+      kind: :warning,
+      duration: 0s,
+    )
+  }
+}
+
+fn listed(rocks: [Rock]) -> Text {
+  names = rocks.first_items(most_named).map(rock => Text(rock.name)).join(", ")
+  if rocks.size > most_named { "{names} and {rocks.size - most_named} more" } else { names }
 }
 
 fn additions(joined: Series?, now: Series) -> Text {

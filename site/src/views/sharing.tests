@@ -108,8 +108,9 @@ test "a series with no rocks takes a file's with their ticks, and isn't told tha
 
 fn warnings(tab: BrowserTab) -> List<Text> { tab.texts(css("[data-kind=warning]")) }
 
+// The × is the button that dismisses it.
 fn warning_of(names: Str) -> Text {
-  "“theirs.json” differs from your analysis of {names}. Your analyses were kept, and are the ones scored."
+  "“theirs.json” differs from your analysis of {names}. Your analyses were kept, and are the ones scored. ×"
 }
 
 test "a lasting warning names a finished rock whose analysis differs by more than its tolerance" {
