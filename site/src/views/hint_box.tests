@@ -1,8 +1,10 @@
-import test_tabs { css, wait }
-import ../helpers { lava, open_with, test_hill }
+import test_tabs { BrowserTab, css, open_tab, wait }
+import ../helpers { far_series, lava, open_with, test_hill }
 import ../rules/melt { Stage }
 import ../rules/minerals { Mineral }
 import ../rules/mix { Mix }
+import ../rules/model { Model }
+import ../rules/practice
 import ../rules/series { Series }
 
 test "a hint says what it would score, does just that, and goes when the model changes"
@@ -77,4 +79,35 @@ test "a hint says which stage to add" with test_tabs {
   ]
   hill.model.stages[0].steps = 0
   expect_advice(hill, "Add a stage with 5.0 g of quartz.")
+}
+
+fn ask_for_hint(tab: BrowserTab) -> List<Text> {
+  tab.click("Hint")
+  wait(1s)
+  tab.texts(css(".hint"))
+}
+
+test "far from the rocks, a hint that can't move the score gives the typical miss" with test_tabs {
+  tab = open_with(far_series())
+  expect tab.texts(css(".dial b")) == ["0.8"]
+  expect ask_for_hint(tab) == [
+    "Add a stage with 5.0 g of magnetite. That brings the typical miss from 21.7× to 21.1×. Try it",
+  ]
+  tab.click("Try it")
+  expect tab.texts(css(".dial b")) == ["0.8"]
+  expect ask_for_hint(tab) == ["Add a stage with 5.0 g of augite. That scores 0.9. Try it"]
+}
+
+test "the first screen's hint is more magnetite" with test_tabs {
+  expect ask_for_hint(open_tab("/"))
+    == ["Raise magnetite in stage 3 to 18.0%. That scores 60.4. Try it"]
+}
+
+test "with the last lava as the parent, no nudge helps" with test_tabs {
+  model = Model { ..Model.first_try(), parent: "RR-9" }
+  tab = open_with(Series { ..practice.raven_ridge(), model })
+  expect tab.texts(css(".dial b")) == ["2.1"]
+  expect ask_for_hint(tab) == [
+    "No single nudge helps. Try splitting a stage, or another parent, or ask whether every rock belongs.",
+  ]
 }
