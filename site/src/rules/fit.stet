@@ -212,3 +212,22 @@ pub proof fn a_closer_fit_never_scores_less(closer: Size, further: Size) {
   require closer <= further
   claim score_for(closer) >= score_for(further)
 }
+
+// Whether m, the root of the misfit, falls by at least a tenth of a tolerance. That's
+// √before ≥ √after + tenth, which is squared twice here so that nothing is rounded.
+pub fn is_a_tenth_closer(before: Size, after: Size) -> Bool {
+  tenth = one_tolerance / 10
+  spare = i128(before) - after - tenth * tenth
+  spare >= 0 and spare * spare >= i128(after) * 4 * tenth * tenth
+}
+
+// `from` and `to` are values of m, in thousandths of a tolerance.
+pub proof fn a_tenth_closer_is_about_m(before: Size, after: Size, from: Size, to: Size) {
+  claim if before >= from * from and after <= to * to and from - to >= 100 {
+    is_a_tenth_closer(before, after)
+  }
+
+  claim if before <= from * from and after >= to * to and from - to < 100 {
+    not is_a_tenth_closer(before, after)
+  }
+}

@@ -53,6 +53,16 @@ pub fn best_hint(rocks: [Rock], model: Model) -> Hint? {
     }
   }
 
+  // There's a hint whenever a nudge lowers m by 0.1, however low the score is.
+  claim every nudge: Nudge {
+    if is_nudge(nudge, model)
+        and misfit_of(rocks, model) is some(now)
+        and misfit_of(rocks, nudged(model, nudge)) is some(then)
+        and fit.is_a_tenth_closer(now, then) {
+      result is not none
+    }
+  }
+
   now = try score_of(rocks, model)
   candidates = nudges(model)
   var best: Hint? = none
@@ -73,6 +83,10 @@ fn score_of(rocks: [Rock], model: Model) -> Score? {
   claim result == series.outcome(rocks, model)?.fit?.score()
 
   series.outcome(rocks, model)?.fit?.score()
+}
+
+fn misfit_of(rocks: [Rock], model: Model) -> Size? {
+  (try series.outcome(rocks, model)?.fit).misfit()
 }
 
 fn try_out(rocks: [Rock], model: Model, nudge: Nudge) -> Hint? {
