@@ -66,8 +66,9 @@ These are proved too:
   called too rich or too poor in it only if it is so on average (fit.stet).
 - **The standings** have every explanation once, with its own path and score, and the highest first.
   A higher score gets a better place, and equal scores share one (standings.stet).
-- **A hint** is the nudge that scores most, it scores what it says, and that's more than the model
-  does now. If a model that has a score gets no hint, no nudge gains a tenth of a point (hint.stet).
+- **A hint** is the nudge that leaves the least m, the typical miss. It always brings the path closer
+  to the rocks, and scores what it says. A model that has a score gets a hint just when some nudge
+  raises the score as shown, or lowers m by at least 0.1 (hint.stet, fit.stet).
 - **Work isn't lost.** Saving an explanation replaces none. A team's file brings all of its
   explanations, and its series then has a rock for every name in it. It changes no analysis, tick,
   model or explanation that you had, nor any path or score. It joins only a series that has its
@@ -115,7 +116,8 @@ browser, and Undo. The path and the score are also compared with slow models, on
 - A parent is never scored. A team whose parent is unticked is scored on every ticked, finished
   rock, which is one more than a team whose parent is ticked.
 - A nudge moves one slider that isn't held by 0.5, 3 or 10, adds a mineral to a stage at 1.5% or
-  10%, or adds a last stage with 5 g of one mineral.
+  10%, or adds a last stage with 5 g of one mineral. Of nudges that leave the same m, the hint is
+  the first that's tried. If the score as shown wouldn't move, it gives m before and after.
 - In a lab's table, a dash or "n.d." counts as zero. A rock's total iron is used if it's more than
   zero, and otherwise its FeO and Fe₂O₃ are added up. A table is refused if it gives a rock two
   different figures under one heading, or if a rock's row runs past the headings.

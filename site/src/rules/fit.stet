@@ -213,7 +213,10 @@ pub proof fn a_closer_fit_never_scores_less(closer: Size, further: Size) {
   claim score_for(closer) >= score_for(further)
 }
 
-// Whether m, the root of the misfit, falls by at least a tenth of a tolerance. That's
+// This is m, the typical miss behind a score, in tolerances.
+pub fn typical_miss_for(misfit: Size) -> F64 { F64(misfit).sqrt() / F64(one_tolerance) }
+
+// Whether m falls by at least a tenth of a tolerance from one misfit to the other. That's
 // √before ≥ √after + tenth, which is squared twice here so that nothing is rounded.
 pub fn is_a_tenth_closer(before: Size, after: Size) -> Bool {
   tenth = one_tolerance / 10

@@ -54,3 +54,11 @@ test "too rich or too poor goes by the size of the misses, and not by their numb
 
 expect score_for(one_tolerance * one_tolerance) == 800
 expect score_for(4 * one_tolerance * one_tolerance) == 500
+
+test "m is a tenth closer at exactly a tenth, from the smallest misses to the largest" {
+  m = each(0, 1, 21_600, 2_500_000)
+  expect is_a_tenth_closer((m + 100) * (m + 100), m * m)
+  expect not is_a_tenth_closer((m + 100) * (m + 100) - 1, m * m)
+  expect not is_a_tenth_closer(m * m, (m + 100) * (m + 100))
+  expect is_a_tenth_closer(2_600_000 * 2_600_000, m * m)
+}

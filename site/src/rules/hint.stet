@@ -1,5 +1,5 @@
 // Looks for the one small change to a model that helps its fit most.
-import ./fit { Score }
+import ./fit { Score, is_a_tenth_closer, score_for }
 import ./melt { Stage }
 import ./minerals { Mineral }
 import ./mix { Mix, Part }
@@ -10,8 +10,10 @@ import ./series
 // A slide may be of a mineral that its stage doesn't have yet.
 pub type Nudge = slide(slider: Slider, change: Int) | new_stage(Mineral)
 
-// `model` is the one with the nudge made, and `score` is what that scores.
-pub data Hint { nudge: Nudge, model: Model, score: Score }
+// `model` is the one with the nudge made, and `misfit` is its mean squared miss.
+pub data Hint { nudge: Nudge, model: Model, misfit: Size }
+
+pub fn Hint.score(self) -> Score { score_for(@misfit) }
 
 // These are in tenths, of a gram or of a percent.
 const slides = [100, -100, 30, -30, 5, -5]
@@ -36,65 +38,82 @@ spec fn may_move(mix: Mix, mineral: Mineral, change: Int) -> Bool {
   mix.parts.any(part => part.mineral == mineral and not part.is_held) and is_small(change)
 }
 
-// Returns none if no nudge gains as much as a tenth of a point.
+// Far from the rocks the score hardly moves, so it's enough to lower m, the typical miss, by 0.1.
+fn helps(before: Size, after: Size) -> Bool {
+  score_for(after) > score_for(before) or is_a_tenth_closer(before, after)
+}
+
+proof fn a_closer_fit_helps_too(before: Size, further: Size, closer: Size) {
+  claim if helps(before, further) { further < before }
+  claim if helps(before, further) and closer <= further { helps(before, closer) }
+}
+
+// Returns none if no nudge helps.
 pub fn best_hint(rocks: [Rock], model: Model) -> Hint? {
-  claim if result is some(hint) { score_of(rocks, model) is some(now) and hint.score > now }
-  claim if result is some(hint) { score_of(rocks, hint.model) == hint.score }
+  claim if result is some(hint) { misfit_of(rocks, hint.model) == hint.misfit }
+  claim if result is some(hint) {
+    series.outcome(rocks, hint.model)?.fit?.score() == hint.score()
+  }
+
   claim if result is some(hint) {
     is_nudge(hint.nudge, model) and hint.model == nudged(model, hint.nudge)
   }
 
-  // No nudge scores more than the hint does. If there's no hint, then no single nudge helps.
-  claim every nudge: Nudge {
-    if is_nudge(nudge, model)
-        and score_of(rocks, model) is some(now)
-        and score_of(rocks, nudged(model, nudge)) is some(then) {
-      then <= (result?.score else now)
-    }
+  // A hint always brings the path closer to the rocks, and by enough to see.
+  claim if result is some(hint) {
+    misfit_of(rocks, model) is some(now)
+      and hint.misfit < now
+      and (hint.score() > score_for(now) or is_a_tenth_closer(now, hint.misfit))
   }
 
-  // There's a hint whenever a nudge lowers m by 0.1, however low the score is.
+  // No nudge leaves less m than the hint does. If there's no hint, then none raises the score or
+  // lowers m by 0.1.
   claim every nudge: Nudge {
     if is_nudge(nudge, model)
         and misfit_of(rocks, model) is some(now)
-        and misfit_of(rocks, nudged(model, nudge)) is some(then)
-        and fit.is_a_tenth_closer(now, then) {
-      result is not none
+        and misfit_of(rocks, nudged(model, nudge)) is some(then) {
+      if result is some(hint) {
+        hint.misfit <= then
+      } else {
+        score_for(then) <= score_for(now) and not is_a_tenth_closer(now, then)
+      }
     }
   }
 
-  now = try score_of(rocks, model)
+  now = try misfit_of(rocks, model)
   candidates = nudges(model)
   var best: Hint? = none
   for at, nudge in candidates {
     invariant every tried in candidates[..at] {
-      (score_of(rocks, nudged(model, tried)) else 0) <= (best?.score else now)
+      (misfit_of(rocks, nudged(model, tried)) else now) >= (best?.misfit else now)
     }
 
-    if try_out(rocks, model, nudge) is some(hint) and hint.score > (best?.score else now) {
+    invariant if best is some(hint) { candidates.has(hint.nudge) and hint.model == nudged(model, hint.nudge) }
+
+    if try_out(rocks, model, nudge) is some(hint) and hint.misfit < (best?.misfit else now) {
       best = hint
     }
   }
 
-  best
-}
+  prove every then: Size {
+    if helps(now, then) { then < now and (then < (best?.misfit else now) or helps(now, best?.misfit else now)) }
+  } by { a_closer_fit_helps_too(now, then, best?.misfit else now) }
 
-fn score_of(rocks: [Rock], model: Model) -> Score? {
-  claim result == series.outcome(rocks, model)?.fit?.score()
-
-  series.outcome(rocks, model)?.fit?.score()
+  if helps(now, best?.misfit else now) { best } else { none }
 }
 
 fn misfit_of(rocks: [Rock], model: Model) -> Size? {
+  claim result == series.outcome(rocks, model)?.fit?.misfit()
+
   (try series.outcome(rocks, model)?.fit).misfit()
 }
 
 fn try_out(rocks: [Rock], model: Model, nudge: Nudge) -> Hint? {
-  claim result?.score == score_of(rocks, nudged(model, nudge))
+  claim result?.misfit == misfit_of(rocks, nudged(model, nudge))
   claim if result is some(hint) { hint.nudge == nudge and hint.model == nudged(model, nudge) }
 
   changed = nudged(model, nudge)
-  Hint { nudge, score: try score_of(rocks, changed), model: changed }
+  Hint { nudge, misfit: try misfit_of(rocks, changed), model: changed }
 }
 
 fn nudged(model: Model, nudge: Nudge) -> Model {
@@ -171,7 +190,7 @@ fn slides_in(mix: Mix, at: Int) -> List<Nudge> {
     }
   }
 
-  // Of hints that score the same, the first wins, so the minerals that are there already go first.
+  // Of nudges that fit the same, the first wins, so the minerals that are there already go first.
   minerals = Mineral.all.sorted_by(mineral => mix.position_of(mineral) else mix.parts.size)
   var found = moves(:amount(at), slides)
   for done, mineral in minerals {

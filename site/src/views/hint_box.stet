@@ -2,6 +2,7 @@
 import icons { Icon }
 import ../bench
 import ../notebook
+import ../rules/fit { Fit, typical_miss_for }
 import ../rules/hint { Hint }
 import ../rules/series { Series }
 import ./words { grams, tenths }
@@ -29,10 +30,10 @@ pub view HintButton() {
 
 pub view HintBox() {
   <div role="status">
-    if @answer is some(found) and found.about == notebook.current {
+    if @answer is some(found) and found.about == notebook.current and bench.fit is some(now) {
       <p class="hint">
         if found.hint is some(best) {
-          "{advice(best)} That scores {tenths(best.score)}. "
+          "{advice(best)} {gain(best, now)} "
           <button class="link" on.click={notebook.change_model(it => it = copy best.model)}>
             "Try it"
           </button>
@@ -42,6 +43,12 @@ pub view HintBox() {
       </p>
     }
   </div>
+}
+
+fn gain(hint: Hint, now: Fit) -> Text {
+  if hint.score() > now.score() { return "That scores {tenths(hint.score())}." }
+  (before, after) = (typical_miss_for(now.misfit()), typical_miss_for(hint.misfit))
+  "That brings the typical miss from {before.to_fixed(1)}× to {after.to_fixed(1)}×."
 }
 
 fn advice(hint: Hint) -> Text {

@@ -111,3 +111,11 @@ test "with the last lava as the parent, no nudge helps" with test_tabs {
     "No single nudge helps. Try splitting a stage, or another parent, or ask whether every rock belongs.",
   ]
 }
+
+// A tenth of a gram short, m is 0.097.
+test "near the rocks, a hint that raises the score needn't lower the typical miss by 0.1"
+    with test_tabs {
+  var hill = test_hill()
+  hill.model.stages[0].steps = 199
+  expect_advice(hill, "Lengthen stage 1 to 29.9 g.")
+}
