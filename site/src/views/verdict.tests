@@ -1,5 +1,5 @@
-import test_tabs { css }
-import ../helpers { open_with, test_hill }
+import test_tabs { BrowserTab, css }
+import ../helpers { far_series, open_with, test_hill }
 import ../rules/rock { Hundredths, Percent, Rock }
 
 with test_tabs
@@ -74,4 +74,15 @@ test "misses that balance are called neither too rich nor too poor" {
   expect open_with(hill).texts(css(".worst")) == [
     "Worst match: K₂O (potassium). The liquid is typically 0.20 wt% off, too rich for some rocks and too poor for others.",
   ]
+}
+
+fn bar_lengths(tab: BrowserTab) -> List<F64> {
+  tab.bounding_boxes(css(".misses .track i")).map(box => box.width)
+}
+
+test "far from the rocks, the biggest miss has the longest bar and the smallest the shortest" {
+  tab = open_with(far_series())
+  (misses, bars) = (tab.texts(css(".times")), bar_lengths(tab))
+  expect misses[5] == "36.6×" and bars.count(bar => bar < bars[5]) == 8
+  expect misses[8] == "8.8×" and bars.count(bar => bar > bars[8]) == 8
 }
