@@ -86,3 +86,21 @@ test "far from the rocks, the biggest miss has the longest bar and the smallest 
   expect misses[5] == "36.6×" and bars.count(bar => bar < bars[5]) == 8
   expect misses[8] == "8.8×" and bars.count(bar => bar > bars[8]) == 8
 }
+
+test "the bars and the tolerance's line share one scale, which has room for every miss" {
+  set_time_limit(120s)
+  tab = open_with(each(test_hill(), far_series()))
+  for grams in 0..=20 by 4 {
+    tab.type("Crystals in stage 1", "{grams}")
+    misses = tab.texts(css(".times")).filter_map(text => text.replace("×", "").to_float())
+    track = tab.bounding_boxes(css(".misses .track"))[0].width
+    style = tab.attribute(css(".misses"), "style") else ""
+    line =
+      style.replace("--tolerance:", "").cut('%').0.trim().to_float() else panic("there's a line")
+    expect misses.size == 9
+    for at, bar in bar_lengths(tab) {
+      // The figures are rounded to a tenth.
+      expect bar <= track and (bar / track * 100.0 / line - misses[at]).abs() < 0.06
+    }
+  }
+}
