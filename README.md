@@ -113,6 +113,7 @@ browser, and Undo. The path and the score are also compared with slow models, on
 - A miss is measured in tolerances, which differ by oxide and are listed under "Rock by rock". They
   are the page's own choice. The score is 100 / (1 + m² / 4), where m is the root mean square miss.
   The rocks may lie along the path in any order.
+- The bars of misses are full at six tolerances, or at the worst miss if that's more.
 - A parent is never scored. A team whose parent is unticked is scored on every ticked, finished
   rock, which is one more than a team whose parent is ticked.
 - A nudge moves one slider that isn't held by 0.5, 3 or 10, adds a mineral to a stage at 1.5% or

@@ -6,8 +6,8 @@ import ./hint_box { HintBox, HintButton }
 import ./save_explanation { SaveButton }
 import ./words { tenths }
 
-// A bar is full at this many tolerances.
-const longest_miss = 6.0
+// A bar is full at this many tolerances, or at the worst miss if that's more.
+const least_full_bar = 6.0
 
 table remark(score: Score) -> Str {
   0..=199   => "Far from the rocks"
@@ -76,10 +76,12 @@ view Worst(fit: Fit) {
 }
 
 view Misses(fit: Fit) {
+  full_bar = max(least_full_bar, fit.typical_miss(fit.worst_oxide()))
+
   <ul
     class="misses"
     aria-label="Typical miss, in tolerances"
-    style.--tolerance="{100.0 / longest_miss}%"
+    style.--tolerance="{100.0 / full_bar}%"
   >
     for oxide in Oxide.all {
       miss = fit.typical_miss(oxide)
@@ -89,7 +91,7 @@ view Misses(fit: Fit) {
       >
         <span>{oxide.formula}</span>
         <span class="track">
-          <i style.width="{min(miss / longest_miss * 100.0, 100.0).round()}%"></i>
+          <i style.width="{miss / full_bar * 100.0}%"></i>
         </span>
         <span class="times">"{miss.to_fixed(1)}×"</span>
       </li>

@@ -22,7 +22,7 @@ test "the score, the worst oxide and each miss follow the sliders" {
   ]
   expect tab.texts(css(".times")).join(" ") == "0.3× 0.0× 0.0× 0.0× 0.0× 0.0× 0.0× 2.8× 0.0×"
   expect tab.count(css(".dial[style*='81.6%']")) == 1
-  expect tab.count(css(".worst-oxide i[style*='47%']")) == 1
+  expect tab.count(css(".worst-oxide i[style*=' 47.14']")) == 1
   expect tab.count(css(".beyond")) == 1 and tab.texts(css(".worst-plot b")) == ["K₂O"]
 }
 
