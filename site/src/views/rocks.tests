@@ -138,3 +138,13 @@ fn import_table(tab: BrowserTab, table: Str) {
   tab.type("Table of analyses", table)
   tab.click("Import")
 }
+
+test "a wide window shows all of a long name, and the parent's badge beside it" {
+  var hill = test_hill()
+  hill.rocks[0].name = "Basaltic andesite"
+  hill.model.parent = "Basaltic andesite"
+  tab = open_with(hill)
+  tab.resize(1440, 900)
+  tab.click("Rocks")
+  expect not tab.overflows_horizontally(css(".rocks td:has(.badge)"))
+}
