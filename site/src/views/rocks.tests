@@ -148,3 +148,16 @@ test "a wide window shows all of a long name, and the parent's badge beside it" 
   tab.click("Rocks")
   expect not tab.overflows_horizontally(css(".rocks td:has(.badge)"))
 }
+
+test "the names get all the room that's spare, and never less than 130 pixels" {
+  tab = open_rocks()
+  tab.resize(390, 800)
+  narrowest = tab.bounding_boxes(css(".rocks th")).map(box => box.width)
+  expect narrowest[0] == 130.0
+  for width in 800..=2000 by 200 {
+    tab.resize(width, 900)
+    widths = tab.bounding_boxes(css(".rocks th")).map(box => box.width)
+    expect widths[0] >= 130.0 and widths[1..] == narrowest[1..]
+    expect widths.sum() >= tab.bounding_box(css(".rocks > header")).width
+  }
+}
