@@ -12,8 +12,9 @@ import ../rules/rock { Flaw, Rock, highest_total, lowest_total }
 import ../rules/series { Correction, is_same_name }
 import ./rock_import { RockImport }
 
+// The names' column has no width, so it takes all the room that's spare.
 fn columns() -> List<Column> {
-  [column("name", "Sample", width: 130)]
+  [column("name", "Sample")]
     + Oxide.all.map(oxide => column(oxide.name, oxide.formula, width: 76))
     + [
       column("total", "Total", width: 76, numeric: true, has_data: false),
