@@ -18,7 +18,8 @@ It's written in Stet, whose pages are experimental. It has been tried only in Ch
 - **Crystallize.** Choose a parent, set how many grams each stage takes, and slide the shares. A lock
   holds one share while the rest are traded, and pointing at a mineral shows which way it drives the
   liquid. The page scores the fit, names the worst-matched oxide, and gives a hint if you ask. To
-  find a rock on the plots, point at it or choose it under "Pick out".
+  find a rock on the plots, point at it or choose it under "Pick out". Where the last liquid is
+  outside a plot, an arrow at the edge points to it, with each figure that's off its axis.
 - **Teams.** Save an explanation under your team's name, and swap files with other teams. All of
   them are scored on your rocks, ranked, and drawn on the same plots.
 

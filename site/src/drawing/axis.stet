@@ -20,6 +20,11 @@ pub fn Axis.around(values: [F64]) -> Axis {
 // How far along the axis a value lies, from 0 at its low end to 1 at its high end.
 pub fn Axis.fraction(self, value: F64) -> F64 { (value - @low) / (@high - @low) }
 
+// This is 1 for a value beyond the high end, -1 for one beyond the low end, and otherwise 0.
+pub fn Axis.side_of(self, value: F64) -> Int {
+  if value > @high { 1 } else if value < @low { -1 } else { 0 }
+}
+
 pub data Tick { key label: Text, value: F64 }
 
 pub fn Axis.ticks(self) -> List<Tick> {

@@ -74,6 +74,66 @@ pub fn Diagram.heading(self, liquid: Composition, mineral: Mineral) -> F64? {
   down.atan2(right).to_degrees()
 }
 
+data Figure { name: Text, percent: F64 }
+
+pub data Label { text: Text, center: Point, degrees: F64 }
+
+// An arrow at a frame's edge that points to a liquid outside it, with each figure that's off its
+// axis. The label runs along that edge, where the axes leave a margin around the rocks.
+pub data Signpost { tip: Point, degrees: F64, label: Label }
+
+// Returns none if the liquid is on the diagram, as it always is on the triangle.
+pub fn Diagram.signpost(self, liquid: Composition) -> Signpost? {
+  match self {
+    :variation(frame, across, up) => frame.signpost(figure(liquid, [across]), figure(liquid, [up]))
+    :tas => tas_frame.signpost(figure(liquid, [:sio2]), figure(liquid, [:na2o, :k2o]))
+    :afm => none
+  }
+}
+
+fn figure(liquid: Composition, oxides: [Oxide]) -> Figure {
+  Figure {
+    name: oxides.map(oxide => oxide.formula).join(" + "),
+    percent: oxides.sum(oxide => liquid.percent(oxide)),
+  }
+}
+
+// The tip stays this far inside, so that the frame doesn't cut off an arrow near a corner.
+const inset = 4.0
+const letter_width = 6.0
+const label_gap = 10.0
+
+fn Frame.signpost(self, across: Figure, up: Figure) -> Signpost? {
+  (right, above) = (@across.side_of(across.percent), @up.side_of(up.percent))
+  var figures = List<Figure>()
+  if above != 0 { figures.push(up) }
+  if right != 0 { figures.push(across) }
+  if figures.is_empty() { return none }
+
+  target = @place(across.percent, up.percent)
+  tip = Point {
+    x: target.x.clamp(@left + inset, @right - inset),
+    y: target.y.clamp(@top + inset, @bottom - inset),
+  }
+
+  text = figures.map(each => "{each.percent.to_fixed(2)} {each.name}").join(", ")
+  label = if above != 0 {
+    center = Point { x: beside(tip.x, text, @right), y: tip.y + F64(above) * inset }
+    Label { text, center, degrees: 0.0 }
+  } else {
+    center = Point { x: tip.x - F64(right) * inset, y: beside(tip.y, text, @bottom) }
+    Label { text, center, degrees: -90.0 }
+  }
+
+  Signpost { tip, degrees: F64(-above).atan2(F64(right)).to_degrees(), label }
+}
+
+// Where a label's middle goes along an edge. That's past the tip, if it fits before `end`.
+fn beside(tip: F64, text: Str, end: F64) -> F64 {
+  half = letter_width * F64(text.char_count()) / 2.0
+  if tip + label_gap + 2.0 * half <= end { tip + label_gap + half } else { tip - label_gap - half }
+}
+
 // What a rock's tooltip says.
 pub fn Diagram.describe(self, name: Str, rock: Composition) -> Text {
   named = "{name}, {naming.name_of(rock)}"

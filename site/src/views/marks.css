@@ -15,6 +15,20 @@
 .leg-end { fill: var(--card); stroke: var(--stage); stroke-width: 1.8; }
 .tie { stroke: var(--muted-foreground); stroke-width: 0.9; opacity: 0.75; }
 
+.path-end path { fill: var(--stage); stroke: var(--foreground); stroke-width: 0.8; }
+
+.path-end text {
+  fill: var(--foreground);
+  font-size: 11px;
+  font-weight: 700;
+  text-anchor: middle;
+  dominant-baseline: central;
+  paint-order: stroke;
+  stroke: var(--card);
+  stroke-width: 3;
+  stroke-linejoin: round;
+}
+
 .dot { fill: var(--foreground); stroke: var(--card); stroke-width: 1.2; }
 [data-role="left_out"] .dot { fill: var(--card); stroke: var(--muted-foreground); }
 .droplet { fill: #ffd95a; stroke: #e4451a; stroke-width: 2.5; }

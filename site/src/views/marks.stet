@@ -1,7 +1,7 @@
 // What's drawn on every diagram: its axes, the liquid's path and the rocks.
 import ../bench { Marker }
 import ../cooling
-import ../drawing/diagram { Diagram, Frame, outline }
+import ../drawing/diagram { Diagram, Frame, Signpost, outline }
 import ../pointing { Pull }
 import ../rules/series { Outcome }
 
@@ -66,6 +66,21 @@ view LiquidPath(diagram: Diagram, outcome: Outcome) {
       <circle class="leg-end" cx={end.x} cy={end.y} r="2.6"/>
     </g>
   }
+  if outcome.path.last() is some(last) and diagram.signpost(last) is some(signpost) {
+    <g class="stage-{outcome.run.layers.size}"><PathEnd signpost={signpost}/></g>
+  }
+}
+
+view PathEnd(signpost: Signpost) {
+  Signpost { tip, degrees, label } = signpost
+
+  <g class="path-end">
+    <path
+      d="M0 0L-10 -4V4Z"
+      transform="translate({tip.x.to_fixed(1)} {tip.y.to_fixed(1)}) rotate({degrees.to_fixed(0)})"
+    />
+    <text transform="translate({label.center.x.to_fixed(1)} {label.center.y.to_fixed(1)}) rotate({label.degrees.to_fixed(0)})">{label.text}</text>
+  </g>
 }
 
 pub view RockMarks(diagram: Diagram, shows_parent: Bool = true) {

@@ -1,6 +1,10 @@
-import test_tabs { css }
+import test_tabs { css, open_tab }
 import ../helpers { open_with, test_hill }
+import ../rules/melt { Stage }
+import ../rules/minerals { Mineral }
+import ../rules/mix { Mix }
 import ../rules/oxides { Oxide }
+import ../rules/practice
 
 with test_tabs
 
@@ -86,6 +90,67 @@ test "whatever pointing at a rock shows, choosing it shows too" {
       expect tab.count(css("{dot}.pointed")) == 1 and tab.count(css(".pointed")) == 8
       tip = tab.attribute(css(dot), "data-tip") else ""
       expect tip.ends_with(": {figures[Int(oxide)]}, {figures[0]}")
+    }
+  }
+}
+
+test "a plot points to a last liquid that's outside it, and keeps its axes" {
+  tab = open_tab("/")
+  expect tab.texts(css(".plot:has(.path-end) b")) == ["TiO₂", "CaO"]
+  expect tab.texts(css(".path-end text")) == ["2.95 TiO₂", "5.15 CaO"]
+  expect tab.count(css("[data-oxide=tio2] .path-end [transform$=' 8.0) rotate(-90)']")) == 1
+  expect tab.count(css("[data-oxide=cao] .path-end [transform$=' 168.0) rotate(90)']")) == 1
+  expect tab.texts(css("[data-oxide=tio2] .up")) == ["1.5", "2.0"]
+  expect tab.texts(css("[data-oxide=cao] .up")) == ["6", "8", "10", "12"]
+  for elsewhere in ["Rock names", "Teams"] {
+    tab.click(elsewhere)
+    expect tab.count(css(".path-end")) == 0
+  }
+}
+
+// Taking 25 g of olivine leaves 38 g of SiO₂, 0.93 g of MgO and 0.6 g of K₂O in 75 g.
+test "the mark of a last liquid gives each figure that's off its axis" {
+  tab = open_with(test_hill())
+  expect tab.count(css(".path-end")) == 0
+  tab.type("Crystals in stage 1", "25")
+  (mgo, k2o) = ("[data-oxide=mgo] .path-end", "[data-oxide=k2o] .path-end")
+  expect tab.texts(css("{mgo} text")) == ["1.24 MgO, 50.67 SiO₂"]
+  expect tab.attribute(css("{mgo} path"), "transform") == "translate(212.0 168.0) rotate(45)"
+
+  // K₂O runs from 0.55 to 1.00.
+  expect tab.texts(css("{k2o} text")) == ["50.67 SiO₂"]
+  expect tab.attribute(css("{k2o} path"), "transform") == "translate(212.0 78.7) rotate(0)"
+  tab.type("Plot against", "mgo")
+  expect tab.texts(css("{k2o} text")) == ["1.24 MgO"]
+  expect tab.attribute(css("{k2o} path"), "transform") == "translate(32.0 78.7) rotate(180)"
+}
+
+// Taking 20 g of quartz leaves 28 g of SiO₂ in 80 g.
+test "the plot of rock names points to a last liquid too" {
+  var hill = test_hill()
+  hill.model.stages = [Stage { mix: Mix.only(:quartz), steps: 200 }]
+  tab = open_with(hill)
+  tab.click("Rock names")
+  expect tab.texts(css(".path-end text")) == ["35.00 SiO₂"]
+}
+
+test "wherever the path leaves a plot, its figures are inside the frame and clear of the rocks" {
+  set_time_limit(120s)
+  var ridge = practice.raven_ridge()
+  mineral = each(Mineral.augite, :sodic_plagioclase, :quartz)
+  ridge.model.stages = [Stage { mix: Mix.only(mineral), steps: 400 }]
+  tab = open_with(ridge)
+  for across in [Oxide.sio2, :mgo] {
+    tab.type("Plot against", across.name)
+    expect tab.count(css(".path-end")) > 0
+    for oxide in Oxide.all {
+      plot = "[data-oxide={oxide.name}]"
+      if tab.count(css("{plot} .path-end")) == 0 { continue }
+      label = tab.bounding_box(css("{plot} .path-end text"))
+      frame = tab.bounding_box(css("{plot} .axes rect"))
+      expect frame.x <= label.x and label.x + label.width <= frame.x + frame.width
+      expect frame.y <= label.y and label.y + label.height <= frame.y + frame.height
+      expect not tab.bounding_boxes(css("{plot} circle.dot")).any(dot => dot.overlaps(label))
     }
   }
 }

@@ -22,6 +22,7 @@
 
 .key-tie { height: 1px; background: var(--muted-foreground); }
 .key-arrow { text-align: center; }
+.key-end { color: var(--stage-3); }
 
 .score-strip {
   display: flex;

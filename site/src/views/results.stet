@@ -57,6 +57,7 @@ view BenchPlots() {
     view legend() {
       <li><i class="key-parent"></i>"The parent"</li>
       <li><i class="key-path"></i>"The liquid's path"</li>
+      <li><b class="key-arrow key-end" aria-hidden="true">"▲"</b>"Its end, off the plot"</li>
       <li><i class="key-tie"></i>"A rock's miss"</li>
       <li><b class="key-arrow" aria-hidden="true">"↗"</b>"A mineral's pull"</li>
     }
