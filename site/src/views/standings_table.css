@@ -21,4 +21,16 @@
 .core { display: flex; gap: 2px; height: 0.8rem; }
 .core span { display: flex; overflow: hidden; border-radius: 3px; }
 .core i { background: var(--mineral); }
-.core .liquid { background: var(--muted); }
+:is(.core, .core-key) .liquid { background: var(--muted); }
+
+.core-key {
+  display: flex;
+  flex-wrap: wrap;
+  gap: 0.15rem 0.9rem;
+  margin: 0;
+  padding: 0;
+  font-size: 0.8125rem;
+  list-style: none;
+}
+
+.core-key li { display: flex; align-items: center; gap: 0.35rem; margin: 0; }

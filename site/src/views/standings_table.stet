@@ -5,6 +5,7 @@ import extra/data_table { Column, column }
 import widgets/toasts
 import ../notebook
 import ../rules/melt { Run, parent_steps }
+import ../rules/minerals { Mineral }
 import ../rules/series { Explanation }
 import ../rules/standings { Standing }
 import ../screen
@@ -64,6 +65,7 @@ pub view StandingsTable(ranked: List<Standing>, drawn: List<Int>, on.toggle: Exp
     }
   </data_table.Table>
   if (@table.total else 0) > @table.page.size { <data_table.Footer table={@table}/> }
+  <CoreKey runs={ranked.filter_map(standing => standing.outcome?.run)}/>
 }
 
 view PlotBox(standing: Standing, drawn: List<Int>, on.toggle) {
@@ -114,6 +116,22 @@ view Core(run: Run) {
     }
     <span class="liquid" style.flex-grow="{parent_steps - melt.steps_in(run.layers)}"></span>
   </div>
+}
+
+// It has just the minerals that some bar shows.
+view CoreKey(runs: List<Run>) {
+  layers = runs.flat_map(run => run.layers.filter(layer => layer.steps > 0))
+
+  if not runs.is_empty() {
+    <ul class="core-key" aria-label="The bars' colors">
+      for mineral in Mineral.all {
+        if layers.any(layer => layer.mix.share_of(mineral) > 0) {
+          <li><i class="swatch" data-mineral={mineral}></i>{mineral.label}</li>
+        }
+      }
+      <li><i class="swatch liquid"></i>"Liquid left"</li>
+    </ul>
+  }
 }
 
 view Actions(explanation: Explanation) {

@@ -102,3 +102,18 @@ test "a parent that's entered again in different letters is still the parent" {
   tab.click("Teams")
   expect tab.texts(css(".points")) == ["5.0"]
 }
+
+test "the bars have a key, with each mineral that they show" {
+  tab = open_tab("/")
+  tab.click("Teams")
+  expect tab.texts(css(".core-key li")) == [
+    "Olivine", "Augite", "Iron augite", "Calcic plagioclase", "Sodic plagioclase", "Magnetite",
+    "Ilmenite", "Liquid left",
+  ]
+  expect tab.texts(css(".core-key li:has([data-mineral=ilmenite])")) == ["Ilmenite"]
+  for idea in ["RR-3 is the parent", "Magnetite comes in late"] { tab.click("Delete {idea}") }
+  expect tab.texts(css(".core-key li"))
+    == ["Olivine", "Augite", "Calcic plagioclase", "Liquid left"]
+  tab.click("Delete One gabbro all the way")
+  expect tab.count(css(".core-key")) == 0
+}
