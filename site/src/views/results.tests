@@ -66,3 +66,16 @@ test "the minerals' compositions are listed" {
   tab.click("Minerals")
   expect row_text(tab, ".minerals", 1) == "Olivine 40.00 – – 14.30 45.40 0.30 – – –"
 }
+
+test "rock by rock, the names get all the room that's spare, and never less than 64 pixels" {
+  tab = open_with(test_hill())
+  tab.click("Rock by rock")
+  tab.resize(390, 800)
+  narrowest = tab.bounding_boxes(css(".residuals th")).map(box => box.width)
+  expect narrowest[0] == 64.0
+  for width in [1200, 1440, 1920] {
+    tab.resize(width, 900)
+    widths = tab.bounding_boxes(css(".residuals th")).map(box => box.width)
+    expect widths[0] > 64.0 and widths[1..] == narrowest[1..]
+  }
+}
