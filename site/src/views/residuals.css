@@ -16,3 +16,6 @@
 .over { --tone: var(--stage-2); }
 .under { --tone: var(--stage-5); }
 .far { --tint: 38%; font-weight: 700; }
+
+/* The names take the spare room, and this lets them shrink to 64px before the table scrolls. */
+.residuals :global(table) { min-width: 664px !important; }

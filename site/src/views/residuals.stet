@@ -14,7 +14,7 @@ fn columns() -> List<Column> {
   oxides = Oxide.all.map(
     oxide => column(oxide.name, oxide.formula, width: 48, numeric: true, has_data: false)
   )
-  [column("name", "Rock", width: 64), column("steps", "After", width: 56)]
+  [column("name", "Rock"), column("steps", "After", width: 56)]
     + oxides
     + [column("squares", "Σr²", width: 52), column("score", "Score", width: 60)]
 }
