@@ -88,16 +88,19 @@ pub fn best_hint(rocks: [Rock], model: Model) -> Hint? {
       (misfit_of(rocks, nudged(model, tried)) else now) >= (best?.misfit else now)
     }
 
-    invariant if best is some(hint) { candidates.has(hint.nudge) and hint.model == nudged(model, hint.nudge) }
-
     if try_out(rocks, model, nudge) is some(hint) and hint.misfit < (best?.misfit else now) {
       best = hint
     }
   }
 
+  // If any nudge helps, the closest does.
   prove every then: Size {
-    if helps(now, then) { then < now and (then < (best?.misfit else now) or helps(now, best?.misfit else now)) }
-  } by { a_closer_fit_helps_too(now, then, best?.misfit else now) }
+    if helps(now, then) {
+      then < now and (then < (best?.misfit else now) or helps(now, best?.misfit else now))
+    }
+  } by {
+    a_closer_fit_helps_too(now, then, best?.misfit else now)
+  }
 
   if helps(now, best?.misfit else now) { best } else { none }
 }

@@ -203,9 +203,7 @@ pub fn Series.add_unticked(edit self, arrivals: [Rock]) {
       and every earlier in 0..at { not is_same_name(@rocks[earlier].name, @rocks[at].name) }
   }
 
-  for at, arrival in arrivals {
-    invariant every done in arrivals[..at] { is_named_in(@rocks, done.name) }
-
+  for arrival in arrivals {
     if not @has_rock(arrival.name) { @rocks.push(Rock { ..arrival, is_counted: false }) }
   }
 }

@@ -79,7 +79,9 @@ view PathEnd(signpost: Signpost) {
       d="M0 0L-10 -4V4Z"
       transform="translate({tip.x.to_fixed(1)} {tip.y.to_fixed(1)}) rotate({degrees.to_fixed(0)})"
     />
-    <text transform="translate({label.center.x.to_fixed(1)} {label.center.y.to_fixed(1)}) rotate({label.degrees.to_fixed(0)})">{label.text}</text>
+    <text transform="translate({label.center.x.to_fixed(1)} {label.center.y.to_fixed(1)}) rotate({label.degrees.to_fixed(0)})">
+      {label.text}
+    </text>
   </g>
 }
 
