@@ -72,10 +72,10 @@ These are proved too:
   raises the score as shown, or lowers m by at least 0.1 (hint.stet, fit.stet).
 - **Work isn't lost.** Saving an explanation replaces none. A team's file brings all of its
   explanations, and its series then has a rock for every name in it. It changes no analysis, tick,
-  model or explanation that you had, nor any path or score. It joins only a series that has its
-  name, or most of its analyses. An import changes only the rocks that it names, and each of those
-  is there afterward. An edit in the grid changes only the figures that were typed, and a renamed
-  rock stays the parent (series.stet, handout.stet).
+  model or explanation that you had, nor any path or score that was shown. It joins only a series
+  that has its name, or most of its analyses. An import changes only the rocks that it names, and
+  each of those is there afterward. An edit in the grid changes only the figures that were typed,
+  and a renamed rock stays the parent (series.stet, handout.stet).
 - **The rocks that a file's warning is about** are just those that are finished on both sides and
   differ by more than a tolerance, in your order (handout.stet).
 
@@ -98,9 +98,9 @@ The proofs stop at these places:
   mineral totals 100%, and tested that the nine silicates with labels such as Fo₈₅ match them.
 
 Everything else is only tested: the plots and the other drawings, the rock names, reading a lab's
-table, that a team's file finds its series, that no explanation is saved twice, saving in the
-browser, and Undo. The path and the score are also compared with slow models, on generated stages
-(melt.tests, series.tests).
+table, that a team's file finds its series, that no explanation is saved twice, which of two equal
+nudges is the hint, saving in the browser, and Undo. The path and the score are also compared with
+slow models, on generated stages (melt.tests, series.tests).
 
 ## What the brief left open
 
