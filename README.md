@@ -20,6 +20,9 @@ It's written in Stet, whose pages are experimental. It has been tried only in Ch
   liquid. The page scores the fit, names the worst-matched oxide, and gives a hint if you ask. To
   find a rock on the plots, point at it or choose it under "Pick out". Where the last liquid is
   outside a plot, an arrow at the edge points to it, with each figure that's off its axis.
+- **Aim.** "Aim at…" proposes the amount and shares that bring a stage's end closest to one rock, by
+  least squares, and draws that path dashed. If m is still over 1, it names up to three missing
+  minerals that would each lower it by 0.1 or more. Nothing changes until "Try it".
 - **Teams.** Save an explanation under your team's name, and swap files with other teams. All of
   them are scored on your rocks, ranked, and drawn on the same plots.
 
@@ -120,6 +123,14 @@ slow models, on generated stages (melt.tests, series.tests).
 - A nudge moves one slider that isn't held by 0.5, 3 or 10, adds a mineral to a stage at 1.5% or
   10%, or adds a last stage with 5 g of one mineral. Of nudges that leave the same m, the hint is
   the first that's tried. If the score as shown wouldn't move, it gives m before and after.
+- A stage can be aimed at any finished rock but the parent, unless an earlier stage has stopped. A
+  proposal uses the stage's own minerals, moves no held share, and runs in full. No move of 0.1 g, or
+  of 0.1% between two free minerals, is closer, and it never ends further from the rock than the
+  stage did. Trying it gives just the figures that it showed, and changes nothing but that stage.
+- A proposal's m is worked out as the score's is, from figures that are rounded to 0.001%, and its
+  worst oxide is the one that's the most tolerances off. One with nothing to try draws no path.
+- A proposal stays while you look at another screen. Any change to its series takes it away, even
+  saving an explanation, and Undo doesn't bring it back.
 - In a lab's table, a dash or "n.d." counts as zero. A rock's total iron is used if it's more than
   zero, and otherwise its FeO and Fe₂O₃ are added up. A table is refused if it gives a rock two
   different figures under one heading, or if a rock's row runs past the headings.
