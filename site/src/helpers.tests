@@ -1,8 +1,10 @@
 // A small series for the page tests, whose figures are easy to work out by hand.
 import json
 import test_tabs { BrowserTab, css, open_blank_tab }
+import ./rules/goal { Goal }
 import ./rules/melt { Stage }
-import ./rules/mix { Mix }
+import ./rules/minerals { Mineral }
+import ./rules/mix { Mix, Share }
 import ./rules/model { Model }
 import ./rules/oxides { oxide_count }
 import ./rules/rock { Name, Percent, Rock }
@@ -39,6 +41,18 @@ pub fn far_series() -> Series {
       lava("T-6", [72.50, 0.25, 12.60, 2.67, 0.15, 1.20, 4.60, 3.30, 0.04]),
     ],
     model: Model { parent: "T-1", stages: [Stage { mix: Mix.only(:olivine), steps: 100 }] },
+  }
+}
+
+pub fn mix_of(shares: [(Mineral, Share)]) -> Mix {
+  Mix.with_shares(shares) else panic("the shares don't total 100%")
+}
+
+// What a first stage is up against, when it's aimed from the parent at the other rock.
+pub fn goal_between(parent: Rock, target: Rock) -> Goal {
+  Goal {
+    liquid: melt.crystallize(parent.analysis(), []).parent,
+    rock: target.sample()?.composition else panic("the rock isn't finished"),
   }
 }
 

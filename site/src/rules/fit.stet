@@ -34,7 +34,7 @@ spec fn squared_misses(liquid: Composition, rock: Composition) -> Int {
   Oxide.all.sum(oxide => squared_miss(liquid, rock, oxide))
 }
 
-fn distance(liquid: Composition, rock: Composition) -> Int {
+pub fn distance(liquid: Composition, rock: Composition) -> Int {
   claim result == squared_misses(liquid, rock)
 
   Oxide.all.sum(oxide => squared(miss(liquid, rock, oxide)))

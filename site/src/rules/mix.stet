@@ -257,3 +257,34 @@ pub fn Mix.hold(edit self, mineral: Mineral, is_held: Bool) {
   at = @position_of(mineral) else return
   @parts[at].is_held = is_held
 }
+
+// The same minerals and locks, with every held share as it was.
+pub spec fn Mix.keeps_holds_of(self, before: Mix) -> Bool {
+  @parts.size == before.parts.size and every at, part in before.parts {
+    @parts[at].mineral == part.mineral
+      and @parts[at].is_held == part.is_held
+      and (not part.is_held or @parts[at].share == part.share)
+  }
+}
+
+// Moves a tenth of a percent from the part at one position to another. Returns none unless both
+// are free, and the first has that much.
+pub fn Mix.shifted(self, from: Int, to: Int) -> Mix? {
+  require 0 <= from < @parts.size and 0 <= to < @parts.size
+  claim (result is not none)
+    == (from != to and not @parts[from].is_held and not @parts[to].is_held and @parts[from].share > 0)
+  claim if result is some(mix) {
+    mix.keeps_holds_of(self) and every at, part in @parts {
+      mix.parts[at].share == part.share + if at == to { 1 } else if at == from { -1 } else { 0 }
+    }
+  }
+
+  if from == to or @parts[from].is_held or @parts[to].is_held or @parts[from].share == 0 {
+    return none
+  }
+
+  var parts = copy @parts
+  parts[from].share -= 1
+  parts[to].share += 1
+  Mix { parts }
+}
