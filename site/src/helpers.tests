@@ -1,17 +1,26 @@
 // A small series for the page tests, whose figures are easy to work out by hand.
 import json
 import test_tabs { BrowserTab, css, open_blank_tab }
+import ./rules/apportion
 import ./rules/goal { Goal }
 import ./rules/melt { Stage }
 import ./rules/minerals { Mineral }
 import ./rules/mix { Mix, Share }
 import ./rules/model { Model }
 import ./rules/oxides { oxide_count }
-import ./rules/rock { Name, Percent, Rock }
+import ./rules/rock { Hundredths, Name, Percent, Rock }
 import ./rules/series { Series }
 
 pub fn lava(name: Name, percents: [Percent; oxide_count]) -> Rock {
   Rock.analyzed(name, oxide => percents[Int(oxide)])
+}
+
+// These are far stranger than any lava, and may be a single oxide.
+pub fn strange_rock(name: Name, weights: [u8; oxide_count]) -> Rock {
+  even = weights.all(weight => weight == 0)
+  hundredths =
+    apportion.apportion(10_000, weights.map(weight => if even { 1 } else { Int(weight) }))
+  Rock.analyzed(name, oxide => Percent.of(Hundredths.units(hundredths[Int(oxide)])))
 }
 
 // Each analysis totals 100%. Taking 20 g of olivine out of A leaves exactly B.

@@ -98,7 +98,7 @@ fn Goal.best_move(self, shot: Shot) -> Shot {
   best
 }
 
-fn Goal.closer(self, take best: Shot, stage: Stage) -> Shot {
+pub fn Goal.closer(self, take best: Shot, stage: Stage) -> Shot {
   if @distance(stage) is some(distance) and distance < best.distance {
     Shot { stage, distance }
   } else {

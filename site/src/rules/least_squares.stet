@@ -64,10 +64,10 @@ pub fn Problem.solve(self, take solution: Solution, broken_by: fn([F64]) -> Limi
 
 // Slides along the contacts until `dot(normal, shift)` reaches `least`, and lets go of any that
 // would have to pull. Returns false if they bar the way.
-fn Solution.press(edit self, take normal: Vector, least: F64) -> Bool {
+fn Solution.press(edit self, normal: Vector, least: F64) -> Bool {
   var force = 0.0
   loop {
-    (reliefs, way) = Basis(@contacts.map(contact => contact.normal)).split(normal)
+    (reliefs, way) = Basis(@contacts.map(contact => contact.normal)).split(copy normal)
     var push = F64.infinity(), released: Int? = none
     if dot(way, way) > noise * noise * dot(normal, normal) {
       push = (least - dot(normal, @shift)) / dot(way, way)
@@ -84,13 +84,11 @@ fn Solution.press(edit self, take normal: Vector, least: F64) -> Bool {
     add(edit @shift, push, way)
     force += push
     for at, relief in reliefs { @contacts[at].force -= push * relief }
-    if released is some(at) {
-      _ = @contacts.remove(at)
-    } else {
-      @contacts.push(Contact { normal, force })
-      return true
-    }
+    _ = @contacts.remove(released else break)
   }
+
+  @contacts.push(Contact { normal, force })
+  true
 }
 
 // Perpendicular unit vectors that span some independent vectors. Each one's recipe says how much

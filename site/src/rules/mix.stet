@@ -272,7 +272,10 @@ pub spec fn Mix.keeps_holds_of(self, before: Mix) -> Bool {
 pub fn Mix.shifted(self, from: Int, to: Int) -> Mix? {
   require 0 <= from < @parts.size and 0 <= to < @parts.size
   claim (result is not none)
-    == (from != to and not @parts[from].is_held and not @parts[to].is_held and @parts[from].share > 0)
+    == (from != to
+      and not @parts[from].is_held
+      and not @parts[to].is_held
+      and @parts[from].share > 0)
   claim if result is some(mix) {
     mix.keeps_holds_of(self) and every at, part in @parts {
       mix.parts[at].share == part.share + if at == to { 1 } else if at == from { -1 } else { 0 }
@@ -286,5 +289,23 @@ pub fn Mix.shifted(self, from: Int, to: Int) -> Mix? {
   var parts = copy @parts
   parts[from].share -= 1
   parts[to].share += 1
+  Mix { parts }
+}
+
+// Gives the minerals that aren't held these shares, in order. Returns none unless the mix then
+// totals one hundred percent.
+pub fn Mix.with_free_shares(self, shares: [Share]) -> Mix? {
+  require shares.size == @parts.count(part => not part.is_held)
+  claim if result is some(mix) { mix.keeps_holds_of(self) }
+
+  var parts = copy @parts, given = 0
+  for edit part in parts {
+    if not part.is_held {
+      part.share = shares[given]
+      given += 1
+    }
+  }
+
+  if parts.sum(part => part.share) != whole_share { return none }
   Mix { parts }
 }

@@ -1,4 +1,4 @@
-import ./apportion
+import ../helpers { strange_rock }
 import ./melt { Stage, Steps }
 import ./minerals { Mineral }
 import ./mix { Mix }
@@ -37,14 +37,6 @@ test "an explanation is new if its team, its idea, its parent or a stage differs
   }
 
   expect place.keep(other)
-}
-
-// These are far stranger than any lava, and may be a single oxide.
-fn strange_rock(name: Name, weights: [u8; oxide_count]) -> Rock {
-  even = weights.all(weight => weight == 0)
-  hundredths =
-    apportion.apportion(10_000, weights.map(weight => if even { 1 } else { Int(weight) }))
-  Rock.analyzed(name, oxide => Percent.of(Hundredths.units(hundredths[Int(oxide)])))
 }
 
 test "only the ticked, finished rocks are scored, and the parent needn't be first or ticked" {
