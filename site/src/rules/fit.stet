@@ -76,10 +76,26 @@ pub fn Pairing.squared_residuals(self) -> F64 {
   Oxide.all.sum(oxide => @residual(oxide) * @residual(oxide))
 }
 
+// The mean squared miss, over this rock's oxides.
+pub fn Pairing.misfit(self) -> Size {
+  claim result == squared_misses(@liquid, @rock) / 9
+
+  distance(@liquid, @rock) / oxide_count
+}
+
+// Of oxides that are matched equally badly, this names the first.
+pub fn Pairing.worst_oxide(self) -> Oxide {
+  claim every other: Oxide {
+    squared_miss(@liquid, @rock, other) <= squared_miss(@liquid, @rock, result)
+  }
+
+  Oxide.all.min_by(oxide => -squared(@miss(oxide))) else panic("there are oxides")
+}
+
 pub fn Pairing.score(self) -> Score {
   claim result == points_for(squared_misses(@liquid, @rock) / 9)
 
-  score_for(distance(@liquid, @rock) / oxide_count)
+  score_for(@misfit())
 }
 
 pub type Fit { pub readonly pairings: List<Pairing> } where not pairings.is_empty()
