@@ -12,10 +12,7 @@ import ./goal { Goal, Shot, last_gram }
 import ./least_squares { Limit, Problem, Solution, Vector, dot }
 import ./melt { Stage, max_steps, step_mass }
 import ./mix { Mix, Share }
-import ./oxides { Oxide, oxide_count }
-
-// A branch is dropped unless it might lower m by this much.
-const least_gain = 0.01
+import ./oxides { Oxide }
 
 // This keeps a search quick. It's a count and not a time, so that the answer is always the same.
 const max_branches = 600
@@ -63,8 +60,7 @@ fn best_mix(goal: Goal, mix: Mix, branch_count: Int) -> Mix {
 fn is_cheaper(first: Branch, second: Branch) -> Bool { first.solution.cost < second.solution.cost }
 
 fn might_beat(branch: Branch, best: Shot) -> Bool {
-  least_m = (branch.solution.cost / F64(oxide_count)).sqrt()
-  least_m + least_gain < fit.typical_miss_for(best.distance / oxide_count)
+  branch.solution.cost * F64(one_tolerance * one_tolerance) < F64(best.distance)
 }
 
 // The liquid weighs `liquid_steps`, and the free shares total `room`. A column says how one blend

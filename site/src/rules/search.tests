@@ -3,9 +3,8 @@ import ../helpers { far_series, goal_between, mix_of, strange_rock }
 import ./composition { Composition }
 import ./melt { Steps }
 import ./minerals { Mineral }
-import ./oxides { Amounts }
+import ./oxides { Amounts, oxide_count }
 import ./practice
-import ./rock { Rock }
 
 fn m_of(shot: Shot) -> F64 { fit.typical_miss_for(shot.distance / oxide_count) }
 
@@ -57,7 +56,7 @@ fn shuffled_minerals(edit rng: random.Rng) -> List<Mineral> {
   minerals
 }
 
-test "with two free minerals, m is within 0.02 of the best of all settings" {
+test "with two free minerals, m is within 0.01 of the best of all settings" {
   set_time_limit(120s)
   var rng = random.new(each(0..60))
   rocks = if rng.below(2) == 0 { far_series().rocks } else { practice.raven_ridge().rocks }
@@ -70,7 +69,7 @@ test "with two free minerals, m is within 0.02 of the best of all settings" {
     mix.hold(part.mineral, true)
   }
 
-  expect m_of(best_shot(goal, mix)).is_near(slow_best_m(goal, mix), 0.02)
+  expect m_of(best_shot(goal, mix)).is_near(slow_best_m(goal, mix), 0.01)
 }
 
 test "that holds between strange rocks too, where oxides run out" (
@@ -82,7 +81,7 @@ test "that holds between strange rocks too, where oxides run out" (
   set_time_limit(120s)
   goal = goal_between(strange_rock("A", parent), strange_rock("B", target))
   mix = listing([first, Mineral.all[(Int(first) + 1 + Int(offset) % 12) % 13]])
-  expect m_of(best_shot(goal, mix)).is_near(slow_best_m(goal, mix), 0.02)
+  expect m_of(best_shot(goal, mix)).is_near(slow_best_m(goal, mix), 0.01)
 }
 
 // The rock is made by a stage, so the true best m is zero.
