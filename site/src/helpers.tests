@@ -1,6 +1,6 @@
 // A small series for the page tests, whose figures are easy to work out by hand.
 import json
-import test_tabs { BrowserTab, css, open_blank_tab }
+import test_tabs { BrowserTab, css, open_blank_tab, role }
 import ./rules/apportion
 import ./rules/goal { Goal }
 import ./rules/melt { Stage }
@@ -83,6 +83,11 @@ pub fn save_as(tab: BrowserTab, team: Str, idea: Str) {
   tab.type("Your team", team)
   tab.type("The idea, in a few words", idea)
   tab.click("Save")
+}
+
+pub fn aim_at(tab: BrowserTab, stage: Int, rock: Str) {
+  tab.click("Aim stage {stage} at…")
+  tab.click(role(:menuitem, rock))
 }
 
 // The sizes of the pieces of a bar, which are the children of `bar`.

@@ -8,6 +8,7 @@ import ../rules/melt { Stage, max_steps }
 import ../rules/minerals { Mineral }
 import ../rules/mix { Mix, Part, whole_share }
 import ../rules/oxides { Oxide }
+import ./aim_box { AimBox, AimMenu }
 import ./bar_slider { BarSlider }
 import ./words { grams, reason, tenths }
 
@@ -48,6 +49,7 @@ view StageCard(at: Int, stage: Stage) {
   <section class="stage stage-{number}" aria-label="Stage {number}">
     <header>
       <h2>"Stage {number}"</h2>
+      <AimMenu at={at}/>
       <AddMineral at={at} mix={stage.mix}/>
       <button
         class="ghost icon small"
@@ -87,6 +89,7 @@ view StageCard(at: Int, stage: Stage) {
       <span class="sum">"{tenths(stage.mix.parts.sum(part => Int(part.share)))} %"</span>
     </p>
     <Shortfall at={at}/>
+    <AimBox at={at}/>
   </section>
 }
 
