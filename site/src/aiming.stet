@@ -3,6 +3,7 @@ import ./bench
 import ./notebook
 import ./rules/aim { Obstacle, Proposal }
 import ./rules/fit { Sample }
+import ./rules/minerals { Mineral }
 import ./rules/series { Series }
 
 data Answer { about: Series, proposal: Proposal }
@@ -14,8 +15,8 @@ pub live proposal = if @answer?.about == notebook.current { @answer?.proposal } 
 
 pub fn obstacle(at: Int) -> Obstacle? { aim.obstacle(bench.outcome?.run, @targets, at) }
 
-pub fn aim_at(at: Size, rock: Sample) {
-  @answer = aim.propose(notebook.rocks, notebook.working, at, rock)
+pub fn aim_at(at: Size, rock: Sample, added: [Mineral]) {
+  @answer = aim.propose(notebook.rocks, notebook.working, at, rock, added: added)
     .map(found => Answer { about: notebook.current, proposal: found })
 }
 

@@ -1,9 +1,12 @@
 // Aims a stage at a rock: it proposes the amount and shares that end that stage nearest to it.
 import ./composition { Composition }
-import ./fit { Pairing, Sample }
+import ./fit { Pairing, Sample, is_a_tenth_closer, one_tolerance }
 import ./goal { Goal, Shot }
 import ./melt { Run, Stage, Steps, parent_steps }
+import ./minerals { Mineral }
+import ./mix { Mix }
 import ./model { Model }
+import ./oxides { oxide_count }
 import ./rock { Rock }
 import ./search
 import ./series { Outcome }
@@ -37,15 +40,23 @@ pub fn obstacle(run: read Run?, rocks: [Sample], at: Int) -> Obstacle? {
 // Only a proposal that's `worth_trying` is offered.
 pub type Verdict = worth_trying | nothing_closer | leads_away
 
-// `model` has the proposed stage in it, and `outcome` is what that makes of the rocks. The rock is
-// paired with the liquid at the stage's end, as it is `now` and as `proposed`.
+// A mineral that the stage lacks, and the mean squared miss that it would allow.
+pub data Suggestion { key mineral: Mineral, misfit: Size }
+
+const max_suggestions = 3
+
+// `model` has the proposed stage in it, with the `added` minerals, and `outcome` is what that makes
+// of the rocks. The rock is paired with the liquid at the stage's end, `now` and as `proposed`.
 pub data Proposal {
-  at: Int,
+  at: Size,
+  rock: Sample,
+  added: List<Mineral>,
   verdict: Verdict,
   model: Model,
   outcome: Outcome,
   now: Pairing,
   proposed: Pairing,
+  suggestions: List<Suggestion>,
 }
 
 pub fn Proposal.stage(self) -> read Stage { @model.stages[@at] }
@@ -56,19 +67,29 @@ pub fn Proposal.percent_of_liquid(self) -> F64 {
 }
 
 // Returns none if there's no parent, or an earlier stage has stopped.
-pub fn propose(rocks: [Rock], model: Model, at: Size, rock: Sample) -> Proposal? {
+pub fn propose(
+  rocks: [Rock],
+  model: Model,
+  at: Size,
+  rock: Sample,
+  added: [Mineral] = [],
+) -> Proposal? {
   before = try series.outcome(rocks, model)
   layer = try before.run.layers.get(at)
   goal = Goal { liquid: layer.before, rock: rock.composition }
-  best = closest(goal, Stage { mix: layer.mix, steps: layer.steps })
+  ran = Stage { mix: joined(layer.mix, added), steps: layer.steps }
+  best = closest(goal, ran)
   var changed = model
   changed.stages[at] = best.stage
   outcome = series.outcome(rocks, changed) else panic("the parent is the same")
   Proposal {
     at,
+    rock,
+    added,
     verdict: verdict_on(best.stage, model.stages[at]),
     now: at_end_of(before.run, at, rock),
     proposed: at_end_of(outcome.run, at, rock),
+    suggestions: suggest(goal, ran, best.distance / oxide_count),
     model: changed,
     outcome,
   }
@@ -79,6 +100,26 @@ fn closest(goal: Goal, ran: Stage) -> Shot {
   now = goal.shot(ran) else panic("that much of the stage has run")
   found = search.best_shot(goal, ran.mix)
   if found.distance < now.distance { found } else { goal.settle(now) }
+}
+
+fn joined(take mix: Mix, minerals: [Mineral]) -> Mix {
+  for mineral in minerals { mix.add(mineral) }
+  mix
+}
+
+// `misfit` is the least that the stage's own minerals leave.
+fn suggest(goal: Goal, ran: Stage, misfit: Size) -> List<Suggestion> {
+  if misfit <= one_tolerance * one_tolerance { return [] }
+  var helpful = List<Suggestion>()
+  for mineral in Mineral.all {
+    if ran.mix.position_of(mineral) is not none { continue }
+    allowed = closest(goal, Stage { ..ran, mix: joined(copy ran.mix, [mineral]) }).distance / oxide_count
+    if is_a_tenth_closer(misfit, allowed) { helpful.push(Suggestion { mineral, misfit: allowed }) }
+  }
+
+  helpful.sort_by(suggestion => suggestion.misfit)
+  helpful.truncate(max_suggestions)
+  helpful
 }
 
 fn verdict_on(best: Stage, asked: Stage) -> Verdict {

@@ -52,6 +52,17 @@ test "if the held shares leave nothing, it finds just the amount" {
   expect aimed(hill, 0, "B").stage() == Stage { ..hill.model.stages[0], steps: 200 }
 }
 
+// These lack 0.14% and 0.15% of the K₂O that olivine would leave, so m is just under and over 1.
+test "no mineral is named unless m is over 1" {
+  var hill = test_hill()
+  hill.rocks[2] = Rock { ..hill.rocks[1], name: "C", k2o: 0.60, sio2: 50.15 }
+  hill.rocks[1].k2o = 0.61
+  hill.rocks[1].sio2 = 50.14
+  (near, far) = (aimed(hill, 0, "B"), aimed(hill, 0, "C"))
+  expect near.proposed.misfit() < 1_000_000 < far.proposed.misfit()
+  expect near.suggestions == [] and far.suggestions.first()?.mineral == some(:alkali_feldspar)
+}
+
 data DrawnPart { mineral: Mineral, share: Share, is_held: Bool }
 data DrawnStage { first: Mineral, parts: List<DrawnPart>, steps: u8 }
 
@@ -115,6 +126,24 @@ fn expect_sound_proposal(parent: Rock, target: Rock, drawn: [DrawnStage; 3], at:
   }
 
   expect propose(rocks, proposal.model, at, rock)?.verdict == some(:nothing_closer)
+  expect proposal.suggestions == slow_suggestions(rocks, model, proposal)
+}
+
+// This asks for the whole proposal with each mineral that the stage lacks.
+fn slow_suggestions(rocks: [Rock], model: Model, proposal: Proposal) -> List<Suggestion> {
+  best_m = fit.typical_miss_for(proposal.proposed.misfit())
+  var found = List<Suggestion>()
+  for mineral in Mineral.all {
+    if best_m <= 1.0 or proposal.stage().mix.parts.any(part => part.mineral == mineral) { continue }
+    wider = propose(rocks, model, proposal.at, proposal.rock, added: [mineral])
+      else panic("the stage is reached")
+    if fit.typical_miss_for(wider.proposed.misfit()) <= best_m - 0.1 {
+      expect wider.verdict == :worth_trying
+      found.push(Suggestion { mineral, misfit: wider.proposed.misfit() })
+    }
+  }
+
+  found.sorted_by(each => each.misfit)[..min(3, found.size)].list()
 }
 
 test "a proposal runs in full, no small move is closer, and asking again finds nothing more" (

@@ -36,3 +36,6 @@
 }
 
 .figures dt { color: var(--muted-foreground); font-weight: normal; }
+
+.missing { display: flex; flex-wrap: wrap; gap: 0.3rem; padding-block: 0.45rem; border-block: 1px solid var(--border); }
+.missing p { flex-basis: 100%; font-size: 0.8125rem; }

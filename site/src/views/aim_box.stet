@@ -4,6 +4,7 @@ import widgets/menus
 import ../aiming
 import ../rules/aim { Obstacle, Proposal }
 import ../rules/fit { Sample, typical_miss_for }
+import ../rules/minerals { Mineral }
 import ./words { grams, reason, signed, tenths }
 
 // With this many minerals, a good match says little.
@@ -21,13 +22,13 @@ pub view AimMenu(at: Size) {
   >
     view label() { "Aim at…" }
     for rock in aiming.targets {
-      <menus.MenuItem on.click={show_proposal(at, rock)}>{rock.name}</menus.MenuItem>
+      <menus.MenuItem on.click={show_proposal(at, rock, [])}>{rock.name}</menus.MenuItem>
     }
   </menus.Menu>
 }
 
-fn show_proposal(at: Size, rock: Sample) {
-  aiming.aim_at(at, rock)
+fn show_proposal(at: Size, rock: Sample, added: [Mineral]) {
+  aiming.aim_at(at, rock, added)
   Window.scroll_into_view("proposal")
   Window.focus("proposal")
 }
@@ -55,7 +56,7 @@ view ProposalCard(proposal: Proposal) {
     if is_tried { aiming.try_it() } else { aiming.dismiss() }
   }
 
-  rock = proposal.proposed.name
+  rock = proposal.rock.name
 
   <section
     id="proposal"
@@ -74,6 +75,7 @@ view ProposalCard(proposal: Proposal) {
     <Setting proposal={proposal}/>
     <Figures proposal={proposal}/>
     <Cautions proposal={proposal}/>
+    <Suggestions proposal={proposal}/>
     <div class="row">
       if proposal.verdict == :worth_trying {
         <button class="primary small" on.click={close(true)}>"Try it"</button>
@@ -95,7 +97,10 @@ view Setting(proposal: Proposal) {
       for part in stage.mix.parts {
         <li>
           <i class="swatch" data-mineral={part.mineral}></i>
-          <span>"{part.mineral.label}{if part.is_held { " (held)" } else { "" }} "</span>
+          <span>
+            "{part.mineral.label} "
+            if part.is_held { "(held) " } else if proposal.added.has(part.mineral) { "(new) " }
+          </span>
           <b>"{tenths(part.share)}%"</b>
         </li>
       }
@@ -146,4 +151,21 @@ view Cautions(proposal: Proposal) {
       "So many minerals can match almost any rock. A close match with {minerals} of them shows little."
     </p>
   }
+}
+
+view Suggestions(proposal: Proposal) {
+  if proposal.suggestions.is_empty() { return }
+
+  <div class="missing" role="group" aria-labelledby="missing">
+    <p id="missing">"Is a mineral missing? Each of these would lower m:"</p>
+    for each in proposal.suggestions {
+      <button
+        class="small"
+        on.click={show_proposal(proposal.at, proposal.rock, proposal.added + [each.mineral])}
+      >
+        <i class="swatch" data-mineral={each.mineral}></i>
+        "{each.mineral.label}, to {times(each.misfit)}"
+      </button>
+    }
+  </div>
 }

@@ -18,6 +18,8 @@ fn finding(tab: BrowserTab) -> List<Text> { tab.texts(css(".finding")) }
 
 fn cautions(tab: BrowserTab) -> List<Text> { tab.texts(css(".proposal .alert")) }
 
+fn missing(tab: BrowserTab) -> List<Text> { tab.texts(css(".missing button")) }
+
 fn score(tab: BrowserTab) -> Text { tab.texts(css(".dial b")).join(" ") }
 
 // A stage's amount, and then its shares.
@@ -85,7 +87,7 @@ test "one mineral gets just an amount, even if the score would fall, or the rock
   for control in ["Rocks", "Score RR-3", "Crystallize"] { tab.click(control) }
   aim_at(tab, 1, "RR-3")
   expect setting(tab) == ["11.1 g, which is 11.1% of the stage's liquid", "Olivine 100.0%"]
-  expect figures(tab)[0].ends_with(" 0.2× as proposed")
+  expect figures(tab)[0].ends_with(" 0.2× as proposed") and missing(tab) == []
 }
 
 test "it avoids running out of an oxide, and says which later stage would stop" {
@@ -113,6 +115,7 @@ test "minerals that only lead away aren't offered" {
   tab = open_with(ridge_backward())
   aim_at(tab, 1, "RR-1")
   expect finding(tab) == ["These minerals only lead away from RR-1."]
+  expect missing(tab) == ["Alkali feldspar, to 16.7×", "Quartz, to 19.0×"]
   expect not tab.is_visible("Try it")
 }
 
@@ -176,6 +179,67 @@ test "the caution begins at seven minerals" {
   tab = open_with(tholeiites_with(Mineral.all[..count]))
   aim_at(tab, 1, "T-2")
   expect cautions(tab).size == count - 6
+}
+
+test "a mineral that's chosen counts toward the caution" {
+  tab = open_with(tholeiites_with([:iron_olivine, :orthopyroxene, :quartz, :ilmenite, :apatite]))
+  aim_at(tab, 1, "T-2")
+  expect cautions(tab) == []
+  tab.click(missing(tab)[0])
+  expect cautions(tab).size == 1
+}
+
+test "a missing mineral joins the stage only when it's tried, in the same step of Undo" {
+  tab = open_tab("/")
+  aim_at(tab, 3, "RR-9")
+  expect missing(tab) == ["Ilmenite, to 1.2×", "Augite, to 1.5×", "Hornblende, to 2.3×"]
+  tab.click("Ilmenite, to 1.2×")
+  expect setting(tab) == [
+    "26.2 g, which is 51.4% of the stage's liquid",
+    "Iron augite 38.6%",
+    "Sodic plagioclase 46.9%",
+    "Magnetite 12.7%",
+    "Ilmenite (new) 1.8%",
+  ]
+  expect figures(tab)[0] == "8.1× now, 1.2× as proposed" and figures(tab)[3] == "It would be 84.3"
+  expect tab.count(css(".stage-3 .part")) == 3 and tab.is_disabled("Undo")
+
+  tab.click("Try it")
+  expect sliders(tab, 3, third_stage + ["Ilmenite"]) == ["26.2", "38.6", "46.9", "12.7", "1.8"]
+  expect score(tab) == "84.3"
+  aim_at(tab, 3, "RR-9")
+  expect finding(tab) == ["Nothing is closer to RR-9 than this stage already is."]
+  tab.click("Undo")
+  expect score(tab) == "26.6" and tab.count(css(".stage-3 .part")) == 3 and tab.is_disabled("Undo")
+}
+
+test "one missing mineral leads to another, and dismissing leaves the stage without them" {
+  tab = open_with(far_series())
+  aim_at(tab, 1, "T-2")
+  expect setting(tab) == ["5.0 g, which is 5.0% of the stage's liquid", "Olivine 100.0%"]
+  expect figures(tab)[0] == "8.5× now, 7.5× as proposed"
+  expect missing(tab)
+    == ["Calcic plagioclase, to 3.8×", "Sodic plagioclase, to 7.0×", "Augite, to 7.1×"]
+
+  // The ticket gives 29.5 g of 34.3% and 65.7%, and allows for settings that are nearly as close.
+  tab.click("Calcic plagioclase, to 3.8×")
+  expect setting(tab) == [
+    "29.3 g, which is 29.3% of the stage's liquid",
+    "Olivine 34.1%",
+    "Calcic plagioclase (new) 65.9%",
+  ]
+  expect missing(tab) == ["Iron augite, to 1.4×", "Augite, to 1.6×", "Hornblende, to 3.7×"]
+
+  tab.click("Augite, to 1.6×")
+  expect setting(tab) == [
+    "36.3 g, which is 36.3% of the stage's liquid",
+    "Olivine 21.8%",
+    "Calcic plagioclase (new) 52.3%",
+    "Augite (new) 25.9%",
+  ]
+  tab.click("Dismiss")
+  expect sliders(tab, 1, ["Olivine"]) == ["10.0", "100.0"] and tab.count(css(".part")) == 1
+  expect tab.is_disabled("Undo")
 }
 
 test "one proposal shows at a time" {
