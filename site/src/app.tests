@@ -13,6 +13,7 @@ test "the help opens and closes" {
   tab = open_tab("/")
   tab.click("How it works")
   expect tab.is_visible("Could these lavas have come from one magma?")
+  expect tab.has_text(css("dialog"), "choose a rock under a stage's “Aim at…”")
   tab.click("Got it")
   expect tab.count(css("dialog")) == 0
 }

@@ -32,6 +32,10 @@ pub view Help(on.close) {
       "Each rock is compared with the liquid on the path that's most like it. Misses are measured against a tolerance for each oxide, so phosphorus counts for as much as silica."
     </p>
     <p>
+      <b>"Aiming. "</b>
+      "To tell whether the minerals are wrong or only their shares, choose a rock under a stage's “Aim at…”. Least squares finds the amount and shares that end the stage closest to it, without moving a held share. If the typical miss, m, is still over one tolerance, it names minerals that would help. The proposed path is dashed, and nothing changes until you try it. Aim the stages in order, with few minerals, since seven can match almost any rock."
+    </p>
+    <p>
       "A high score shows that the chemistry adds up, and not that it happened. Real minerals change composition as a magma cools, and nothing here knows which of them can grow together. Check yours against your thin sections."
     </p>
     <footer><button class="primary" on.click={on.close()}>"Got it"</button></footer>
