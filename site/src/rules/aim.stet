@@ -113,7 +113,8 @@ fn suggest(goal: Goal, ran: Stage, misfit: Size) -> List<Suggestion> {
   var helpful = List<Suggestion>()
   for mineral in Mineral.all {
     if ran.mix.position_of(mineral) is not none { continue }
-    allowed = closest(goal, Stage { ..ran, mix: joined(copy ran.mix, [mineral]) }).distance / oxide_count
+    allowed =
+      closest(goal, Stage { ..ran, mix: joined(copy ran.mix, [mineral]) }).distance / oxide_count
     if is_a_tenth_closer(misfit, allowed) { helpful.push(Suggestion { mineral, misfit: allowed }) }
   }
 

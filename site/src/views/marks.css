@@ -13,6 +13,8 @@
 }
 
 .leg-end { fill: var(--card); stroke: var(--stage); stroke-width: 1.8; }
+.proposed { fill: none; stroke: var(--foreground); stroke-width: 1.8; stroke-dasharray: 5 3.5; }
+.proposed-end { fill: var(--card); stroke: var(--foreground); stroke-width: 1.4; }
 .tie { stroke: var(--muted-foreground); stroke-width: 0.9; opacity: 0.75; }
 
 .path-end path { fill: var(--stage); stroke: var(--foreground); stroke-width: 0.8; }

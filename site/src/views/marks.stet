@@ -1,8 +1,10 @@
 // What's drawn on every diagram: its axes, the liquid's path and the rocks.
+import ../aiming
 import ../bench { Marker }
 import ../cooling
 import ../drawing/diagram { Diagram, Frame, Signpost, outline }
 import ../pointing { Pull }
+import ../rules/aim { Proposal }
 import ../rules/series { Outcome }
 
 pub view Axes(frame: Frame) {
@@ -43,7 +45,8 @@ pub view Inside(frame: Frame, children: view()) {
 
 pub view Marks(diagram: Diagram) {
   if bench.outcome is some(outcome) { <LiquidPath diagram={diagram} outcome={outcome}/> }
-  <RockMarks diagram={diagram}/>
+  if aiming.proposal is some(proposal) { <ProposedPath diagram={diagram} proposal={proposal}/> }
+  <RockMarks diagram={diagram} aimed_at={aiming.proposal?.rock.name}/>
   if pointing.pull is some(pull) { <PullArrow diagram={diagram} pull={pull}/> }
   if cooling.is_partway and cooling.liquid is some(liquid) {
     at = diagram.place(liquid)
@@ -71,6 +74,16 @@ view LiquidPath(diagram: Diagram, outcome: Outcome) {
   }
 }
 
+// The earlier stages would run as they do now, so this starts with the one that's aimed.
+view ProposedPath(diagram: Diagram, proposal: Proposal) {
+  end = diagram.place(proposal.proposed.liquid)
+
+  for layer in proposal.at..proposal.outcome.run.layers.size {
+    <polyline class="proposed" points={diagram.line(proposal.outcome.leg(layer))}/>
+  }
+  <circle class="proposed-end" cx={end.x} cy={end.y} r="2.6"/>
+}
+
 view PathEnd(signpost: Signpost) {
   Signpost { tip, degrees, label } = signpost
 
@@ -85,19 +98,24 @@ view PathEnd(signpost: Signpost) {
   </g>
 }
 
-pub view RockMarks(diagram: Diagram, shows_parent: Bool = true) {
+pub view RockMarks(diagram: Diagram, shows_parent: Bool = true, aimed_at: Str? = none) {
   for marker in bench.markers {
-    <RockMark diagram={diagram} marker={marker} shows_parent={shows_parent}/>
+    <RockMark
+      diagram={diagram}
+      marker={marker}
+      shows_parent={shows_parent}
+      is_aimed_at={aimed_at == marker.name}
+    />
   }
 }
 
-view RockMark(diagram: Diagram, marker: Marker, shows_parent: Bool) {
+view RockMark(diagram: Diagram, marker: Marker, shows_parent: Bool, is_aimed_at: Bool) {
   at = diagram.place(marker.composition)
   is_pointed_at = pointing.rock_name == marker.name
 
   <g
     class="rock"
-    class.pointed={is_pointed_at}
+    class.pointed={is_pointed_at or is_aimed_at}
     data-role={marker.role}
     data-tip={diagram.describe(marker.name, marker.composition)}
     transform="translate({at.x.to_fixed(1)} {at.y.to_fixed(1)})"

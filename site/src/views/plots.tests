@@ -1,5 +1,5 @@
 import test_tabs { css, open_tab }
-import ../helpers { open_with, test_hill }
+import ../helpers { aim_at, open_with, test_hill }
 import ../rules/melt { Stage }
 import ../rules/minerals { Mineral }
 import ../rules/mix { Mix }
@@ -153,4 +153,30 @@ test "wherever the path leaves a plot, its figures are inside the frame and clea
       expect not tab.bounding_boxes(css("{plot} circle.dot")).any(dot => dot.overlaps(label))
     }
   }
+}
+
+// Twenty grams of olivine lead from A to B, and the test at the top has their places.
+test "a proposal picks out its rock, and draws its path on the same axes, until a slider moves" {
+  tab = open_with(test_hill())
+  mgo = "[data-oxide=mgo]"
+  aim_at(tab, 1, "B")
+  expect tab.count(css(".pointed")) == 8 and tab.count(css(".proposed")) == 8
+  expect tab.attribute(css("{mgo} .pointed"), "transform") == "translate(195.4 153.6)"
+  proposed = tab.attribute(css("{mgo} .proposed"), "points") else ""
+  expect proposed.starts_with("48.6,22.4 ") and proposed.ends_with(" 195.4,153.6")
+  expect (tab.attribute(css("{mgo} .leg"), "points") else "").ends_with(" 113.8,80.7")
+  expect tab.is_visible("The proposed path")
+
+  tab.type("Crystals in stage 1", "11")
+  expect tab.count(css(".pointed, .proposed")) == 0 and not tab.is_visible("The proposed path")
+}
+
+test "the proposed path goes on through the later stages, and isn't on the teams' plots" {
+  tab = open_tab("/")
+  aim_at(tab, 2, "RR-5")
+  expect tab.count(css("[data-oxide=mgo] .proposed")) == 2
+  tab.click("Rock names")
+  expect tab.count(css(".proposed")) == 4 and tab.count(css(".pointed")) == 2
+  tab.click("Teams")
+  expect tab.count(css(".pointed, .proposed")) == 0
 }

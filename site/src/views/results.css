@@ -20,6 +20,7 @@
   background: linear-gradient(90deg, var(--stage-1) 33%, var(--stage-2) 0 66%, var(--stage-3) 0);
 }
 
+.key-proposed { border-top: 2px dashed var(--foreground); }
 .key-tie { height: 1px; background: var(--muted-foreground); }
 .key-arrow { text-align: center; }
 .key-end { color: var(--stage-3); }

@@ -1,5 +1,6 @@
 // The ways of looking at a model, which share the middle of the bench.
 import widgets/tabs
+import ../aiming
 import ../bench
 import ./balance { Balance }
 import ./residuals { Residuals }
@@ -57,6 +58,7 @@ view BenchPlots() {
     view legend() {
       <li><i class="key-parent"></i>"The parent"</li>
       <li><i class="key-path"></i>"The liquid's path"</li>
+      if aiming.proposal is not none { <li><i class="key-proposed"></i>"The proposed path"</li> }
       <li><b class="key-arrow key-end" aria-hidden="true">"▲"</b>"Its end, off the plot"</li>
       <li><i class="key-tie"></i>"A rock's miss"</li>
       <li><b class="key-arrow" aria-hidden="true">"↗"</b>"A mineral's pull"</li>

@@ -11,7 +11,8 @@
   border-radius: var(--radius);
 }
 
-.stage header { display: flex; align-items: center; }
+.stage header { display: flex; align-items: center; white-space: nowrap; }
+.stage header > :global(button:not(.icon)) { padding-inline: 0.4rem; }
 
 .stage h2 {
   display: flex;
