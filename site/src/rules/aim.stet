@@ -1,12 +1,12 @@
 // Aims a stage at a rock: it proposes the amount and shares that end that stage nearest to it.
 import ./composition { Composition }
 import ./fit { Pairing, Sample, is_a_tenth_closer, one_tolerance }
-import ./goal { Goal, Shot }
+import ./goal { Goal, Shot, measures_the_end }
 import ./melt { Run, Stage, Steps, parent_steps }
 import ./minerals { Mineral }
 import ./mix { Mix }
 import ./model { Model }
-import ./oxides { oxide_count }
+import ./oxides { Oxide, oxide_count }
 import ./rock { Rock }
 import ./search
 import ./series { Outcome }
@@ -74,6 +74,38 @@ pub fn propose(
   rock: Sample,
   added: [Mineral] = [],
 ) -> Proposal? {
+  claim (result is not none) == (at < (series.outcome(rocks, model)?.run.layers.size else 0))
+
+  // Only that stage changes. It keeps its minerals, its locks and its held shares.
+  claim if result is some(found) {
+    found.at == at
+      and found.model.parent == model.parent
+      and found.model.stages == model.stages.with_item_at(at, found.stage())
+      and found.stage().mix.keeps_holds_of(joined(model.stages[at].mix, added))
+  }
+
+  // The figures are those of the model that would be tried, where the stage runs in full.
+  claim if result is some(found) {
+    series.outcome(rocks, found.model) == found.outcome
+      and found.outcome.run.layers.get(at)?.steps == found.stage().steps
+      and found.proposed == at_end_of(found.outcome.run, at, rock)
+  }
+
+  // The stage never ends further from the rock than it did.
+  claim if result is some(found) and series.outcome(rocks, model) is some(shown) {
+    found.now == at_end_of(shown.run, at, rock)
+      and fit.squared_misses(found.proposed.liquid, rock.composition)
+        <= fit.squared_misses(found.now.liquid, rock.composition)
+  }
+
+  // No small move is closer, from the liquid that the earlier stages leave.
+  claim if result is some(found) {
+    Goal { liquid: found.outcome.run.layers[at].before, rock: rock.composition }.is_settled(Shot {
+      stage: found.stage(),
+      distance: fit.squared_misses(found.proposed.liquid, rock.composition),
+    })
+  }
+
   before = try series.outcome(rocks, model)
   layer = try before.run.layers.get(at)
   goal = Goal { liquid: layer.before, rock: rock.composition }
@@ -82,13 +114,27 @@ pub fn propose(
   var changed = model
   changed.stages[at] = best.stage
   outcome = series.outcome(rocks, changed) else panic("the parent is the same")
+  (now, proposed) = (at_end_of(before.run, at, rock), at_end_of(outcome.run, at, rock))
+
+  // The search has measured the same two ends that crystallizing gives.
+  proof series.starts_alike(rocks, model, changed, at)
+  spec tried = outcome.run.layers[at]
+  prove tried.before == layer.before and Stage { mix: tried.mix, steps: tried.steps } == best.stage
+  prove goal.distance(best.stage) returns _
+  prove proposed.liquid == Composition(tried.liquid_after(tried.steps))
+  proof measures_the_end(goal, tried, best.stage)
+  prove best.distance == fit.squared_misses(proposed.liquid, rock.composition)
+  prove goal.distance(ran) returns _
+  prove now.liquid == Composition(layer.liquid_after(layer.steps))
+  proof measures_the_end(goal, layer, ran)
+  prove best.distance <= fit.squared_misses(now.liquid, rock.composition)
   Proposal {
     at,
     rock,
     added,
     verdict: verdict_on(best.stage, model.stages[at]),
-    now: at_end_of(before.run, at, rock),
-    proposed: at_end_of(outcome.run, at, rock),
+    now,
+    proposed,
     suggestions: suggest(goal, ran, best.distance / oxide_count),
     model: changed,
     outcome,
@@ -97,30 +143,75 @@ pub fn propose(
 
 // `ran` is the stage as far as it really goes, and it's kept unless something is closer.
 fn closest(goal: Goal, ran: Stage) -> Shot {
+  claim goal.has_shot(result) and goal.is_settled(result)
+  claim result.stage.mix.keeps_holds_of(ran.mix)
+  claim goal.distance(ran) is some(distance) and (result.stage == ran or result.distance < distance)
+  claim if ran.mix.is_fixed() {
+    every steps: Steps { goal.is_no_closer(Stage { ..ran, steps }, result) }
+  }
+
   now = goal.shot(ran) else panic("that much of the stage has run")
   found = search.best_shot(goal, ran.mix)
   if found.distance < now.distance { found } else { goal.settle(now) }
 }
 
 fn joined(take mix: Mix, minerals: [Mineral]) -> Mix {
+  claim result.parts.size >= old mix.parts.size
+    and result.parts[..old mix.parts.size] == old mix.parts
+  claim every at in old mix.parts.size..result.parts.size {
+    part = result.parts[at]
+    minerals.has(part.mineral) and part.share == 0 and not part.is_held
+  }
+
+  claim every mineral in minerals { result.parts.any(part => part.mineral == mineral) }
+  claim every oxide: Oxide { result.content(oxide) == old mix.content(oxide) }
+
   for mineral in minerals { mix.add(mineral) }
   mix
 }
 
 // `misfit` is the least that the stage's own minerals leave.
 fn suggest(goal: Goal, ran: Stage, misfit: Size) -> List<Suggestion> {
+  claim result.size <= 3 and (misfit > 1_000_000 or result.is_empty())
+  claim every each in result {
+    would_help(each.mineral, goal, ran, misfit)
+      and each.misfit == misfit_with(each.mineral, goal, ran)
+  }
+
+  claim every at in 1..result.size { result[at - 1].misfit <= result[at].misfit }
+
+  // A mineral that would help is left out only for three that are no worse.
+  claim every mineral: Mineral {
+    if misfit > 1_000_000 and would_help(mineral, goal, ran, misfit) {
+      result.any(each => each.mineral == mineral)
+        or (result.size == 3 and result[2].misfit <= misfit_with(mineral, goal, ran))
+    }
+  }
+
   if misfit <= one_tolerance * one_tolerance { return [] }
   var helpful = List<Suggestion>()
-  for mineral in Mineral.all {
+  for at, mineral in Mineral.all {
+    invariant every done in Mineral.all[..at] {
+      not would_help(done, goal, ran, misfit) or helpful.any(each => each.mineral == done)
+    }
+
     if ran.mix.position_of(mineral) is not none { continue }
-    allowed =
-      closest(goal, Stage { ..ran, mix: joined(copy ran.mix, [mineral]) }).distance / oxide_count
+    allowed = misfit_with(mineral, goal, ran)
     if is_a_tenth_closer(misfit, allowed) { helpful.push(Suggestion { mineral, misfit: allowed }) }
   }
 
   helpful.sort_by(suggestion => suggestion.misfit)
   helpful.truncate(max_suggestions)
   helpful
+}
+
+spec fn would_help(mineral: Mineral, goal: Goal, ran: Stage, misfit: Size) -> Bool {
+  ran.mix.parts.all(part => part.mineral != mineral)
+    and is_a_tenth_closer(misfit, misfit_with(mineral, goal, ran))
+}
+
+fn misfit_with(mineral: Mineral, goal: Goal, ran: Stage) -> Size {
+  closest(goal, Stage { ..ran, mix: joined(ran.mix, [mineral]) }).distance / oxide_count
 }
 
 fn verdict_on(best: Stage, asked: Stage) -> Verdict {
@@ -134,6 +225,9 @@ fn verdict_on(best: Stage, asked: Stage) -> Verdict {
 }
 
 fn at_end_of(run: Run, at: Int, rock: Sample) -> Pairing {
+  claim result.rock == rock.composition
+  claim result.liquid.has_proportions_of(run.layers[at].liquid_after(run.layers[at].steps))
+
   layer = run.layers[at]
   Pairing {
     name: rock.name,

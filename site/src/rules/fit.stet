@@ -28,7 +28,7 @@ spec fn squared_miss(liquid: Composition, rock: Composition, oxide: Oxide) -> In
   thousandths * thousandths
 }
 
-spec fn squared_misses(liquid: Composition, rock: Composition) -> Int {
+pub spec fn squared_misses(liquid: Composition, rock: Composition) -> Int {
   claim every oxide: Oxide { result >= squared_miss(liquid, rock, oxide) }
 
   Oxide.all.sum(oxide => squared_miss(liquid, rock, oxide))

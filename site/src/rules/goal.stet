@@ -2,7 +2,7 @@
 // It's all in whole numbers, so it agrees exactly with the path that the page draws.
 import ./composition { Composition }
 import ./fit
-import ./melt { Stage, Steps, max_steps, parent_steps, step_mass }
+import ./melt { Layer, Stage, Steps, max_steps, parent_steps, step_mass }
 import ./mix { Mix }
 import ./oxides { Amounts, Oxide }
 
@@ -13,13 +13,38 @@ pub data Goal { liquid: Amounts, rock: Composition }
 
 // Returns none unless the stage runs in full.
 pub fn Goal.distance(self, stage: Stage) -> Int? {
+  claim (result is not none) == stage.fits_in(@liquid)
+
+  proof mix.oxides_make_up_the_mix(stage.mix)
   @distance_after(stage.steps, Amounts.by(oxide => stage.mix.content(oxide)))
 }
 
-fn Goal.distance_after(self, steps: Int, per_step: Amounts) -> Int? {
+fn Goal.distance_after(self, steps: Steps, per_step: Amounts) -> Int? {
+  claim (result is not none)
+    == ((every oxide: Oxide { steps * per_step.get(oxide) <= @liquid.get(oxide) })
+      and @liquid.values.sum() - steps * per_step.values.sum() >= last_gram)
+
+  proof sum_scaled(
+    Oxide.all,
+    steps,
+    oxide => per_step.get(oxide),
+    oxide => steps * per_step.get(oxide),
+  )
   left = Amounts.by(oxide => @liquid.get(oxide) - steps * per_step.get(oxide))
+
+  // What's left weighs as much as the liquid did, less the crystals.
+  prove left.values.sum() == @liquid.values.sum() - steps * per_step.values.sum()
   if Oxide.all.any(oxide => left.get(oxide) < 0) or left.total() < last_gram { return none }
   fit.distance(Composition(left), @rock)
+}
+
+// The distance is to the very liquid that crystallizing leaves.
+pub proof fn measures_the_end(goal: Goal, layer: Layer, stage: Stage) {
+  require goal.liquid == layer.before and stage.steps == layer.steps
+  require every oxide: Oxide { stage.mix.content(oxide) == layer.mix.content(oxide) }
+  claim if goal.distance(stage) returns some(distance) {
+    distance == fit.squared_misses(Composition(layer.liquid_after(layer.steps)), goal.rock)
+  }
 }
 
 // A stage that runs in full, and how far from the rock it ends.
@@ -42,6 +67,11 @@ pub fn Goal.best_amount(self, mix: Mix) -> Shot {
   per_step = Amounts.by(oxide => mix.content(oxide))
   var best = @shot(Stage { mix, steps: 0 }) else panic("a stage of no crystals always runs")
   for steps in 1..=max_steps {
+    invariant @has_shot(best) and best.stage.mix == mix
+    invariant every less: Steps {
+      less >= steps or @is_no_closer(Stage { mix, steps: less }, best)
+    }
+
     if @distance_after(steps, per_step) is some(distance) and distance < best.distance {
       best.stage.steps = steps
       best.distance = distance
@@ -58,10 +88,12 @@ pub spec fn Goal.is_settled(self, shot: Shot) -> Bool {
     if steps - stage.steps is -1 | 1 { @is_no_closer(Stage { ..stage, steps }, shot) }
   })
     and every from in 0..stage.mix.parts.size {
-      every to in 0..stage.mix.parts.size {
-        if stage.mix.shifted(from, to) is some(mix) { @is_no_closer(Stage { ..stage, mix }, shot) }
-      }
+      every to in 0..stage.mix.parts.size { @is_shift_no_closer(stage, from, to, shot) }
     }
+}
+
+spec fn Goal.is_shift_no_closer(self, stage: Stage, from: Int, to: Int, shot: Shot) -> Bool {
+  if stage.mix.shifted(from, to) is some(mix) { @is_no_closer(Stage { ..stage, mix }, shot) }
 }
 
 // Makes the best of those moves, for as long as one is closer.
@@ -73,6 +105,9 @@ pub fn Goal.settle(self, first: Shot) -> Shot {
 
   var shot = first
   loop {
+    invariant @has_shot(shot) and shot.stage.mix.keeps_holds_of(first.stage.mix)
+    invariant shot == first or shot.distance < first.distance
+
     next = @best_move(shot)
     if next.distance == shot.distance { return shot }
     shot = next
@@ -81,6 +116,11 @@ pub fn Goal.settle(self, first: Shot) -> Shot {
 
 // Returns the same shot if no move is closer.
 fn Goal.best_move(self, shot: Shot) -> Shot {
+  proved require @has_shot(shot)
+  claim @has_shot(result) and result.stage.mix.keeps_holds_of(shot.stage.mix)
+  claim result.distance <= shot.distance
+  claim if result.distance == shot.distance { @is_settled(shot) }
+
   stage = shot.stage
   var best = shot
   for change in [-1, 1] {
@@ -89,8 +129,20 @@ fn Goal.best_move(self, shot: Shot) -> Shot {
     }
   }
 
+  spec after_amounts = best.distance
   for from in 0..stage.mix.parts.size {
+    invariant @has_shot(best) and best.stage.mix.keeps_holds_of(stage.mix)
+    invariant best.distance <= after_amounts
+    invariant every done in 0..from {
+      every to in 0..stage.mix.parts.size { @is_shift_no_closer(stage, done, to, best) }
+    }
+
+    spec before_row = best.distance
     for to in 0..stage.mix.parts.size {
+      invariant @has_shot(best) and best.stage.mix.keeps_holds_of(stage.mix)
+      invariant best.distance <= before_row
+      invariant every done in 0..to { @is_shift_no_closer(stage, from, done, best) }
+
       if stage.mix.shifted(from, to) is some(mix) { best = @closer(best, Stage { ..stage, mix }) }
     }
   }

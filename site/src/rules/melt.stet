@@ -23,6 +23,12 @@ pub data Stage { mix: Mix, steps: Steps }
 
 pub Stage is Json
 
+// All of the stage can come out of this liquid, with no oxide below zero, and a gram to spare.
+pub spec fn Stage.fits_in(self, liquid: Amounts) -> Bool {
+  (every oxide: Oxide { @steps * @mix.content(oxide) <= liquid.get(oxide) })
+    and liquid.values.sum() - @steps * step_mass >= parent_mass / 100
+}
+
 // The crystals that a stage really made, and the mass of each oxide in the liquid before it.
 pub type Layer { pub readonly mix: Mix, pub readonly steps: Steps, pub readonly before: Amounts }
   claim every oxide: Oxide { @before.get(oxide) >= @steps * @mix.content(oxide) }
@@ -106,6 +112,10 @@ pub fn crystallize(analysis: Amounts, stages: [Stage]) -> Run {
   }
 
   claim is_reason_true(result)
+  claim result.parent == Run.start(analysis).parent
+  claim every at, layer in result.layers {
+    (layer.steps == stages[at].steps) == stages[at].fits_in(layer.before)
+  }
 
   var run = Run.start(analysis)
   spec parent = run.parent
@@ -122,6 +132,19 @@ pub fn crystallize(analysis: Amounts, stages: [Stage]) -> Run {
   }
 
   run
+}
+
+// A stage's liquid depends only on the stages before it.
+pub proof fn starts_alike(analysis: Amounts, first: [Stage], second: [Stage], at: Size) {
+  require (every oxide: Oxide { analysis.get(oxide) >= 0 }) and 0 < analysis.values.sum() <= 10_300
+  require at < first.size and at < second.size
+  require every earlier in 0..at { first[earlier] == second[earlier] }
+  require at < crystallize(analysis, first).layers.size
+  claim at < crystallize(analysis, second).layers.size
+  claim crystallize(analysis, second).layers[at].before
+    == crystallize(analysis, first).layers[at].before
+
+  if at > 0 { starts_alike(analysis, first, second, at - 1) }
 }
 
 // One more step of the last layer would take more of the named oxide than the liquid has, or would

@@ -258,6 +258,15 @@ pub fn Mix.hold(edit self, mineral: Mineral, is_held: Bool) {
   @parts[at].is_held = is_held
 }
 
+// No share can move, since there aren't two free minerals, or the held ones have it all.
+pub fn Mix.is_fixed(self) -> Bool {
+  claim result == every from in 0..@parts.size {
+    every to in 0..@parts.size { @shifted(from, to) is none }
+  }
+
+  not @parts.any(part => not part.is_held and part.share > 0 and @can_trade(part.mineral))
+}
+
 // The same minerals and locks, with every held share as it was.
 pub spec fn Mix.keeps_holds_of(self, before: Mix) -> Bool {
   @parts.size == before.parts.size and every at, part in before.parts {

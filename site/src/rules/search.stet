@@ -10,7 +10,7 @@ import ./apportion { apportion }
 import ./fit { one_tolerance }
 import ./goal { Goal, Shot, last_gram }
 import ./least_squares { Limit, Problem, Solution, Vector, dot }
-import ./melt { Stage, max_steps, step_mass }
+import ./melt { Stage, Steps, max_steps, step_mass }
 import ./mix { Mix, Share }
 import ./oxides { Oxide }
 
@@ -28,15 +28,17 @@ data Branch { limits: List<Limit>, solution: Solution }
 pub fn best_shot(goal: Goal, mix: Mix, branch_count: Int = max_branches) -> Shot {
   claim goal.has_shot(result) and goal.is_settled(result)
   claim result.stage.mix.keeps_holds_of(mix)
+  claim if mix.is_fixed() {
+    every steps: Steps { goal.is_no_closer(Stage { mix, steps }, result) }
+  }
 
   goal.settle(goal.best_amount(best_mix(goal, mix, branch_count)))
 }
 
 fn best_mix(goal: Goal, mix: Mix, branch_count: Int) -> Mix {
-  claim result.keeps_holds_of(mix)
+  claim result.keeps_holds_of(mix) and (result == mix or not mix.is_fixed())
 
-  free = mix.parts.filter(part => not part.is_held)
-  if free.size < 2 or free.all(part => part.share == 0) { return mix }
+  if mix.is_fixed() { return mix }
   search = Search(goal, mix)
   root = search.solved([], search.problem.without_limits()) else return mix
   var best = goal.best_amount(search.rounded(mix, root.solution.answer).mix)

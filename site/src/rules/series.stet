@@ -65,12 +65,36 @@ pub fn outcome(rocks: [Rock], model: Model) -> Outcome? {
   parent =
     try rocks.first_where(rock => is_same_name(rock.name, model.parent) and rock.flaw() is none)
   run = melt.crystallize(parent.analysis(), model.stages)
+
+  // With no stop, the layers are just what the stages asked for.
+  prove if run.stop is none {
+    melt.steps_in(run.layers) == model.stages.sum(stage => Int(stage.steps))
+  }
+
   path = run.path().map(liquid => Composition(liquid))
   Outcome { run, path, fit: fit.fit(targets(rocks, model.parent), path) }
 }
 
 spec fn is_parent_in(model: Model, rock: Rock) -> Bool {
   is_same_name(rock.name, model.parent) and rock.is_whole()
+}
+
+// Changing one stage changes nothing before it.
+pub proof fn starts_alike(rocks: [Rock], model: Model, changed: Model, at: Size) {
+  require changed.parent == model.parent and changed.stages.size == model.stages.size
+  require every earlier in 0..at { model.stages.get(earlier) == changed.stages.get(earlier) }
+  claim if outcome(rocks, model) returns some(first) and at < first.run.layers.size {
+    if outcome(rocks, changed) returns some(second) {
+      second.run.layers.get(at)?.before == first.run.layers[at].before
+    }
+  }
+
+  if rocks.first_where(rock => is_same_name(rock.name, model.parent) and rock.flaw() is none)
+      is some(parent) {
+    if at < melt.crystallize(parent.analysis(), model.stages).layers.size {
+      melt.starts_alike(parent.analysis(), model.stages, changed.stages, at)
+    }
+  }
 }
 
 // The part of the path that a layer drew, with the liquids at both of its ends.
