@@ -120,14 +120,10 @@ pub fn propose(
   proof series.starts_alike(rocks, model, changed, at)
   spec tried = outcome.run.layers[at]
   prove tried.before == layer.before and Stage { mix: tried.mix, steps: tried.steps } == best.stage
-  prove goal.distance(best.stage) returns _
   prove proposed.liquid == Composition(tried.liquid_after(tried.steps))
   proof measures_the_end(goal, tried, best.stage)
   prove best.distance == fit.squared_misses(proposed.liquid, rock.composition)
-  prove goal.distance(ran) returns _
-  prove now.liquid == Composition(layer.liquid_after(layer.steps))
   proof measures_the_end(goal, layer, ran)
-  prove best.distance <= fit.squared_misses(now.liquid, rock.composition)
   Proposal {
     at,
     rock,

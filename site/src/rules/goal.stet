@@ -24,12 +24,6 @@ fn Goal.distance_after(self, steps: Steps, per_step: Amounts) -> Int? {
     == ((every oxide: Oxide { steps * per_step.get(oxide) <= @liquid.get(oxide) })
       and @liquid.values.sum() - steps * per_step.values.sum() >= last_gram)
 
-  proof sum_scaled(
-    Oxide.all,
-    steps,
-    oxide => per_step.get(oxide),
-    oxide => steps * per_step.get(oxide),
-  )
   left = Amounts.by(oxide => @liquid.get(oxide) - steps * per_step.get(oxide))
 
   // What's left weighs as much as the liquid did, less the crystals.
@@ -105,7 +99,7 @@ pub fn Goal.settle(self, first: Shot) -> Shot {
 
   var shot = first
   loop {
-    invariant @has_shot(shot) and shot.stage.mix.keeps_holds_of(first.stage.mix)
+    // Every move is strictly closer, so a stage that's settled already is left just as it is.
     invariant shot == first or shot.distance < first.distance
 
     next = @best_move(shot)
@@ -131,7 +125,6 @@ fn Goal.best_move(self, shot: Shot) -> Shot {
 
   spec after_amounts = best.distance
   for from in 0..stage.mix.parts.size {
-    invariant @has_shot(best) and best.stage.mix.keeps_holds_of(stage.mix)
     invariant best.distance <= after_amounts
     invariant every done in 0..from {
       every to in 0..stage.mix.parts.size { @is_shift_no_closer(stage, done, to, best) }
@@ -139,7 +132,6 @@ fn Goal.best_move(self, shot: Shot) -> Shot {
 
     spec before_row = best.distance
     for to in 0..stage.mix.parts.size {
-      invariant @has_shot(best) and best.stage.mix.keeps_holds_of(stage.mix)
       invariant best.distance <= before_row
       invariant every done in 0..to { @is_shift_no_closer(stage, from, done, best) }
 

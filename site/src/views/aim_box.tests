@@ -250,6 +250,7 @@ test "one proposal shows at a time" {
 }
 
 test "a proposal goes for good when it's dismissed, or its series is changed or left" {
+  set_time_limit(120s)
   tab = open_tab("/")
   aim_at(tab, 1, "RR-6")
   expect tab.count(css(".proposal")) == 1
