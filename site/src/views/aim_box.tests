@@ -1,3 +1,4 @@
+import json
 import test_tabs { BrowserTab, css, open_tab, role }
 import ../helpers { aim_at, far_series, mix_of, open_with, save_as, test_hill }
 import ../rules/melt { Stage }
@@ -77,6 +78,17 @@ test "a held share stays as it is, and stays held" {
   tab.click("Try it")
   expect sliders(tab, 3, third_stage) == ["19.8", "55.3", "36.7", "8.0"]
   expect tab.attribute("Hold Magnetite in stage 3", "aria-pressed") == "true"
+}
+
+test "trying a proposal saves its stage, and changes no other stage, rock or explanation" {
+  var ridge = practice.raven_ridge()
+  ridge.model.stages[1].mix.hold(:augite, true)
+  ridge.count_rock("RR-4", false)
+  tab = open_with(ridge)
+  aim_at(tab, 1, "RR-6")
+  tab.click("Try it")
+  ridge.model.stages[0].steps = 123
+  expect (tab.stored(:local, "notebook") else "").contains(json.encode(ridge))
 }
 
 test "one mineral gets just an amount, even if the score would fall, or the rock isn't ticked" {
