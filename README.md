@@ -38,6 +38,7 @@ change.
   two places apart, undo the opening, rename your series, and open the file again.
 - A browser that's killed may lose the last minute's work.
 - Hints try only the nudges that are listed below, so a move of another size may still help.
+- A proposal isn't always the true best of all settings in tenths. See "How near a proposal is".
 - The tolerances and the minerals are typical values, which no geologist has checked.
 
 ## The rules, and what's proved
@@ -73,6 +74,15 @@ These are proved too:
 - **A hint** is the nudge that leaves the least m, the typical miss. It always brings the path closer
   to the rocks, and scores what it says. A model that has a score gets a hint just when some nudge
   raises the score as shown, or lowers m by at least 0.1 (hint.stet, fit.stet).
+- **A proposal** changes just its own stage, which keeps its minerals, locks and held shares, and
+  gains only the minerals that were chosen. That stage runs in full, and never ends further from the
+  rock than it did. The proposal's path, score and last liquid are those of the model that it holds.
+  No move of 0.1 g, or of 0.1% between two free minerals, that runs in full is closer. There's a
+  proposal whenever the stage is reached, and the rocks on offer are just the finished ones besides
+  the parent (aim.stet, goal.stet).
+- **The missing minerals** are the best three, in order, of those that the stage lacks and that lower
+  m by at least 0.1. None is named unless m is over 1 (aim.stet). That choosing one gives the m that
+  was named is only tested.
 - **Work isn't lost.** Saving an explanation replaces none. A team's file brings all of its
   explanations, and its series then has a rock for every name in it. It changes no analysis, tick,
   model or explanation that you had, nor any path or score that was shown. It joins only a series
@@ -102,8 +112,26 @@ The proofs stop at these places:
 
 Everything else is only tested: the plots and the other drawings, the rock names, reading a lab's
 table, that a team's file finds its series, that no explanation is saved twice, which of two equal
-nudges is the hint, saving in the browser, and Undo. The path and the score are also compared with
-slow models, on generated stages (melt.tests, series.tests).
+nudges is the hint, when a proposal says that nothing is closer or that its minerals lead away, that
+"Try it" sets its model and nothing else, saving in the browser, and Undo. The path, the score and the
+proposals are also compared with slow models, on generated stages (melt.tests, series.tests, aim.tests).
+
+## How near a proposal is
+
+If no share can move, it's proved that no other amount is closer. Otherwise search.stet solves the
+least squares in floating point, and then looks for the best setting in tenths by branch and bound.
+A search that finishes is within about 0.01 in m of the true best, since compositions are rounded to
+0.001%. It gives up after 600 branches, with the best so far. None of that is proved, and this is
+what's known:
+
+- With two free minerals, it's tested to be within 0.01 of the best of all settings. With 2 to 13,
+  it's tested to come within 0.05 of a rock that some setting reaches exactly (search.tests).
+- In one trial, 3,000 random questions about the practice series and the six tholeiites in the tests
+  were searched again with 20,000 branches. That lowered m by more than 0.01 for 71, by more than 0.1
+  for four, and by 0.22 at most. All 71 had 11 or more minerals, and took over 59 g.
+
+With 100 rocks, six stages and up to 13 minerals, the slowest of 16 proposals took 0.4 s in Chromium,
+on four cores. No phone has been timed.
 
 ## What the brief left open
 
@@ -128,7 +156,9 @@ slow models, on generated stages (melt.tests, series.tests).
   of 0.1% between two free minerals, is closer, and it never ends further from the rock than the
   stage did. Trying it gives just the figures that it showed, and changes nothing but that stage.
 - A proposal's m is worked out as the score's is, from figures that are rounded to 0.001%, and its
-  worst oxide is the one that's the most tolerances off. One with nothing to try draws no path.
+  worst oxide is the one that's the most tolerances off. One with nothing to try still gives its
+  figures and its dashed path, which starts at the aimed stage. A mineral that was chosen joins the
+  stage even if a later choice takes its share to 0%.
 - A proposal stays while you look at another screen. Any change to its series takes it away, even
   saving an explanation, and Undo doesn't bring it back.
 - In a lab's table, a dash or "n.d." counts as zero. A rock's total iron is used if it's more than
@@ -148,13 +178,14 @@ slow models, on generated stages (melt.tests, series.tests).
 
 ## The code
 
-site/src/notebook.stet holds what's saved, and bench.stet what follows from it. drawing/ works out
-where things go in the pictures, and views/ draws them.
+site/src/notebook.stet holds what's saved, bench.stet what follows from it, and aiming.stet the
+proposal that's showing. drawing/ works out where things go in the pictures, and views/ draws them.
 
 The tables, the grid, undo, dialogs, menus, tabs, toasts, tooltips, shortcuts, file buttons and icons
 are Stet's own parts. These were left:
 
 - extra/sortable, since stages are in the order of cooling. To put one in between, split a stage.
+- widgets/combobox, since the menu under "Aim at…" already finds a rock by its first letters.
 - extra/zoomable, since the plots already fit their axes to the rocks, and are read side by side.
 - extra/panes, since the columns rearrange themselves on a narrow screen.
 - widgets/range_slider, since each slider has just one thumb.
