@@ -20,6 +20,9 @@ It's written in Stet, whose pages are experimental. It has been tried only in Ch
   liquid. The page scores the fit, names the worst-matched oxide, and gives a hint if you ask. To
   find a rock on the plots, point at it or choose it under "Pick out". Where the last liquid is
   outside a plot, an arrow at the edge points to it, with each figure that's off its axis.
+- **Mass balance.** It shows where each oxide went, "By stage" or "By mineral". The second adds up
+  each mineral over all the stages, and has a column for each one that has crystallized. The choice
+  lasts until a reload. It isn't saved, and isn't a step of Undo.
 - **Aim.** "Aim at…" proposes the amount and shares that bring a stage's end closest to one rock, by
   least squares, and draws that path dashed. If m is still over 1, it names up to three missing
   minerals that would each lower it by 0.1 or more. Nothing changes until "Try it".
@@ -161,6 +164,14 @@ on four cores. No phone has been timed.
   stage even if a later choice takes its share to 0%.
 - A proposal stays while you look at another screen. Any change to its series takes it away, even
   saving an explanation, and Undo doesn't bring it back.
+- The mass balance by mineral counts the crystals that really formed, so a stage that stops counts
+  as far as it ran. Any trace of a mineral gets a column, even if its heading rounds to 0.00 g.
+- Its figures are rounded so that each row adds up to the parent, and the headings to the headline's
+  crystals. Each is within 0.01 g, but isn't always the nearest hundredth, and a column may add up
+  to a few hundredths more or less than its heading.
+- A mass balance that's too wide scrolls inside its panel. The oxides stay in view, and so do the
+  bars, unless the panel is as narrow as a phone's or a small tablet's.
+- A series' name that doesn't fit the top bar is cut short with "…". Its menu has the whole name.
 - In a lab's table, a dash or "n.d." counts as zero. A rock's total iron is used if it's more than
   zero, and otherwise its FeO and Fe₂O₃ are added up. A table is refused if it gives a rock two
   different figures under one heading, or if a rock's row runs past the headings.
