@@ -1,6 +1,7 @@
 // Where each oxide of the parent went, rounded for showing so that the figures still add up.
 import fields
-import ./melt { Run, step_mass }
+import ./melt { Layer, Run, step_mass }
+import ./minerals { Mineral, whole_recipe }
 import ./oxides { Oxide, oxide_count }
 
 const centigram = step_mass / 10
@@ -8,7 +9,7 @@ const centigram = step_mass / 10
 // The page says that the parent weighs 100.00 g.
 claim 10_000 * centigram == melt.parent_mass
 
-// The masses are in hundredths of a gram, and `crystals` has one for each layer.
+// The masses are in hundredths of a gram, and `crystals` has one for each layer, or each mineral.
 pub data Account { oxide: Oxide, parent: Int, crystals: List<Int>, liquid: Int }
 
 pub Account is fields.Fields
@@ -37,27 +38,105 @@ spec fn is_true_to(row: Account, run: Run) -> Bool {
     }
 }
 
-// Rounding each layer by itself could lose a hundredth. So it's the liquid that's rounded, before
-// and after each layer, and the layer gets the difference.
 fn account(run: Run, oxide: Oxide) -> Account {
   claim result.oxide == oxide and is_true_to(result, run)
 
-  parent = rounded(run.parent.get(oxide))
-  var crystals = List<Int>(), liquid = run.parent.get(oxide)
-  for at, layer in run.layers {
-    invariant crystals.size == at and crystals.sum() + rounded(liquid) == parent
-    invariant liquid >= 0
-      and liquid + melt.mass_in(run.layers[..at], oxide) == run.parent.get(oxide)
-    invariant every done, earlier in run.layers[..at] {
-      crystals[done] >= 0 and is_near(crystals[done], earlier.steps * earlier.mix.content(oxide))
+  rounded_account(run, oxide, run.layers.map(layer => layer.mass_of(oxide)))
+}
+
+// `masses` are all the crystals' masses of the oxide, however they're divided.
+fn rounded_account(run: Run, oxide: Oxide, masses: [Int]) -> Account {
+  Account {
+    oxide,
+    parent: rounded(run.parent.get(oxide)),
+    crystals: rounded_parts(run.parent.get(oxide), masses),
+    liquid: rounded(run.liquid.get(oxide)),
+  }
+}
+
+// Rounding each part by itself could lose a hundredth. So it's what's left of the whole that's
+// rounded, before and after each part, and the part gets the difference.
+fn rounded_parts(whole: Int, masses: [Int]) -> List<Int> {
+  proved require masses.all(mass => mass >= 0) and masses.sum() <= whole
+  claim result.size == masses.size
+  claim result.sum() + rounded(whole - masses.sum()) == rounded(whole)
+  claim every at, mass in masses { result[at] >= 0 and is_near(result[at], mass) }
+
+  var parts = List<Int>(), left = whole
+  for at, mass in masses {
+    invariant parts.size == at and parts.sum() + rounded(left) == rounded(whole)
+    invariant left + masses[..at].sum() == whole
+    invariant every done, earlier in masses[..at] {
+      parts[done] >= 0 and is_near(parts[done], earlier)
     }
 
-    after = liquid - layer.mass_of(oxide)
-    crystals.push(rounded(liquid) - rounded(after))
-    liquid = after
+    parts.push(rounded(left) - rounded(left - mass))
+    left -= mass
   }
 
-  Account { oxide, parent, crystals, liquid: rounded(liquid) }
+  parts
 }
 
 spec fn is_near(shown: Int, mass: Int) -> Bool { -centigram < shown * centigram - mass < centigram }
+
+// The mass balance by mineral. Each of `minerals` has its weight in `weights`, in hundredths of a
+// gram, and its mass of an oxide in that account's `crystals`, at the same position.
+pub data MineralLedger { minerals: List<Mineral>, weights: List<Int>, accounts: List<Account> }
+
+pub fn by_mineral(run: Run) -> MineralLedger {
+  // There's a column for just the minerals that have crystallized, in the order of their list.
+  claim result.minerals == Mineral.all.filter(
+    mineral => run.layers.any(layer => layer.steps > 0 and layer.mix.share_of(mineral) > 0)
+  )
+
+  // The weights add up to the crystals, and each is within a hundredth of a gram.
+  claim result.weights.size == result.minerals.size
+  claim result.weights.sum() == 10 * melt.steps_in(run.layers)
+  claim every at, mineral in result.minerals {
+    is_near(result.weights[at], grown(run.layers, mineral) * whole_recipe)
+  }
+
+  claim result.accounts.size == oxide_count
+  claim every oxide: Oxide {
+    (row, by_stage) = (result.accounts[Int(oxide)], accounts(run)[Int(oxide)])
+    row.oxide == oxide and row.parent == by_stage.parent and row.liquid == by_stage.liquid
+  }
+
+  claim every row in result.accounts { is_true_to_minerals(row, result.minerals, run) }
+
+  minerals = Mineral.all.filter(mineral => amount_of(run.layers, mineral) > 0)
+  MineralLedger {
+    minerals,
+    weights: rounded_parts(
+      melt.steps_in(run.layers) * step_mass,
+      minerals.map(mineral => amount_of(run.layers, mineral) * whole_recipe),
+    ),
+    accounts: Oxide.all.map(oxide => mineral_account(run, minerals, oxide)),
+  }
+}
+
+// The figures add up, each is within a hundredth of a gram, and no mineral is shown with an oxide
+// that it doesn't contain.
+spec fn is_true_to_minerals(row: Account, minerals: [Mineral], run: Run) -> Bool {
+  row.crystals.sum() + row.liquid == row.parent
+    and row.crystals.size == minerals.size
+    and every at, mineral in minerals {
+      row.crystals[at] >= 0
+        and is_near(row.crystals[at], grown(run.layers, mineral) * mineral.content(row.oxide))
+        and (mineral.content(row.oxide) > 0 or row.crystals[at] == 0)
+    }
+}
+
+// How much of a mineral the layers hold, in thousandths of a step.
+spec fn grown(layers: [Layer], mineral: Mineral) -> Int {
+  layers.sum(layer => layer.steps * layer.mix.share_of(mineral))
+}
+
+fn amount_of(layers: [Layer], mineral: Mineral) -> Int {
+  layers.sum(layer => layer.steps * layer.mix.share_of(mineral))
+}
+
+fn mineral_account(run: Run, minerals: [Mineral], oxide: Oxide) -> Account {
+  masses = minerals.map(mineral => amount_of(run.layers, mineral) * mineral.content(oxide))
+  rounded_account(run, oxide, masses)
+}
