@@ -101,9 +101,9 @@ view ByMineral(run: Run) {
 
 view MineralHeading(mineral: Mineral, weight: Int) {
   <th scope="col" class="numeric mineral">
-    <i class="swatch" data-mineral={mineral}></i>
     "{mineral.label}, "
     <b>"{Hundredths.units(weight)} g"</b>
+    <i class="swatch" data-mineral={mineral}></i>
   </th>
 }
 

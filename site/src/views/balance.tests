@@ -1,8 +1,8 @@
-import test_tabs { BrowserTab, css }
+import test_tabs { BoundingBox, BrowserTab, css }
 import ../helpers { aim_at, mix_of, open_with, piece_sizes, row_text, test_hill }
 import ../rules/melt { Stage, Steps }
 import ../rules/minerals { Mineral }
-import ../rules/mix { Mix }
+import ../rules/mix { Mix, Share }
 import ../rules/model { Stages }
 
 with test_tabs
@@ -147,4 +147,57 @@ test "switching changes no work, and the choice lasts until a reload" {
   tab.click("Mass balance")
   expect chosen(tab) == ["By stage"]
   expect crystal_headings(tab) == ["= Stage 1", "+ Stage 2", "+ Stage 3"]
+}
+
+fn is_across(part: BoundingBox, whole: BoundingBox) -> Bool {
+  whole.x <= part.x and part.x + part.width <= whole.x + whole.width
+}
+
+fn expect_whole_bars(tab: BrowserTab) {
+  frame = tab.bounding_box(css(".balance .data-table"))
+  expect is_across(frame, tab.bounding_box(css(".balance")))
+  bars = tab.bounding_boxes(css(".split-bar"))
+  expect bars.size == 9
+  for bar in bars {
+    expect bar.width >= 80.0 and is_across(bar, frame) and bar.y + bar.height <= 900.0
+  }
+}
+
+test "with five or six stages, all the figures and bars are in view at 1440 pixels" {
+  tab = open_balance(three_stages())
+  tab.resize(1440, 900)
+  tab.click("Split stage 1")
+  tab.click("Split stage 4")
+  for stages in [5, 6] {
+    expect crystal_headings(tab).size == stages
+    expect_whole_bars(tab)
+    expect not tab.overflows_horizontally(css(".balance .data-table"))
+    tab.click("By mineral")
+    expect_whole_bars(tab)
+    expect not tab.overflows_horizontally(css(".balance .data-table"))
+    expect_the_three_minerals(tab)
+    tab.click("By stage")
+    if stages == 5 { tab.click("Split stage 3") }
+  }
+}
+
+test "with every mineral, the figures scroll inside the panel, and the oxides stay in view" {
+  set_time_limit(120s)
+  shares: List<(Mineral, Share)> =
+    Mineral.all.map(mineral => (mineral, if mineral == :apatite { 4 } else { 83 }))
+  tab = open_balance(List.filled(6, Stage { mix: mix_of(shares), steps: 15 }))
+  tab.click("By mineral")
+  expect crystal_headings(tab).size == 13
+  width = each(1440, 320)
+  tab.resize(width, 900)
+  (frame, oxide) =
+    (css(".balance .data-table"), css(".balance tbody tr:first-child > :first-child"))
+  expect tab.overflows_horizontally(frame) and not tab.overflows_horizontally(css("html"))
+  if width == 1440 { expect_whole_bars(tab) }
+
+  (parent, start) = (css(".balance th", text: "Parent"), tab.bounding_box(oxide).x)
+  tab.scroll_by(frame, 2000.0, 0.0)
+  expect tab.bounding_box(parent).x < start and tab.bounding_box(oxide).x == start
+  expect is_across(tab.bounding_box(css(".balance th", text: "Liquid")), tab.bounding_box(frame))
+  if width == 1440 { expect_whole_bars(tab) }
 }
