@@ -38,7 +38,7 @@ html, body { background: var(--paper); }
 
 .sheet :is(h2, p) { margin: 0; }
 .sheet > header { display: flex; flex-wrap: wrap; align-items: center; gap: 0.5rem; }
-.sheet > header hgroup { flex: 1 1 20rem; }
+.sheet > header hgroup { flex: 1 1 20rem; overflow-wrap: anywhere; }
 
 .stage-1 { --stage: var(--stage-1); }
 .stage-2 { --stage: var(--stage-2); }

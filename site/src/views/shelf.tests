@@ -1,4 +1,4 @@
-import test_tabs { BrowserTab, css, open_tab, role }
+import test_tabs { BrowserTab, css, open_blank_tab, open_tab, role }
 
 with test_tabs
 
@@ -70,4 +70,33 @@ test "a series can't take another's name in different letters, but can respell i
   tab.type("Where are the lavas from?", "RAVEN RIDGE")
   tab.click("Rename")
   expect tab.is_visible("Series: RAVEN RIDGE")
+}
+
+test "a long name is cut short, so that all of the top bar fits" {
+  set_time_limit(120s)
+  tab = open_blank_tab()
+  if each(false, true) { tab.add_touch_screen() }
+  tab.visit("/")
+  for name in ["Thingmuli volcano, east Iceland", "W".repeat(40)] {
+    choose(tab, "Rename this series…")
+    tab.type("Where are the lavas from?", name)
+    tab.click("Rename")
+    for width in [760, 390, 320] {
+      tab.resize(width, 800)
+      expect not tab.overflows_horizontally(css("html"))
+      expect not tab.overflows_horizontally(css(".top [role=tablist]"))
+      expect tab.is_visible("Series: {name}") and tab.bounding_box(css(".shelf .name")).width > 40.0
+      boxes = tab.bounding_boxes(css(".top :is(h1, [role=tab], .shelf, .tools)"))
+      expect boxes.size == 6
+      for at, box in boxes {
+        expect box.x >= 0.0 and box.x + box.width <= F64(width)
+        expect not boxes[..at].any(earlier => earlier.overlaps(box))
+      }
+    }
+
+    for place in ["Rocks", "Teams", "Crystallize"] {
+      tab.click(place)
+      expect not tab.overflows_horizontally(css("html"))
+    }
+  }
 }

@@ -14,6 +14,12 @@
 .stage header { display: flex; align-items: center; white-space: nowrap; }
 .stage header > :global(button:not(.icon)) { padding-inline: 0.4rem; }
 
+/* A touch screen's larger buttons would push the stage off the narrowest phones. */
+@media (max-width: 359px) {
+  .stage header { flex-wrap: wrap; }
+  .stage header > :global(button:not(.icon)) { padding-inline: 0.15rem; }
+}
+
 .stage h2 {
   display: flex;
   flex: 1;
