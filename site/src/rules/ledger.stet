@@ -3,6 +3,7 @@ import fields
 import ./melt { Layer, Run, step_mass }
 import ./minerals { Mineral, whole_recipe }
 import ./oxides { Oxide, oxide_count }
+import ./mix
 
 const centigram = step_mass / 10
 
@@ -46,6 +47,8 @@ fn account(run: Run, oxide: Oxide) -> Account {
 
 // `masses` are all the crystals' masses of the oxide, however they're divided.
 fn rounded_account(run: Run, oxide: Oxide, masses: [Int]) -> Account {
+  proved require masses.all(mass => mass >= 0) and masses.sum() == melt.mass_in(run.layers, oxide)
+
   Account {
     oxide,
     parent: rounded(run.parent.get(oxide)),
@@ -107,10 +110,7 @@ pub fn by_mineral(run: Run) -> MineralLedger {
   minerals = Mineral.all.filter(mineral => amount_of(run.layers, mineral) > 0)
   MineralLedger {
     minerals,
-    weights: rounded_parts(
-      melt.steps_in(run.layers) * step_mass,
-      minerals.map(mineral => amount_of(run.layers, mineral) * whole_recipe),
-    ),
+    weights: weights_of(run.layers, minerals),
     accounts: Oxide.all.map(oxide => mineral_account(run, minerals, oxide)),
   }
 }
@@ -129,14 +129,113 @@ spec fn is_true_to_minerals(row: Account, minerals: [Mineral], run: Run) -> Bool
 
 // How much of a mineral the layers hold, in thousandths of a step.
 spec fn grown(layers: [Layer], mineral: Mineral) -> Int {
+  claim result >= 0
+
   layers.sum(layer => layer.steps * layer.mix.share_of(mineral))
 }
 
 fn amount_of(layers: [Layer], mineral: Mineral) -> Int {
+  claim result == grown(layers, mineral) and result >= 0
+  claim (result > 0) == layers.any(layer => layer.steps > 0 and layer.mix.share_of(mineral) > 0)
+
   layers.sum(layer => layer.steps * layer.mix.share_of(mineral))
 }
 
+spec fn minerals_in(layers: [Layer]) -> [Mineral] {
+  Mineral.all.filter(mineral => grown(layers, mineral) > 0)
+}
+
+fn weights_of(layers: [Layer], minerals: [Mineral]) -> List<Int> {
+  proved require minerals == minerals_in(layers)
+  claim result.size == minerals.size and result.sum() == 10 * melt.steps_in(layers)
+  claim every at, mineral in minerals { is_near(result[at], grown(layers, mineral) * whole_recipe) }
+
+  proof minerals_make_up_the_layers(layers, _ => whole_recipe)
+  masses = minerals.map(mineral => amount_of(layers, mineral) * whole_recipe)
+  prove every layer in layers {
+    layer.mix.parts.sum(part => part.share * whole_recipe) == step_mass
+  } by {
+    sum_scaled(layer.mix.parts, whole_recipe, part => part.share, part => part.share * whole_recipe)
+  }
+
+  proof sum_same(
+    layers,
+    layer => layer.steps * layer.mix.parts.sum(part => part.share * whole_recipe),
+    layer => layer.steps * step_mass,
+  )
+  proof sum_scaled(layers, step_mass, layer => Int(layer.steps), layer => layer.steps * step_mass)
+  prove masses.sum() == minerals.sum(mineral => grown(layers, mineral) * whole_recipe)
+  prove masses.sum() == melt.steps_in(layers) * step_mass
+  rounded_parts(melt.steps_in(layers) * step_mass, masses)
+}
+
 fn mineral_account(run: Run, minerals: [Mineral], oxide: Oxide) -> Account {
+  proved require minerals == minerals_in(run.layers)
+  claim result.oxide == oxide and is_true_to_minerals(result, minerals, run)
+  claim result.parent == account(run, oxide).parent and result.liquid == account(run, oxide).liquid
+
+  proof minerals_make_up_the_layers(run.layers, mineral => mineral.content(oxide))
   masses = minerals.map(mineral => amount_of(run.layers, mineral) * mineral.content(oxide))
+  proof sum_same(
+    run.layers,
+    layer => layer.steps * layer.mix.parts.sum(part => part.share * part.mineral.content(oxide)),
+    layer => layer.steps * layer.mix.content(oxide),
+  )
+  prove masses.sum() == minerals.sum(mineral => grown(run.layers, mineral) * mineral.content(oxide))
   rounded_account(run, oxide, masses)
+}
+
+// The crystals weigh the same, whether they're added up by mineral or by layer.
+proof fn minerals_make_up_the_layers(layers: [Layer], weight: pure fn(Mineral) -> Int) {
+  claim minerals_in(layers).sum(mineral => grown(layers, mineral) * weight(mineral)) == layers.sum(
+    layer => layer.steps * layer.mix.parts.sum(part => part.share * weight(part.mineral))
+  )
+
+  prove every layer in layers {
+    layer.steps * layer.mix.parts.sum(part => part.share * weight(part.mineral))
+      == Mineral.all.sum(mineral => layer.steps * layer.mix.share_of(mineral) * weight(mineral))
+  } by {
+    mix.minerals_make_up_the_mix(layer.mix, weight)
+    sum_scaled(
+      Mineral.all,
+      layer.steps,
+      mineral => layer.mix.share_of(mineral) * weight(mineral),
+      mineral => layer.steps * layer.mix.share_of(mineral) * weight(mineral),
+    )
+  }
+
+  prove every mineral: Mineral {
+    grown(layers, mineral) * weight(mineral)
+      == layers.sum(layer => layer.steps * layer.mix.share_of(mineral) * weight(mineral))
+  } by {
+    sum_scaled(
+      layers,
+      weight(mineral),
+      layer => layer.steps * layer.mix.share_of(mineral),
+      layer => layer.steps * layer.mix.share_of(mineral) * weight(mineral),
+    )
+  }
+
+  sum_by_rows_or_columns(
+    layers,
+    Mineral.all,
+    (layer, mineral) => layer.steps * layer.mix.share_of(mineral) * weight(mineral),
+    layer => layer.steps * layer.mix.parts.sum(part => part.share * weight(part.mineral)),
+    mineral => grown(layers, mineral) * weight(mineral),
+  )
+  prove every mineral: Mineral { grown(layers, mineral) > 0 or grown(layers, mineral) == 0 }
+  sum_same(
+    Mineral.all,
+    mineral => grown(layers, mineral) * weight(mineral),
+    mineral => if grown(layers, mineral) > 0 {
+      grown(layers, mineral) * weight(mineral)
+    } else {
+      0
+    },
+  )
+  filter_sum(
+    Mineral.all,
+    mineral => grown(layers, mineral) > 0,
+    mineral => grown(layers, mineral) * weight(mineral),
+  )
 }

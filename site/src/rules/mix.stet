@@ -97,6 +97,46 @@ proof fn oxides_make_up_the_parts(parts: [Part]) {
   )
 }
 
+// Going through all the minerals finds each share once.
+pub proof fn minerals_make_up_the_mix(mix: Mix, weight: pure fn(Mineral) -> Int) {
+  claim Mineral.all.sum(mineral => mix.share_of(mineral) * weight(mineral))
+    == mix.parts.sum(part => part.share * weight(part.mineral))
+
+  prove every mineral: Mineral { mix.share_of(mineral) == listed_share(mix.parts, mineral) } by {
+    share_is_listed_once(mix.parts, mineral)
+  }
+
+  minerals_make_up_the_parts(mix.parts, weight)
+}
+
+spec fn listed_share(parts: [Part], mineral: Mineral) -> Int {
+  parts.sum(part => if part.mineral == mineral { Int(part.share) } else { 0 })
+}
+
+proof fn share_is_listed_once(parts: [Part], mineral: Mineral) {
+  require are_distinct(parts)
+  claim every part in parts {
+    part.mineral != mineral or listed_share(parts, mineral) == part.share
+  }
+
+  claim listed_share(parts, mineral) == 0 or parts.any(part => part.mineral == mineral)
+
+  if parts.size > 0 { share_is_listed_once(parts[1..], mineral) }
+}
+
+proof fn minerals_make_up_the_parts(parts: [Part], weight: pure fn(Mineral) -> Int) {
+  claim Mineral.all.sum(mineral => listed_share(parts, mineral) * weight(mineral))
+    == parts.sum(part => part.share * weight(part.mineral))
+
+  sum_by_rows_or_columns(
+    parts,
+    Mineral.all,
+    (part, mineral) => if part.mineral == mineral { part.share * weight(mineral) } else { 0 },
+    part => part.share * weight(part.mineral),
+    mineral => listed_share(parts, mineral) * weight(mineral),
+  )
+}
+
 // Whether this part gives or takes when the other mineral's share is moved.
 fn Part.trades_with(self, moved: Mineral) -> Bool { @mineral != moved and not @is_held }
 
