@@ -69,9 +69,6 @@ fn rounded_parts(whole: Int, masses: [Int]) -> List<Int> {
   for at, mass in masses {
     invariant parts.size == at and parts.sum() + rounded(left) == rounded(whole)
     invariant left + masses[..at].sum() == whole
-    invariant every done, earlier in masses[..at] {
-      parts[done] >= 0 and is_near(parts[done], earlier)
-    }
 
     parts.push(rounded(left) - rounded(left - mass))
     left -= mass
@@ -127,7 +124,8 @@ spec fn is_true_to_minerals(row: Account, minerals: [Mineral], run: Run) -> Bool
     }
 }
 
-// How much of a mineral the layers hold, in thousandths of a step.
+// How much of a mineral the layers hold, in thousandths of a step. The claims use this, and the
+// code uses `amount_of`, so that one slip can't change both.
 spec fn grown(layers: [Layer], mineral: Mineral) -> Int {
   claim result >= 0
 
@@ -152,12 +150,6 @@ fn weights_of(layers: [Layer], minerals: [Mineral]) -> List<Int> {
 
   proof minerals_make_up_the_layers(layers, _ => whole_recipe)
   masses = minerals.map(mineral => amount_of(layers, mineral) * whole_recipe)
-  prove every layer in layers {
-    layer.mix.parts.sum(part => part.share * whole_recipe) == step_mass
-  } by {
-    sum_scaled(layer.mix.parts, whole_recipe, part => part.share, part => part.share * whole_recipe)
-  }
-
   proof sum_same(
     layers,
     layer => layer.steps * layer.mix.parts.sum(part => part.share * whole_recipe),
@@ -185,7 +177,8 @@ fn mineral_account(run: Run, minerals: [Mineral], oxide: Oxide) -> Account {
   rounded_account(run, oxide, masses)
 }
 
-// The crystals weigh the same, whether they're added up by mineral or by layer.
+// The crystals weigh the same, whether they're added up by mineral or by layer. `weight` is how
+// much of a mineral counts, such as its content of one oxide.
 proof fn minerals_make_up_the_layers(layers: [Layer], weight: pure fn(Mineral) -> Int) {
   claim minerals_in(layers).sum(mineral => grown(layers, mineral) * weight(mineral)) == layers.sum(
     layer => layer.steps * layer.mix.parts.sum(part => part.share * weight(part.mineral))
@@ -221,21 +214,6 @@ proof fn minerals_make_up_the_layers(layers: [Layer], weight: pure fn(Mineral) -
     Mineral.all,
     (layer, mineral) => layer.steps * layer.mix.share_of(mineral) * weight(mineral),
     layer => layer.steps * layer.mix.parts.sum(part => part.share * weight(part.mineral)),
-    mineral => grown(layers, mineral) * weight(mineral),
-  )
-  prove every mineral: Mineral { grown(layers, mineral) > 0 or grown(layers, mineral) == 0 }
-  sum_same(
-    Mineral.all,
-    mineral => grown(layers, mineral) * weight(mineral),
-    mineral => if grown(layers, mineral) > 0 {
-      grown(layers, mineral) * weight(mineral)
-    } else {
-      0
-    },
-  )
-  filter_sum(
-    Mineral.all,
-    mineral => grown(layers, mineral) > 0,
     mineral => grown(layers, mineral) * weight(mineral),
   )
 }

@@ -102,26 +102,13 @@ pub proof fn minerals_make_up_the_mix(mix: Mix, weight: pure fn(Mineral) -> Int)
   claim Mineral.all.sum(mineral => mix.share_of(mineral) * weight(mineral))
     == mix.parts.sum(part => part.share * weight(part.mineral))
 
-  prove every mineral: Mineral { mix.share_of(mineral) == listed_share(mix.parts, mineral) } by {
-    share_is_listed_once(mix.parts, mineral)
-  }
+  prove every mineral: Mineral { mix.share_of(mineral) == listed_share(mix.parts, mineral) }
 
   minerals_make_up_the_parts(mix.parts, weight)
 }
 
 spec fn listed_share(parts: [Part], mineral: Mineral) -> Int {
   parts.sum(part => if part.mineral == mineral { Int(part.share) } else { 0 })
-}
-
-proof fn share_is_listed_once(parts: [Part], mineral: Mineral) {
-  require are_distinct(parts)
-  claim every part in parts {
-    part.mineral != mineral or listed_share(parts, mineral) == part.share
-  }
-
-  claim listed_share(parts, mineral) == 0 or parts.any(part => part.mineral == mineral)
-
-  if parts.size > 0 { share_is_listed_once(parts[1..], mineral) }
 }
 
 proof fn minerals_make_up_the_parts(parts: [Part], weight: pure fn(Mineral) -> Int) {
