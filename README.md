@@ -170,7 +170,7 @@ on four cores. No phone has been timed.
   crystals. Each is within 0.01 g, but isn't always the nearest hundredth, and a column may add up
   to a few hundredths more or less than its heading.
 - A mass balance that's too wide scrolls inside its panel. The oxides stay in view, and so do the
-  bars, unless the panel is as narrow as a phone's or a small tablet's.
+  bars, unless the panel is under about 490 pixels wide.
 - A series' name that doesn't fit the top bar is cut short with "…". Its menu has the whole name.
 - In a lab's table, a dash or "n.d." counts as zero. A rock's total iron is used if it's more than
   zero, and otherwise its FeO and Fe₂O₃ are added up. A table is refused if it gives a rock two

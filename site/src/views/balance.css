@@ -12,7 +12,7 @@
 .balance :global(.data-table) { margin-inline: 0; padding-inline: 0; }
 
 /* The figures scroll between the oxides and the bars, unless that would leave them little room. */
-@container (min-width: 34rem) {
+@container (min-width: 29rem) {
   .balance :global(:is(th, td):last-child) {
     position: sticky;
     inset-inline-end: 0;

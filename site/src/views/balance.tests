@@ -188,16 +188,16 @@ test "with every mineral, the figures scroll inside the panel, and the oxides st
   tab = open_balance(List.filled(6, Stage { mix: mix_of(shares), steps: 15 }))
   tab.click("By mineral")
   expect crystal_headings(tab).size == 13
-  width = each(1440, 320)
+  width = each(1440, 1280, 320)
   tab.resize(width, 900)
   (frame, oxide) =
     (css(".balance .data-table"), css(".balance tbody tr:first-child > :first-child"))
   expect tab.overflows_horizontally(frame) and not tab.overflows_horizontally(css("html"))
-  if width == 1440 { expect_whole_bars(tab) }
+  if width > 320 { expect_whole_bars(tab) }
 
   (parent, start) = (css(".balance th", text: "Parent"), tab.bounding_box(oxide).x)
   tab.scroll_by(frame, 2000.0, 0.0)
   expect tab.bounding_box(parent).x < start and tab.bounding_box(oxide).x == start
   expect is_across(tab.bounding_box(css(".balance th", text: "Liquid")), tab.bounding_box(frame))
-  if width == 1440 { expect_whole_bars(tab) }
+  if width > 320 { expect_whole_bars(tab) }
 }
