@@ -68,6 +68,11 @@ These are proved too:
 - **The path** comes from the chosen parent and all of its stages, and there is one whenever that
   rock is finished. Rocks and liquids are recalculated to 100%, to the nearest 0.001%. Just the
   ticked, finished rocks besides the parent are scored (series.stet, rock.stet, composition.stet).
+- **The mass balance by mineral** has a column for just the minerals that have crystallized, in the
+  order of their list. Each heading and cell is within 0.01 g of the true mass, and a mineral has
+  0.00 of an oxide that it doesn't contain. Parent and Liquid are the same as by stage, each row adds
+  up, and the headings add up to the crystals (ledger.stet). That switching between the tables
+  changes no work is only tested.
 - **The score** follows the formula below, over all nine oxides of every scored rock, each against
   the nearest liquid on the path. No one miss is overlooked, and if every miss is within tolerance
   the score is at least 80. No oxide is matched worse than the one that's named, and the liquid is
@@ -116,8 +121,9 @@ The proofs stop at these places:
 Everything else is only tested: the plots and the other drawings, the rock names, reading a lab's
 table, that a team's file finds its series, that no explanation is saved twice, which of two equal
 nudges is the hint, when a proposal says that nothing is closer or that its minerals lead away, that
-"Try it" sets its model and nothing else, saving in the browser, and Undo. The path, the score and the
-proposals are also compared with slow models, on generated stages (melt.tests, series.tests, aim.tests).
+"Try it" sets its model and nothing else, saving in the browser, and Undo. The path, the score, the
+proposals and the balance by mineral are also compared with slow models, on generated stages
+(melt.tests, series.tests, aim.tests, ledger.tests).
 
 ## How near a proposal is
 
