@@ -37,8 +37,9 @@ change.
 ## Limits
 
 - The page can't tell a typing slip from another place. So a team's file with your series' name joins
-  it even if the analyses differ, and its explanations are scored on yours, after a warning. To keep
-  two places apart, undo the opening, rename your series, and open the file again.
+  it even if the analyses differ, and its explanations are scored on yours. You're warned only if a
+  rock with the same name differs. To keep two places apart, undo the opening, rename your series,
+  and open the file again.
 - A browser that's killed may lose the last minute's work.
 - Hints try only the nudges that are listed below, so a move of another size may still help.
 - A proposal isn't always the true best of all settings in tenths. See "How near a proposal is".
@@ -49,86 +50,98 @@ change.
 The rules are in site/src/rules, which has no vars or views. Masses are whole numbers, so no step of
 crystallizing rounds anything.
 
-1. **For every oxide, the crystals and the liquid add up to the parent.** That's proved for every
-   step along the path (melt.stet), where the parent is its analysis scaled to 100 g. So is that
-   each step takes exactly 0.1 g. The mass balance has a row for each oxide, under its own name,
-   which still adds up after rounding, with every figure within 0.01 g (ledger.stet).
+1. **For every oxide, the crystals and the liquid add up to the parent,** which is its analysis
+   scaled to 100 g. That's proved for every step along the path, and so is that each step takes
+   exactly 0.1 g (melt.stet). Each row of the mass balance still adds up after rounding, and every
+   figure in it is within 0.01 g of the true mass (ledger.stet).
 2. **The shares in a stage total exactly one hundred.** That's proved of every mix that the code can
-   make. So is that a slider gets the share it asks for, as far as the held shares allow, that it
-   moves none of those, and that the rest give way in proportion (mix.stet). It changes no other
-   stage (model.stet). That minerals which all have nothing take equal portions is only tested. A
-   saved notebook or a team's file is checked as it's read, and refused if it breaks this rule.
+   make. It's also proved that a slider gets the share it asks for, as far as the held shares allow.
+   The other free shares give way in proportion, and no other held share or stage changes (mix.stet,
+   model.stet). A saved notebook or a team's file is checked as it's read, and refused if its shares
+   don't add up.
 3. **Crystallizing stops, with the reason given, before any oxide would go below zero.** It's proved
    that none ever does, that every stage runs in full unless there's a reason, and that the reason
    is true: one more step of 0.1 g would take more of the named oxide than is left, or would start
    on the last gram of liquid (melt.stet).
 
-These are proved too:
+These are proved too. In them, m is the typical miss: the root mean square of the differences between
+liquid and rock, measured in tolerances.
 
-- **The path** comes from the chosen parent and all of its stages, and there is one whenever that
-  rock is finished. Rocks and liquids are recalculated to 100%, to the nearest 0.001%. Just the
-  ticked, finished rocks besides the parent are scored (series.stet, rock.stet, composition.stet).
+- **The path** comes from the chosen parent and its stages, and there is one whenever that rock is
+  finished. Rocks and liquids are recalculated to 100%, to the nearest 0.001%. Just the ticked,
+  finished rocks besides the parent are scored (series.stet, rock.stet, composition.stet).
 - **The mass balance by mineral** has a column for just the minerals that have crystallized, in the
   order of their list. Each heading and cell is within 0.01 g of the true mass, and a mineral has
   0.00 of an oxide that it doesn't contain. Parent and Liquid are the same as by stage, each row adds
-  up, and the headings add up to the crystals (ledger.stet). That switching between the tables
-  changes no work is only tested.
-- **The score** follows the formula below, over all nine oxides of every scored rock, each against
-  the nearest liquid on the path. No one miss is overlooked, and if every miss is within tolerance
-  the score is at least 80. No oxide is matched worse than the one that's named, and the liquid is
-  called too rich or too poor in it only if it is so on average (fit.stet).
+  up, and the headings add up to the crystals (ledger.stet).
+- **The score** is 100 / (1 + m² / 4), rounded down to a tenth. It counts all nine oxides of every
+  scored rock, each rock against the nearest liquid on the path. If every miss is within tolerance,
+  it's at least 80. No oxide is matched worse than the one that's named, and the liquid is called
+  too rich or too poor in it only if it is so on average (fit.stet).
 - **The standings** have every explanation once, with its own path and score, and the highest first.
   A higher score gets a better place, and equal scores share one (standings.stet).
-- **A hint** is the nudge that leaves the least m, the typical miss. It always brings the path closer
-  to the rocks, and scores what it says. A model that has a score gets a hint just when some nudge
-  raises the score as shown, or lowers m by at least 0.1 (hint.stet, fit.stet).
+- **A hint** is the nudge that leaves the least m. It always brings the path closer to the rocks, and
+  scores what it says. A model that has a score gets a hint just when some nudge raises the score as
+  shown, or lowers m by at least 0.1 (hint.stet, fit.stet).
 - **A proposal** changes just its own stage, which keeps its minerals, locks and held shares, and
   gains only the minerals that were chosen. That stage runs in full, and never ends further from the
-  rock than it did. The proposal's path, score and last liquid are those of the model that it holds.
+  rock than it did. The proposal's path, score and last liquid are those of the proposed model.
   No move of 0.1 g, or of 0.1% between two free minerals, that runs in full is closer. There's a
   proposal whenever the stage is reached, and the rocks on offer are just the finished ones besides
   the parent (aim.stet, goal.stet).
 - **The missing minerals** are the best three, in order, of those that the stage lacks and that lower
-  m by at least 0.1. None is named unless m is over 1 (aim.stet). That choosing one gives the m that
-  was named is only tested.
-- **Work isn't lost.** Saving an explanation replaces none. A team's file brings all of its
-  explanations, and its series then has a rock for every name in it. It changes no analysis, tick,
-  model or explanation that you had, nor any path or score that was shown. It joins only a series
-  that has its name, or most of its analyses. An import changes only the rocks that it names, and
-  each of those is there afterward. An edit in the grid changes only the figures that were typed,
-  and a renamed rock stays the parent (series.stet, handout.stet).
-- **The rocks that a file's warning is about** are just those that are finished on both sides and
-  differ by more than a tolerance, in your order (handout.stet).
+  m by at least 0.1. None is named unless m is over 1. Just the choosing is proved (aim.stet).
+  Working out each mineral's m, and handing the choice to the proposal, are only tested.
+- **Saving an explanation** replaces no other (series.stet).
+- **A team's file** brings all of its explanations, and a rock for every name that you lack. It
+  changes no analysis, tick, model or explanation that you had, nor any path or score that was shown.
+  It joins a series only if that has the file's name, or most of the file's analyses. Its warning is
+  about just the rocks that are finished on both sides and differ by more than a tolerance
+  (handout.stet).
+- **An import** changes only the rocks that it names, and each of those is there afterward
+  (series.stet).
+- **An edit to a rock** changes only the figures that were typed, and a renamed parent stays the
+  parent (series.stet). That the grid gives your typing to the right rock isn't proved, and after a
+  rename in a sorted grid it may not (REVIEWS.md).
 
 The proofs stop at these places:
 
-- They're about calls that return. It's proved that crystallizing a finished rock never panics.
-  That the scoring and the rest don't is only tested, on strange rocks and by random use of the page.
-- They end at the rules' functions. That the page passes those the open series, and shows their
+- **They don't show that your work is kept.** Saving in the browser, sharing it between tabs, and
+  Undo are only tested.
+- **They don't cover the page itself.** That it hands the rules the open series, and shows their
   answers in the right places and words, is only tested. The page tests read the figures back, and
   compare them with answers that were worked out separately.
-- The figures in floating point, which are the residuals, Σr² and the typical misses, are only
-  tested, as is "within tolerance".
-- They take as given which field of a rock is which oxide, and when two names or two explanations
-  count as the same. Those are tested.
-- They'd permit an import that got a rock's figures wrong, unless it's the table's last, a grid that
-  refused every edit, a file's rocks arriving in any order, or in an empty series with the wrong
-  figures or ticks, and a removed mineral's share going to the others in any proportions. Tests
-  cover those.
-- Nothing checks the tolerances or the minerals' compositions against nature. It's proved that each
-  mineral totals 100%, and tested that the nine silicates with labels such as Fo₈₅ match them.
+- **They don't show that a rock arrives with the right figures.** Reading a lab's table is only
+  tested. So are the figures, ticks and order of the rocks that an import or a team's file brings.
+- **They don't rule out an error that stops a calculation,** except in crystallizing a finished rock.
+  The scoring and the rest are tested for that, on strange rocks and by random use of the page.
+- **They don't cover floating point.** So the residuals, Σr², the typical misses as they're shown,
+  and the words "within tolerance" are only tested.
+- **They take some things as given:** which field of a rock is which oxide, and when two names or
+  two explanations count as the same. Those are tested.
+- **Nothing checks the tolerances or the minerals against nature.** It's proved that each mineral
+  totals 100%, and tested that the nine silicates with labels such as Fo₈₅ match them.
 
-Everything else is only tested: the plots and the other drawings, the rock names, reading a lab's
-table, that a team's file finds its series, that no explanation is saved twice, which of two equal
-nudges is the hint, when a proposal says that nothing is closer or that its minerals lead away, that
-"Try it" sets its model and nothing else, saving in the browser, and Undo. The path, the score, the
-proposals and the balance by mineral are also compared with slow models, on generated stages
-(melt.tests, series.tests, aim.tests, ledger.tests).
+Everything else is only tested, including:
+
+- the plots, the other drawings and the rock names
+- that switching the mass balance between stages and minerals changes no work
+- how a share is divided when its mineral is removed, or when the other minerals all have nothing
+- that the grid accepts a good edit, that a team's file finds its series, and that no explanation is
+  saved twice
+- which of two equal nudges is the hint
+- when a proposal says that nothing is closer or that its minerals lead away, and that "Try it" sets
+  its model and nothing else
+
+The path, the score, the proposals and the balance by mineral are also compared with slow models, on
+generated stages (melt.tests, series.tests, aim.tests, ledger.tests).
 
 ## How near a proposal is
 
-If no share can move, it's proved that no other amount is closer. Otherwise search.stet solves the
-least squares in floating point, and then looks for the best setting in tenths by branch and bound.
+If no share can move, it's proved that the search finds the closest amount. That the proposal uses
+the search's answer is only tested. If shares can move, search.stet solves the least squares in
+floating point, and then looks for the best setting in tenths by branch and bound.
+
 A search that finishes is within about 0.01 in m of the true best, since compositions are rounded to
 0.001%. It gives up after 600 branches, with the best so far. None of that is proved, and this is
 what's known:
