@@ -161,3 +161,37 @@ test "the names get all the room that's spare, and never less than 130 pixels" {
     expect widths.sum() >= tab.bounding_box(css(".rocks > header")).width
   }
 }
+
+const first_figures = "48.98\t1.23\t14.32\t9.88\t11.06\t10.57\t2.12\t0.41\t0.15"
+const second_figures = "50.15\t1.30\t15.27\t9.75\t9.16\t11.23\t2.28\t0.45\t0.16"
+
+fn open_ridge() -> BrowserTab {
+  tab = open_tab("/")
+  tab.click("Rocks")
+  tab
+}
+
+fn paste_at(tab: BrowserTab, name: Str, rows: Str) {
+  tab.click(css(".rocks b", text: name))
+  tab.paste(css(".rocks [aria-activedescendant]"), rows)
+}
+
+// Each team that has a score, with that score and its parent.
+fn standings(tab: BrowserTab) -> List<Text> {
+  tab.click("Teams")
+  (teams, points) = (tab.texts(css(".summary b")), tab.texts(css(".points")))
+  stories = tab.texts(css(".summary small:not(.warning)"))
+  List.filled_by(stories.size, at => "{teams[at]} {points[at]} {stories[at].cut(',').0}")
+}
+
+test "pasting the same rocks in another order keeps the parents, the scores and the ticks" {
+  tab = open_ridge()
+  tab.click("Score RR-2")
+  paste_at(tab, "RR-1", "RR-2\t{second_figures}\nRR-1\t{first_figures}")
+  expect tab.texts(css(".rocks b"))[..3] == ["RR-2", "RR-1", "RR-3"]
+  expect tab.texts(css(".rocks td:has(.badge) b")) == ["RR-1"]
+  expect tab.is_checked("Score RR-1") and not tab.is_checked("Score RR-2")
+  tab.click("Score RR-2")
+  expect standings(tab)
+    == ["Rock Hammers 70.5 From RR-1", "Wet Boots 26.6 From RR-3", "Hand Lenses 8.4 From RR-1"]
+}
