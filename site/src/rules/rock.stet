@@ -60,6 +60,12 @@ pub fn Rock.percent(self, oxide: Oxide) -> Percent? {
   }
 }
 
+pub fn Rock.has_figures_of(self, other: Rock) -> Bool {
+  claim result == every oxide: Oxide { @percent(oxide) == other.percent(oxide) }
+
+  Oxide.all.all(oxide => @percent(oxide) == other.percent(oxide))
+}
+
 // This is in hundredths of a percent, and counts an oxide that hasn't been entered as zero.
 pub fn Rock.analysis(self) -> Amounts {
   claim every oxide: Oxide { result.get(oxide) == (@percent(oxide)?.units else 0) }

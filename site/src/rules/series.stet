@@ -286,6 +286,23 @@ pub fn Series.correct(edit self, corrections: [Correction]) {
     }
   }
 
+  // If the same rocks are there afterward, in any order, no tick moves and no parent changes.
+  claim if succeeds and are_same_rocks(old @rocks, @rocks) {
+    every after in @rocks {
+      any before in old @rocks {
+        is_same_name(before.name, after.name) and before.is_counted == after.is_counted
+      }
+    }
+  }
+
+  claim if succeeds and are_same_rocks(old @rocks, @rocks) {
+    is_same_name(@model.parent, old @model.parent)
+  }
+
+  claim if succeeds and are_same_rocks(old @rocks, @rocks) {
+    every before in old @explanations { before.is_among(@explanations) }
+  }
+
   claim if succeeds { @model == followed(old @model, old @rocks, @rocks) }
   claim every before in old @explanations {
     if succeeds {
@@ -309,6 +326,16 @@ pub fn Series.correct(edit self, corrections: [Correction]) {
   @explanations.clear()
   @keep_all(renamed)
   @rocks = rocks
+}
+
+// They may be in any order, and have any ticks.
+fn are_same_rocks(before: [Rock], after: [Rock]) -> Bool {
+  before.all(rock => after.any(other => is_same_rock(rock, other)))
+    and after.all(rock => before.any(other => is_same_rock(rock, other)))
+}
+
+fn is_same_rock(first: Rock, second: Rock) -> Bool {
+  first.has_figures_of(second) and is_same_name(first.name, second.name)
 }
 
 fn correction_for(corrections: [Correction], name: Str) -> read Correction? {

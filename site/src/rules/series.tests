@@ -17,6 +17,34 @@ test "parents follow their rocks, even when two swap names" {
   expect place.explanations.map(saved => saved.model.parent) == ["RR-3", "RR-3", "RR-1"]
 }
 
+// The grid hands over each row with the name and figures that were pasted, and the row's own tick.
+fn paste(edit place: Series, pasted: [Rock]) {
+  corrections = List.filled_by(pasted.size, at => {
+    before = place.rocks[at]
+    Correction { before, after: Rock { ..pasted[at], is_counted: before.is_counted } }
+  })
+
+  place.correct(corrections)
+}
+
+test "pasting whole rocks back, in any order, changes no score and no tick" (
+  swaps: List<(u8, u8)>,
+  ticks: [Bool; 9],
+  has_twins: Bool,
+) {
+  set_time_limit(120s)
+  var ridge = practice.raven_ridge()
+  if has_twins { ridge.rocks[1] = Rock { ..ridge.rocks[0], name: "RR-2" } }
+  for at, is_ticked in ticks { ridge.rocks[at].is_counted = is_ticked }
+  var pasted = copy ridge.rocks, after = copy ridge
+  for (first, second) in swaps { pasted.swap(first % 9, second % 9) }
+
+  paste(edit after, pasted)
+  expect after == Series { ..ridge, rocks: pasted }
+  expect outcome(after.rocks, after.model)?.fit?.score()
+    == outcome(ridge.rocks, ridge.model)?.fit?.score()
+}
+
 test "two rocks can't have one name" {
   var place = practice.raven_ridge()
   expect place.correct([renaming(place, 1, "rr-1")]) fails NameTaken { name: "rr-1" }
