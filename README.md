@@ -100,8 +100,10 @@ liquid and rock, measured in tolerances.
   (handout.stet).
 - **An import** changes only the rocks that it names, and each of those is there afterward
   (series.stet).
-- **An edit to a rock** changes only the figures that were typed, and a renamed parent stays the
-  parent (series.stet). That the grid gives your typing to the right rock isn't proved, and after a
+- **An edit to a rock** changes only the figures that were typed. Ticks and parents stay with their
+  rocks, by the rule below for which rock is which. If the same rocks are there afterward, in any
+  order, no tick moves and no model changes its parent (series.stet). That their order changes no
+  score is only tested. That the grid gives your typing to the right rock isn't proved, and after a
   rename in a sorted grid it may not (REVIEWS.md).
 
 The proofs stop at these places:
@@ -161,6 +163,12 @@ on four cores. No phone has been timed.
   recalculated to 100%. A rock is plotted once it has all nine, and they total from 90 to 103.
 - Names of rocks and series are the same whatever their case. A model's parent is whichever rock has
   that name, even one that's entered later. A renaming that makes two explanations the same keeps one.
+- An edit in the grid that changes only names is a renaming. If it changes figures too, a name that's
+  there both before and after keeps its tick, and stays the parent of whatever started from it. A row
+  is then renamed only if its old name is gone and its new name is new. Any other name counts as
+  removed, or as added and ticked.
+- Pasting whole rocks back, in any order, changes no score and no tick. So if two rocks have the very
+  same figures, swapping their names counts as swapping their rows, and not as a renaming.
 - A stage's amount is in grams of the original 100 g, and not a percent of what's left. There are up
   to six stages, and those after one that stops don't run.
 - Each of the 13 minerals has one fixed composition, and any of them may grow with any other.

@@ -63,7 +63,7 @@ pub fn Rock.percent(self, oxide: Oxide) -> Percent? {
 pub fn Rock.has_figures_of(self, other: Rock) -> Bool {
   claim result == every oxide: Oxide { @percent(oxide) == other.percent(oxide) }
 
-  Oxide.all.all(oxide => @percent(oxide) == other.percent(oxide))
+  self == Rock { ..other, name: @name, is_counted: @is_counted }
 }
 
 // This is in hundredths of a percent, and counts an oxide that hasn't been entered as zero.

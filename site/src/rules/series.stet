@@ -270,8 +270,8 @@ fn Correction.applied_to(self, rock: Rock) -> Rock {
 
 pub data NameTaken { name: Text }
 
-// Makes all the corrections at once, so two rocks can swap names, or else makes none. Every model
-// keeps the rock that it had as its parent.
+// Makes all the corrections at once, so two rocks can swap names, or else makes none. Ticks and
+// parents stay with their rocks, and `former_rows` says which rock is which.
 pub fn Series.correct(edit self, corrections: [Correction]) {
   claim if fails { identical(self, old self) }
   claim @name == old @name and @about == old @about
@@ -279,12 +279,15 @@ pub fn Series.correct(edit self, corrections: [Correction]) {
   claim every at, before in old @rocks {
     if succeeds and corrections.any(each => each.before.name == before.name) {
       any each in corrections {
-        each.before.name == before.name and @rocks[at] == each.applied_to(before)
+        each.before.name == before.name
+          and @rocks[at] == Rock { ..each.applied_to(before), is_counted: @rocks[at].is_counted }
       }
     } else {
       @rocks[at] == before
     }
   }
+
+  claim if succeeds { keeps_ticks(old @rocks, @rocks) }
 
   // If the same rocks are there afterward, in any order, no tick moves and no parent changes.
   claim if succeeds and are_same_rocks(old @rocks, @rocks) {
@@ -296,7 +299,7 @@ pub fn Series.correct(edit self, corrections: [Correction]) {
   }
 
   claim if succeeds and are_same_rocks(old @rocks, @rocks) {
-    is_same_name(@model.parent, old @model.parent)
+    @model == old @model or is_same_name(@model.parent, old @model.parent)
   }
 
   claim if succeeds and are_same_rocks(old @rocks, @rocks) {
@@ -311,13 +314,14 @@ pub fn Series.correct(edit self, corrections: [Correction]) {
     }
   }
 
-  rocks = @rocks.map(rock => correction_for(corrections, rock.name)?.applied_to(rock) else rock)
-  for at, rock in rocks {
-    if rocks[..at].any(other => is_same_name(other.name, rock.name)) {
+  typed = @rocks.map(rock => correction_for(corrections, rock.name)?.applied_to(rock) else rock)
+  for at, rock in typed {
+    if typed[..at].any(other => is_same_name(other.name, rock.name)) {
       fail NameTaken { name: rock.name }
     }
   }
 
+  rocks = with_own_ticks(@rocks, typed)
   @model = followed(@model, @rocks, rocks)
 
   // A renaming can make two explanations the same, and then just one is kept.
@@ -328,34 +332,147 @@ pub fn Series.correct(edit self, corrections: [Correction]) {
   @rocks = rocks
 }
 
-// They may be in any order, and have any ticks.
-fn are_same_rocks(before: [Rock], after: [Rock]) -> Bool {
-  before.all(rock => after.any(other => is_same_rock(rock, other)))
-    and after.all(rock => before.any(other => is_same_rock(rock, other)))
+// A rock keeps its tick, even if it's renamed, and one that's added is ticked.
+spec fn keeps_ticks(before: [Rock], after: [Rock]) -> Bool {
+  every at, rock in after {
+    if is_renaming(before, after) {
+      rock.is_counted == before[at].is_counted
+    } else if is_named_in(before, rock.name) {
+      any same in before {
+        is_same_name(same.name, rock.name) and same.is_counted == rock.is_counted
+      }
+    } else if is_named_in(after, before[at].name) {
+      rock.is_counted
+    } else {
+      rock.is_counted == before[at].is_counted
+    }
+  }
 }
 
-fn is_same_rock(first: Rock, second: Rock) -> Bool {
-  first.has_figures_of(second) and is_same_name(first.name, second.name)
+fn with_own_ticks(before: [Rock], after: [Rock]) -> List<Rock> {
+  require after.size == before.size
+  claim result.size == after.size and keeps_ticks(before, result)
+  claim every at, rock in after {
+    result[at] == Rock { ..rock, is_counted: result[at].is_counted }
+      and (rock != before[at] or result[at] == rock)
+  }
+
+  rows = former_rows(before, after)
+  ticked = List.filled_by(after.size, at => {
+    Rock {
+      ..after[at],
+      is_counted: if rows[at] is some(row) { before[row].is_counted } else { true },
+    }
+  })
+
+  prove every at, rock in after {
+    ticked[at].name == rock.name
+      and every oxide: Oxide { ticked[at].percent(oxide) == rock.percent(oxide) }
+  }
+
+  prove are_all_among(before, ticked) == are_all_among(before, after)
+  prove are_all_among(ticked, before) == are_all_among(after, before)
+  prove is_renaming(before, ticked) == is_renaming(before, after)
+  ticked
+}
+
+// They may be in any order, and have any ticks.
+spec fn are_same_rocks(before: [Rock], after: [Rock]) -> Bool {
+  are_all_among(before, after) and are_all_among(after, before)
+}
+
+spec fn are_all_among(rocks: [Rock], others: [Rock]) -> Bool {
+  every rock in rocks {
+    any other in others {
+      rock.has_figures_of(other) and is_same_name(rock.name, other.name)
+    }
+  }
+}
+
+// If two rocks have one analysis, swapping their rows looks just like swapping their names. It's
+// taken for a change of order, since that must never move a tick.
+spec fn is_renaming(before: [Rock], after: [Rock]) -> Bool {
+  (every at, rock in before { rock.has_figures_of(after[at]) })
+    and not are_same_rocks(before, after)
 }
 
 fn correction_for(corrections: [Correction], name: Str) -> read Correction? {
   corrections.first_where(correction => correction.before.name == name)
 }
 
-// It has the same stages, and its parent is in the same row, whatever that rock is now called.
+// Gives the row that each rock was in before an edit, or none for a rock that the edit added.
+pub fn former_rows(before: [Rock], after: [Rock]) -> List<Size?> {
+  require after.size == before.size
+  claim result.size == after.size
+  claim every at, rock in after {
+    if is_renaming(before, after) or rock.name == before[at].name {
+      result[at] == at
+    } else if is_named_in(before, rock.name) {
+      result[at] is some(row) and row < before.size and is_same_name(before[row].name, rock.name)
+    } else if is_named_in(after, before[at].name) {
+      result[at] is none
+    } else {
+      result[at] == at
+    }
+  }
+
+  keeps_rows = changes_only_names(before, after)
+  List.filled_by(after.size, at => if keeps_rows { at } else { row_by_name(after, at, before) })
+}
+
+fn changes_only_names(before: [Rock], after: [Rock]) -> Bool {
+  require after.size == before.size
+  claim result == is_renaming(before, after)
+
+  for at, rock in before {
+    if not rock.has_figures_of(after[at]) { return false }
+  }
+
+  not (has_all(before, after) and has_all(after, before))
+}
+
+fn has_all(rocks: [Rock], wanted: [Rock]) -> Bool {
+  wanted.all(
+    rock => rocks.any(other => rock.has_figures_of(other) and is_same_name(rock.name, other.name))
+  )
+}
+
+// Finds `rocks[at]` on the other side of an edit, which may be before it or after it. It's the rock
+// with that name, or else the one in its row if that one's name isn't on this side.
+fn row_by_name(rocks: [Rock], at: Size, others: [Rock]) -> Size? {
+  if is_same_name(others[at].name, rocks[at].name) { return at }
+  if row_named(others, rocks[at].name) is some(row) { return row }
+  if row_named(rocks, others[at].name) is none { at } else { none }
+}
+
+fn row_named(rocks: [Rock], name: Str) -> Size? {
+  rocks.find_where(rock => is_same_name(rock.name, name))
+}
+
+// It has the same stages, and its parent has a new name only if that rock was renamed.
 fn followed(model: Model, old_rocks: [Rock], rocks: [Rock]) -> Model {
   require rocks.size == old_rocks.size
   claim result.stages == model.stages
-  claim if old_rocks.any(rock => is_same_name(rock.name, model.parent)) {
-    any at, rock in old_rocks {
-      is_same_name(rock.name, model.parent) and result.parent == rocks[at].name
+  claim if row_named(old_rocks, model.parent) is some(at) {
+    is_renamed = is_renaming(old_rocks, rocks)
+      or not (is_named_in(rocks, model.parent) or is_named_in(old_rocks, rocks[at].name))
+    if is_renamed {
+      result.parent == rocks[at].name
+    } else {
+      is_same_name(result.parent, model.parent)
     }
   } else {
     result == model
   }
 
-  at = old_rocks.find_where(rock => is_same_name(rock.name, model.parent)) else return model
-  Model { ..copy model, parent: rocks[at].name }
+  at = row_named(old_rocks, model.parent) else return model
+  now = if changes_only_names(old_rocks, rocks) {
+    at
+  } else {
+    row_by_name(old_rocks, at, rocks) else return model
+  }
+
+  Model { ..copy model, parent: rocks[now].name }
 }
 
 pub fn Series.has_explanation(self, explanation: Explanation) -> Bool {

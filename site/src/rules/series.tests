@@ -45,6 +45,18 @@ test "pasting whole rocks back, in any order, changes no score and no tick" (
     == outcome(ridge.rocks, ridge.model)?.fit?.score()
 }
 
+test "where figures change too, a row is renamed only if both of its names are its own" {
+  var ridge = practice.raven_ridge()
+  for edit rock in ridge.rocks { rock.is_counted = false }
+  names: List<Name> = ["Dike", "rr-3", "Sill"]
+  paste(edit ridge, names.map(name => Rock { name, sio2: 50 }))
+
+  // RR-1 is renamed, RR-2 is removed, RR-3 has moved up, and Sill is added.
+  expect ridge.rocks[..4].map(rock => rock.is_counted) == [false, false, true, false]
+  expect ridge.explanations.map(saved => saved.model.parent) == ["Dike", "Dike", "rr-3"]
+  expect ridge.model.parent == "Dike"
+}
+
 test "two rocks can't have one name" {
   var place = practice.raven_ridge()
   expect place.correct([renaming(place, 1, "rr-1")]) fails NameTaken { name: "rr-1" }

@@ -195,3 +195,15 @@ test "pasting the same rocks in another order keeps the parents, the scores and 
   expect standings(tab)
     == ["Rock Hammers 70.5 From RR-1", "Wet Boots 26.6 From RR-3", "Hand Lenses 8.4 From RR-1"]
 }
+
+test "pasted names are a renaming, but with new figures a name that's gone is removed" {
+  tab = open_ridge()
+  paste_at(tab, "RR-1", "RR-2\nRR-10")
+  expect standings(tab)[0] == "Rock Hammers 70.5 From RR-2"
+  tab.click("Undo")
+  tab.click("Rocks")
+  paste_at(tab, "RR-1", "RR-2\t{second_figures}\nRR-10\t{first_figures}")
+  expect standings(tab) == ["Wet Boots 26.6 From RR-3"]
+  expect tab.texts(css(".summary .warning"))
+    == List.filled(2, "Its parent, RR-1, isn't among the finished rocks.")
+}
