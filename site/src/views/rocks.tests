@@ -207,3 +207,24 @@ test "pasted names are a renaming, but with new figures a name that's gone is re
   expect tab.texts(css(".summary .warning"))
     == List.filled(2, "Its parent, RR-1, isn't among the finished rocks.")
 }
+
+fn rows_shown(tab: BrowserTab) -> List<Text> { tab.texts(css(".rocks tbody tr:has(b)")) }
+
+test "after a rename in a sorted grid, the next figures go to the rock that was named" {
+  set_time_limit(120s)
+  tab = open_ridge()
+  tab.click("Sample")
+  var rows = rows_shown(tab)
+  tab.click(css(".rocks b", text: "RR-2"))
+  for text in ["RR-12", "50.2", "1.31"] { enter(tab, text) }
+  _ = rows.remove(1)
+  rows.push("RR-12 50.20 1.31 15.27 9.75 9.16 11.23 2.28 0.45 0.16 99.81 basalt")
+  expect rows_shown(tab) == rows
+
+  tab.click("Add a rock")
+  tab.click("Sample")
+  tab.click(css(".rocks b", text: "Rock 10"))
+  for text in ["RR-0", "49"] { enter(tab, text) }
+  rows.insert(0, "RR-0 49.00 49.00 Needs TiO₂, even if it's 0")
+  expect rows_shown(tab) == rows
+}
