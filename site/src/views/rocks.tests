@@ -228,3 +228,52 @@ test "after a rename in a sorted grid, the next figures go to the rock that was 
   rows.insert(0, "RR-0 49.00 49.00 Needs TiO₂, even if it's 0")
   expect rows_shown(tab) == rows
 }
+
+// Leaves one of A's cells open, with text that will move A past the other rocks once it's kept.
+fn begin_moving_first_rock(tab: BrowserTab) {
+  (heading, cell, text) = each(
+    ("Sample", css(".rocks b", text: "A"), "Z"),
+    ("SiO₂", css(".rocks td", text: "48.00"), "51"),
+  )
+  for _ in 0..each(1, 2) { tab.click(heading) }
+  tab.click(cell)
+  tab.press("f2")
+  tab.type(css(".rocks input:focus"), text)
+}
+
+// Types a figure wherever the cursor is, and gives the K₂O of each rock that gets it. That tells
+// the rocks apart whatever they're called: A has 0.60, B 0.75 and C 0.95.
+fn type_a_figure(tab: BrowserTab) -> List<Text> {
+  enter(tab, "7.77")
+  rows_shown(tab).filter(row => row.contains(" 7.77 ")).map(row => Text(row.words().list()[8]))
+}
+
+test "the cursor stays with its rock, whatever moves or renames it" {
+  set_time_limit(180s)
+  tab = open_rocks()
+  begin_moving_first_rock(tab)
+  tab.press("tab")
+  match each("nothing", "undo", "redo", "remove another", "swap names") {
+    "nothing" => {}
+    "undo" => tab.press("ctrl+z")
+    "redo" => for keys in ["ctrl+z", "ctrl+shift+z"] { tab.press(keys) }
+    "remove another" => click_in_another_tab("Remove B")
+    else => {
+      other = open_tab("/")
+      other.click("Rocks")
+      paste_at(other, other.texts(css(".rocks b"))[0], "B\nZ\nA")
+    }
+  }
+
+  expect type_a_figure(tab) == ["0.60"]
+}
+
+test "a click that ends an edit goes to the rock that was clicked, even if the rows then move" {
+  set_time_limit(180s)
+  tab = open_rocks()
+  begin_moving_first_rock(tab)
+  (figure, potash) = each(("1.20", "0.60"), ("49.80", "0.95"))
+  cell = css(".rocks td", text: figure)
+  if each(true, false) { tab.click(cell) } else { tab.tap(cell) }
+  expect type_a_figure(tab) == [potash]
+}
