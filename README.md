@@ -103,8 +103,7 @@ liquid and rock, measured in tolerances.
 - **An edit to a rock** changes only the figures that were typed. Ticks and parents stay with their
   rocks, by the rule below for which rock is which. If the same rocks are there afterward, in any
   order, no tick moves and no model changes its parent (series.stet). That their order changes no
-  score is only tested. That the grid gives your typing to the right rock isn't proved, and after a
-  rename in a sorted grid it may not (REVIEWS.md).
+  score is only tested. So is that the grid gives your typing to the right rock.
 
 The proofs stop at these places:
 
@@ -163,6 +162,8 @@ on four cores. No phone has been timed.
   recalculated to 100%. A rock is plotted once it has all nine, and they total from 90 to 103.
 - Names of rocks and series are the same whatever their case. A model's parent is whichever rock has
   that name, even one that's entered later. A renaming that makes two explanations the same keeps one.
+- The grid's cursor stays with its rock, wherever that sorts and whatever it's renamed. Enter moves to
+  the rock that was below it. A cell that was left open closes if Undo or another tab renames its rock.
 - An edit in the grid that changes only names is a renaming. If it changes figures too, a name that's
   there both before and after keeps its tick, and stays the parent of whatever started from it. A row
   is then renamed only if its old name is gone and its new name is new. Any other name counts as

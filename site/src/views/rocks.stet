@@ -11,6 +11,7 @@ import ../rules/oxides { Oxide }
 import ../rules/rock { Flaw, Rock, highest_total, lowest_total }
 import ../rules/series { Correction, is_same_name }
 import ./rock_import { RockImport }
+import ./rock_rows { RockRows }
 
 // The names' column has no width, so it takes all the room that's spare.
 fn columns() -> List<Column> {
@@ -47,13 +48,35 @@ fn download() {
 
 pub view Rocks() {
   var is_importing = false
-  live table = data_table.table(notebook.rocks, rock => Text(rock.name), columns(), is_paged: false)
+  var rows = RockRows(notebook.rocks)
+  live table = data_table.table(
+    @rows.rocks,
+    rock => @rows.id_of(rock.name) else panic("every row has an id"),
+    columns(),
+    is_paged: false,
+  )
   live cursor = grid.cursor(
     @table,
     can_edit: (_, field) => is_typed_in(field),
     on.edit: correct(value),
     on.open: press_control(value),
   )
+
+  // The rows follow in a task, and so hold still during an event. After handing over an edit, the
+  // grid asks for the ids of the rows as they were, to find where the key or the click was going.
+  task follow_rocks {
+    restart on notebook.rocks
+
+    @rows.follow(notebook.rocks)
+
+    // Rows that move under a pressed button aren't a drag.
+    @cursor.end_drag()
+
+    // An open cell knows its rock by the name that it had, which may now be another's.
+    if @cursor.editing is some(open) and @rows.id_of(open.record.name) != open.row_id {
+      @cursor.cancel()
+    }
+  }
 
   // Enter works the checkbox or the button that's in the current cell.
   fn press_control(rock: Rock) {

@@ -112,6 +112,17 @@ test "a cell that was left open changes only itself, whatever happened meanwhile
   expect tab.stored(:local, "notebook") == before.replace(`"sio2":48.00`, `"sio2":47.00`)
 }
 
+test "a cell that was left open is closed if another rock takes its rock's name" {
+  (tab, other) = (open_rocks(), open_tab("/"))
+  tab.click(css(".rocks td", text: "48.00"))
+  enter(tab, "4x7")
+  expect tab.count(css(".rocks input:not([type=checkbox])")) == 1
+  other.click("Rocks")
+  paste_at(other, "A", "B\nA")
+  expect tab.count(css(".rocks input:not([type=checkbox])")) == 0
+  expect type_a_figure(tab) == ["0.60"]
+}
+
 test "a cell that was left open doesn't follow the student into another series" {
   tab = open_rocks()
   tab.click(css(".shelf"))

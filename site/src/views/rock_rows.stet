@@ -1,0 +1,28 @@
+// The grid's rows. It keeps its cursor with a row's id, so each rock gets one that lasts as long as
+// the grid does. A name won't do, since it can be edited, and a position changes with a removal.
+import ../rules/rock { Rock }
+import ../rules/series
+
+pub type RockRows { pub readonly rocks: List<Rock>, ids: Map<Text, Int>, next_id: Int }
+
+pub fn RockRows.new(rocks: [Rock]) -> RockRows {
+  var rows = RockRows { rocks: [], ids: Map(), next_id: 0 }
+  rows.follow(rocks)
+  rows
+}
+
+pub fn RockRows.id_of(self, name: Str) -> Text? { "{try @ids.get(name)}" }
+
+// Takes the rocks as they are after a change. Each one that was here before keeps its id.
+pub fn RockRows.follow(edit self, rocks: [Rock]) {
+  // A change that adds or removes rows renames none.
+  kept = if rocks.size == @rocks.size {
+    series.former_rows(@rocks, rocks).map(row => @ids.get(@rocks[try row].name))
+  } else {
+    rocks.map(rock => @ids.get(rock.name))
+  }
+
+  var ids = Map<Text, Int>()
+  for at, rock in rocks { ids[rock.name] = kept[at] else (@next_id + at) }
+  self = RockRows { rocks, ids, next_id: @next_id + rocks.size }
+}
