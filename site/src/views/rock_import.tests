@@ -1,5 +1,6 @@
 import test_tabs { BrowserTab, css }
 import ../helpers { open_with, row_text, test_hill }
+import ../rules/series { Series }
 
 with test_tabs
 
@@ -54,4 +55,36 @@ test "a downloaded table brings a removed rock back" {
   tab.click("Import")
   expect row_text(tab, ".rocks", 3)
     == "C 49.80 1.50 17.50 10.00 4.00 13.50 2.50 0.95 0.25 100.00 basalt"
+}
+
+fn preview_in_new_series(table: Str) -> BrowserTab {
+  tab = open_with(Series { name: "Dry Creek" })
+  tab.click("Rocks")
+  tab.click("Import a table")
+  tab.type("Table of analyses", table)
+  tab
+}
+
+test "ditto marks and other quotation marks leave each rock with its own analysis" {
+  set_time_limit(120s)
+  locality = each("Cliff", `64°58'12"N`, "\"Cliff,\nnorth side\"")
+  lines: List<Text> = [
+    "Sample\tLocality\tSiO2\tTiO2\tAl2O3\tFeO\tMgO\tCaO\tNa2O\tK2O\tP2O5",
+    "A\t{locality}\t48\t1.2\t14\t10.86\t12.28\t10.86\t2\t0.6\t0.2",
+    "B\t\"\t50\t1.5\t17.5\t10\t4\t13.5\t2.5\t0.75\t0.25",
+    "C\t\"\t55\t1.8\t15\t10\t3.5\t8\t3.5\t1.5\t0.4",
+  ]
+  tab = preview_in_new_series(lines.join("\n"))
+  expect tab.texts(css(".preview p")) == ["Found 3 rocks.", "Not used: Locality."]
+  tab.click("Import")
+  expect [1, 2, 3].map(row => row_text(tab, ".rocks", row)) == [
+    "A 48.00 1.20 14.00 10.86 12.28 10.86 2.00 0.60 0.20 100.00 basalt",
+    "B 50.00 1.50 17.50 10.00 4.00 13.50 2.50 0.75 0.25 100.00 basalt",
+    "C 55.00 1.80 15.00 10.00 3.50 8.00 3.50 1.50 0.40 98.70 basaltic andesite",
+  ]
+
+  tab.click("Import a table")
+  tab.type("Table of analyses", lines.join("\n").replace("\t", ","))
+  expect tab.has_text(css(".preview"), "Look for a stray quotation mark.")
+    and tab.is_disabled("Import")
 }
