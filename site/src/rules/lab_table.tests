@@ -117,3 +117,50 @@ test "a table is read with every figure in its place, unless one has no place of
     expect reading.rocks[0].analysis().get(oxide) == 100 * (at + 1)
   }
 }
+
+// What may be written in a column of notes. A bar stands for the table's separator.
+table Note     | written: Str             | is_proper: Bool {
+  blank        | ""                       | true
+  word         | "Cliff"                  | true
+  quoted       | "\"Cliff| north\""       | true
+  two_lines    | "\"Cliff| north\nside\"" | true
+  break_first  | "\"\nCliff\""            | true
+  break_last   | "\"Cliff\n\""            | true
+  doubled      | `"the ""Cliff"""`        | true
+  quoted_ditto | `""""`                   | true
+  ditto        | `"`                      | false
+  spaced_ditto | `" `                     | false
+  latitude     | `64°58'12"N`             | false
+  inches       | `core 12"`               | false
+  nickname     | `"Big" cliff`            | false
+  unclosed     | `"Cliff`                 | false
+}
+
+// Each of three rocks has a note first, two side by side, and one last.
+test "whatever the quotation marks, each rock gets its own figures, or the table is refused" (
+  notes: [[Note; 4]; 3],
+  is_in_columns: Bool,
+) {
+  separator = each("\t", ",", ";")
+  var rows: List<List<Text>> = [["Map", "Sample", "Site", "Unit", "SiO2", "MgO", "K2O", "Notes"]]
+  var rocks = List<Rock>()
+  for at, name in ["A", "B", "C"] {
+    written = notes[at].map(note => note.written.replace("|", separator))
+    rows.push([written[0], name, written[1], written[2], "5{at}", "1{at}", "{at}", written[3]])
+    rocks.push(first_rock("Sample,SiO2,MgO,K2O\n{name},5{at},1{at},{at}"))
+  }
+
+  lines = if is_in_columns { transposed(rows) } else { rows }
+  text = lines.map(line => line.join(separator)).join(each("\n", "\r\n"))
+  reading = read_rocks(text) catch _ {
+    // A ditto mark that ends a line, with inches on the next, is also a properly quoted cell.
+    is_unclear = text.replace("\r", "").contains("\"\ncore")
+    expect is_unclear
+      or notes.any(
+        row => row.any(note => note == :unclosed or (separator != "\t" and not note.is_proper))
+      )
+    return
+  }
+
+  expect reading.rocks == rocks
+}
