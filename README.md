@@ -203,7 +203,11 @@ on four cores. No phone has been timed.
 - In a lab's table, a dash or "n.d." counts as zero. A rock's total iron is used if it's more than
   zero, and otherwise its FeO and Fe₂O₃ are added up. A table is refused if it gives a rock two
   different figures under one heading, or if a rock's row runs past the headings.
-- Importing part of an analysis blanks the rest, after a warning, so two labs' figures never mix.
+- With tabs between the cells, a quotation mark that's alone in a cell, or inside one, is plain text.
+  With commas or semicolons, it gets the table refused. So does a mark that opens a cell and is never
+  closed. A properly quoted cell is one cell, unless it looks like two stray marks that have run
+  rows together or left a row short. Then the table is refused.
+ an analysis blanks the rest, after a warning, so two labs' figures never mix.
 - Saving an explanation never replaces another. A team's file joins the open series if that has its
   name or its samples, then any series with its name, and otherwise becomes a new series. To have
   its samples, a series needs all their names, and more than half of the analyses within tolerance.

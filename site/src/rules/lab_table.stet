@@ -61,12 +61,9 @@ fn has_some(heading: Heading, headings: [Heading], row: [Text]) -> Bool {
 
 // Returns the headings and then a row for each rock, all of one length.
 fn rows_of(text: Str) -> List<List<Text>> {
-  separator = csv.guess_separator(text)
-  parsed = csv.rows(csv.repair(text, separator), separator) catch e {
-    fail Problem.not_a_table(e.line)
-  }
-
-  rows = parsed.map(row => row.map(cell => Text(unicode.trim(cell)))).filter(row => has_text(row))
+  rows = cells_of(text)
+    .map(row => row.map(cell => Text(unicode.trim(cell))))
+    .filter(row => has_text(row))
   top = rows.find_where(
     row => has_silica(row) and row.count(cell => heading_of(cell) is :oxide(_)) > 1
   )
@@ -84,6 +81,86 @@ fn rows_of(text: Str) -> List<List<Text>> {
   columns = transposed(rows.filter(row => has_text(row[1..]))).filter(column => has_text(column))
   if columns.first() is some(first) and has_silica(first) { return columns }
   fail Problem.no_headings
+}
+
+fn cells_of(text: Str) -> List<List<Text>> {
+  tabbed = csv.repair(with_plain_marks_quoted(text), '\t', csv.Leniency { quotes: :allow_bare })
+  separator: csv.Separator = if csv.guess_separator(tabbed) == '\t' {
+    '\t'
+  } else {
+    csv.guess_separator(text)
+  }
+
+  strict = if separator == '\t' { tabbed } else { csv.repair(text, separator) }
+  var reader = csv.reader(strict, separator), rows = List<List<Text>>(), lines = List<Int>()
+  while (reader.next() catch e { fail Problem.not_a_table(e.line) }) {
+    rows.push(reader.row)
+    lines.push(reader.line)
+  }
+
+  width = rows.first_where(row => has_silica(row))?.size else 0
+  for at, row in rows {
+    if row.any(cell => is_several_cells(cell, separator, row.size, width)) {
+      fail Problem.not_a_table(lines[at])
+    }
+  }
+
+  rows
+}
+
+const cell_ends = ascii_set("\t\r\n")
+
+// Between tabs, a quotation mark is plain text if it's alone in its cell, or if it's one of a pair
+// round just the start of the cell. This quotes such cells properly.
+fn with_plain_marks_quoted(text: Str) -> Text {
+  headings =
+    text.lines().first_where(line => has_silica(line.split('\t').list().map(cell => Text(cell))))
+  last_column = headings?.bytes.count(c => c == '\t')
+  var out = "", start = 0, column = 0, is_in_quotes = false
+  while start < text.size {
+    rest = text[start..]
+    cell = rest[..(rest.bytes.find_in(cell_ends) else rest.size)]
+    is_paired = cell.bytes.count(c => c == '"') % 2 == 0
+    is_ditto = cell.trim() == `"` and not opens_cell(rest, column == last_column)
+    is_partly_quoted = cell.starts_with(`"`) and is_paired and not cell.ends_with(`"`)
+    if not is_in_quotes and (is_ditto or is_partly_quoted) {
+      out.add("\"{cell.replace(`"`, `""`)}\"")
+    } else {
+      out.add(cell)
+      if not is_paired { is_in_quotes = not is_in_quotes and cell.starts_with(`"`) }
+    }
+
+    ending = rest[cell.size..].first_bytes(1)
+    out.add(ending)
+    start += cell.size + 1
+    if not is_in_quotes {
+      column = if ending == "\t" { column + 1 } else { 0 }
+    }
+  }
+
+  out
+}
+
+// A mark at the end of a line may open a quoted cell that begins with a line break. That cell has
+// some text, and closes before the next tab. In the last column, it closes at the end of a line.
+fn opens_cell(from_mark: Str, is_last_column: Bool) -> Bool {
+  (up_to_tab, after_tab) = from_mark[1..].cut('\t')
+  undoubled = up_to_tab.replace(`""`, "")
+  (inside, some(after)) = undoubled.cut('"') else return false
+  if inside.is_blank() { return false }
+  if after.is_empty() { after_tab is none or not is_last_column } else { cell_ends.has(after[0]) }
+}
+
+// Two stray quotation marks make one cell of all that's between them, so the figures after it land
+// in another row, or under another heading. A mark that stood alone leaves a separator at its end.
+fn is_several_cells(cell: Str, separator: csv.Separator, row_size: Int, width: Int) -> Bool {
+  parts = cell.split(separator).list()
+  if parts.size == 1 { return false }
+  has_lone_mark = [parts[0], parts[parts.size - 1]].any(end => end.replace(" ", "").is_empty())
+  if not cell.has('\n') and not cell.has('\r') { return has_lone_mark and row_size < width }
+  pieces = parts.flat_map(part => part.lines())
+  has_data = pieces.any(piece => number_in(piece.trim()) is not none or heading_of(piece) != :other)
+  has_lone_mark or (has_data and (parts.size >= width or row_size != width))
 }
 
 fn has_text(cells: [Text]) -> Bool { cells.any(cell => not cell.is_empty()) }

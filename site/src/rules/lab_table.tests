@@ -151,16 +151,40 @@ test "whatever the quotation marks, each rock gets its own figures, or the table
   }
 
   lines = if is_in_columns { transposed(rows) } else { rows }
+
+  // These two on one line are a properly quoted cell, as in "Cliff,core 12", and are read as one.
+  if lines.any(line => line.find(`"Cliff`) is some(at) and line[at..].has(`core 12"`)) { return }
   text = lines.map(line => line.join(separator)).join(each("\n", "\r\n"))
   reading = read_rocks(text) catch _ {
-    // A ditto mark that ends a line, with inches on the next, is also a properly quoted cell.
-    is_unclear = text.replace("\r", "").contains("\"\ncore")
-    expect is_unclear
-      or notes.any(
-        row => row.any(note => note == :unclosed or (separator != "\t" and not note.is_proper))
-      )
+    expect notes.any(
+      row => row.any(note => note == :unclosed or (separator != "\t" and not note.is_proper))
+    )
     return
   }
 
   expect reading.rocks == rocks
+}
+
+test "stray marks that would join cells are refused, and quoted cells like them are read" {
+  headings = "Sample,Site,Unit,SiO2,MgO,Notes\n"
+  for rows in [
+    "B,\",x,50,4\nC,\",x,55,3",
+    "B,\",\",50,4,x",
+    "B,x,\"Cliff,50,4,\nC,core 12\",,55,3,",
+  ] {
+    expect read_rocks(headings + rows) fails Problem.not_a_table(2)
+  }
+
+  in_columns = "Map,x,\"Cliff\nSample,B,C\nSite,core 12\",x\nSiO2,50,55"
+  expect read_rocks(in_columns) fails Problem.not_a_table(1)
+  unclosed = "{headings}B,\"Cliff,64°58'12\"N,50,4"
+  expect read_rocks(unclosed.replace(",", "\t")) fails Problem.not_a_table(2)
+  expect read_rocks(
+    "{headings}B,\"Cliff, north\",,\"50,5\"\nC,\"64.9, 14.6\nroad\",\",\",55,3,"
+  ).rocks == [Rock { name: "B", sio2: 50.5 }, Rock { name: "C", sio2: 55, mgo: 3 }]
+}
+
+test "a ditto mark that ends a row is plain text, even with inches at the start of the next" {
+  expect read_rocks("Core\tSample\tSiO2\tMgO\tSite\n6\"\tB\t50\t4\t\"\n12\"\tC\t55\t3\t\"").rocks
+    == [Rock { name: "B", sio2: 50, mgo: 4 }, Rock { name: "C", sio2: 55, mgo: 3 }]
 }
