@@ -88,3 +88,24 @@ test "ditto marks and other quotation marks leave each rock with its own analysi
   expect tab.has_text(css(".preview"), "Look for a stray quotation mark.")
     and tab.is_disabled("Import")
 }
+
+test "a row of units and a footnote are skipped, and the rocks are named by their sample numbers" {
+  set_time_limit(120s)
+  lines: List<Text> = [
+    "No,{each("Sample #", "Sample number")},SiO2,TiO2,Al2O3,FeO*,MgO,CaO,Na2O,K2O,P2O5",
+    ",,wt%,wt%,wt%,wt%,wt%,wt%,wt%,wt%,wt%",
+    "1,A,48,1.2,14,10.86,12.28,10.86,2,0.6,0.2",
+    "2,B,50,1.5,17.5,10,4,13.5,2.5,0.75,0.25",
+    "* total iron as FeO",
+  ]
+  tab = preview_in_new_series(lines.join("\n"))
+  expect tab.texts(css(".preview p")) == ["Found 2 rocks.", "Skipped 2 rows with no oxide figures."]
+  tab.click("Import")
+  expect tab.texts(css(".rocks b")) == ["A", "B"]
+  expect [1, 2].all(row => row_text(tab, ".rocks", row).ends_with(" 100.00 basalt"))
+
+  tab.click("Import a table")
+  tab.type("Table of analyses", lines.join("\n").replace("B,50", "B,abc"))
+  expect tab.is_visible("SiO2 in B is “abc”, which isn't a number from 0 to 100.")
+  expect tab.is_disabled("Import")
+}
