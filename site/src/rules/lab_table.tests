@@ -188,3 +188,32 @@ test "a ditto mark that ends a row is plain text, even with inches at the start 
   expect read_rocks("Core\tSample\tSiO2\tMgO\tSite\n6\"\tB\t50\t4\t\"\n12\"\tC\t55\t3\t\"").rocks
     == [Rock { name: "B", sio2: 50, mgo: 4 }, Rock { name: "C", sio2: 55, mgo: 3 }]
 }
+
+// A line that isn't a rock. Its numbers choose where it goes, and what its cells say.
+data Filler { place: u8, name: u8, cells: [u8; 3], length: u8 }
+type Fillers = List<Filler> where it.size <= 5
+
+test "the rocks are just the lines that have an oxide's figure, whatever lies among them" (
+  fillers: Fillers,
+  is_in_columns: Bool,
+) {
+  names = ["", "Units", "A", "* All of the iron is given as FeO and was measured by XRF"]
+  units = ["", "wt%", "%", "(wt. %)", "[Wt %]", "wt-%", "weight percent", "mass%", "% m/m", "ppm"]
+  var rows: List<List<Text>> = [
+    ["No", each("Sample", "Sample #", "SAMPLE NUMBER", "Sample no."), "SiO2", "MgO", "FeOt", "LOI"],
+    ["1", "A", "48", "12", "9", "1"],
+    ["2", "B", "", "", "n.d.", ""],
+  ]
+  for filler in fillers {
+    cells: List<Text> = [Text("3"), names[filler.name % 4]]
+      + filler.cells.map(pick => Text(units[pick % 10]))
+      + [Text("0.5")]
+    rows.insert(1 + Int(filler.place) % rows.size, cells[..1 + filler.length % 6])
+  }
+
+  lines = if is_in_columns { transposed(rows) } else { rows }
+  separator = each(",", "\t", ";")
+  reading = read_rocks(lines.map(line => line.join(separator)).join("\n"))
+  expect reading.rocks
+    == [Rock { name: "A", sio2: 48, mgo: 12, feo: 9 }, Rock { name: "B", feo: 0 }]
+}
