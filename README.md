@@ -203,6 +203,11 @@ on four cores. No phone has been timed.
 - In a lab's table, a dash or "n.d." counts as zero. A rock's total iron is used if it's more than
   zero, and otherwise its FeO and Fe₂O₃ are added up. A table is refused if it gives a rock two
   different figures under one heading, or if a rock's row runs past the headings.
+- A row whose oxide cells are all blank, or are units such as "wt%" or "%", isn't a rock, even if it's
+  named. It's skipped, and the preview counts it, unless it's wholly empty. The same goes for a column,
+  where the rocks are in columns. Figures are always taken as weight percent, even under "ppm".
+- Rocks are named from the first heading such as "Sample", "Sample #", "Sample number" or "Name", or
+  else from the first column.
 - With tabs between the cells, a quotation mark that's alone in a cell, or inside one, is plain text.
   With commas or semicolons, it gets the table refused. So does a mark that opens a cell and is never
   closed. A properly quoted cell is one cell, unless it looks like two stray marks that have run

@@ -5,8 +5,15 @@ import ./oxides { Oxide }
 import ./rock { Hundredths, Name, Percent, Rock }
 import ./series
 
-// `ignored` has the headings that aren't used, such as MnO and LOI.
-pub data Reading { rocks: List<Rock>, ignored: List<Text>, has_converted_iron: Bool }
+// `ignored` has the headings that aren't used, such as MnO and LOI. `skipped` counts the rows that
+// aren't rocks, or the columns if the rocks are in columns.
+pub data Reading {
+  rocks: List<Rock>,
+  ignored: List<Text>,
+  skipped: Int,
+  is_in_columns: Bool,
+  has_converted_iron: Bool,
+}
 
 pub type Problem =
   | not_a_table(line: Int)
@@ -26,10 +33,11 @@ const ferric_to_ferrous = 0.8998
 
 // The rocks may be in rows or in columns, with commas, semicolons or tabs between the cells.
 pub fn read_rocks(text: Str) -> Reading {
-  rows = rows_of(text)
+  (rows, is_in_columns) = rows_of(text)
   headings = rows[0].map(cell => heading_of(cell))
   var rocks = List<Rock>()
   for row in rows[1..] {
+    if not is_rock(headings, row) { continue }
     rock = read_rock(rows[0], headings, row)
     if rocks.any(other => series.is_same_name(other.name, rock.name)) {
       fail Problem.repeated_name(rock.name)
@@ -42,8 +50,32 @@ pub fn read_rocks(text: Str) -> Reading {
   Reading {
     rocks,
     ignored: rows[0][1..].filter(cell => heading_of(cell) == :other and not cell.is_empty()),
+    skipped: rows.size - 1 - rocks.size,
+    is_in_columns,
     has_converted_iron: rows[1..].any(row => needs_converting(headings, row)),
   }
+}
+
+// A footnote or a row of units isn't a rock, even if it has a name.
+fn is_rock(headings: [Heading], row: [Text]) -> Bool {
+  for at, cell in row.first_items(headings.size) {
+    if headings[at] is not :sample | :other and not cell.is_empty() and not is_unit(cell) {
+      return true
+    }
+  }
+
+  false
+}
+
+fn is_unit(cell: Str) -> Bool {
+  var plain = cell.lower_ascii()
+  for noise in [" ", "\u{a0}", "_", "-", ".", "(", ")", "[", "]"] {
+    plain = plain.replace(noise, "")
+  }
+
+  for weight in ["weight", "mass", "m/m", "w/w"] { plain = plain.replace(weight, "wt") }
+  for percent in ["percent", "pct", "g/100g"] { plain = plain.replace(percent, "%") }
+  plain is "%" | "wt%" | "%wt" | "ppm"
 }
 
 fn needs_converting(headings: [Heading], row: [Text]) -> Bool {
@@ -59,8 +91,9 @@ fn has_some(heading: Heading, headings: [Heading], row: [Text]) -> Bool {
   false
 }
 
-// Returns the headings and then a row for each rock, all of one length.
-fn rows_of(text: Str) -> List<List<Text>> {
+// Returns the headings and then a row for each rock, all of one length. With them comes whether
+// they were the table's columns.
+fn rows_of(text: Str) -> (List<List<Text>>, Bool) {
   rows = cells_of(text)
     .map(row => row.map(cell => Text(unicode.trim(cell))))
     .filter(row => has_text(row))
@@ -69,29 +102,38 @@ fn rows_of(text: Str) -> List<List<Text>> {
   )
   if top is some(at) {
     // A stray separator, as in an unquoted name, would put each figure under the next heading.
-    width = rows[at].size
-    if rows[at..].first_where(row => row.size > width and has_text(row[width..])) is some(long) {
-      fail Problem.long_row(long[0])
+    (width, headings) = (rows[at].size, rows[at].map(cell => heading_of(cell)))
+    for row in rows[at..] {
+      if row.size > width and has_text(row[width..]) and is_rock(headings, row) {
+        fail Problem.long_row(row[0])
+      }
     }
 
-    return transposed(transposed(rows[at..]))
+    return (transposed(transposed(rows[at..])), false)
   }
 
   // With the rocks in columns, a row that has only its first cell is a title.
   columns = transposed(rows.filter(row => has_text(row[1..]))).filter(column => has_text(column))
-  if columns.first() is some(first) and has_silica(first) { return columns }
+  if columns.first() is some(first) and has_silica(first) { return (columns, true) }
   fail Problem.no_headings
 }
 
 fn cells_of(text: Str) -> List<List<Text>> {
-  tabbed = csv.repair(with_plain_marks_quoted(text), '\t', csv.Leniency { quotes: :allow_bare })
-  separator: csv.Separator = if csv.guess_separator(tabbed) == '\t' {
+  // Footnotes and stray quotation marks can mislead a guess, so the headings have the first say.
+  separator: csv.Separator = if width_at_silica(text, '\t') is not none {
     '\t'
+  } else if width_at_silica(text, ';') is not none {
+    ';'
   } else {
     csv.guess_separator(text)
   }
 
-  strict = if separator == '\t' { tabbed } else { csv.repair(text, separator) }
+  strict = if separator == '\t' {
+    csv.repair(with_plain_marks_quoted(text), separator, csv.Leniency { quotes: :allow_bare })
+  } else {
+    csv.repair(text, separator)
+  }
+
   var reader = csv.reader(strict, separator), rows = List<List<Text>>(), lines = List<Int>()
   while (reader.next() catch e { fail Problem.not_a_table(e.line) }) {
     rows.push(reader.row)
@@ -108,20 +150,28 @@ fn cells_of(text: Str) -> List<List<Text>> {
   rows
 }
 
+// Counts the cells in the line that has the heading SiO₂, if this separator sets it apart.
+fn width_at_silica(text: Str, separator: csv.Separator) -> Int? {
+  for line in text.replace("\r", "\n").lines() {
+    cells = line.split(separator).list().map(cell => cell.replace(`"`, ""))
+    if cells.size > 1 and has_silica(cells) { return cells.size }
+  }
+
+  none
+}
+
 const cell_ends = ascii_set("\t\r\n")
 
 // Between tabs, a quotation mark is plain text if it's alone in its cell, or if it's one of a pair
 // round just the start of the cell. This quotes such cells properly.
 fn with_plain_marks_quoted(text: Str) -> Text {
-  headings =
-    text.lines().first_where(line => has_silica(line.split('\t').list().map(cell => Text(cell))))
-  last_column = headings?.bytes.count(c => c == '\t')
+  width = width_at_silica(text, '\t')
   var out = "", start = 0, column = 0, is_in_quotes = false
   while start < text.size {
     rest = text[start..]
     cell = rest[..(rest.bytes.find_in(cell_ends) else rest.size)]
     is_paired = cell.bytes.count(c => c == '"') % 2 == 0
-    is_ditto = cell.trim() == `"` and not opens_cell(rest, column == last_column)
+    is_ditto = cell.trim() == `"` and not opens_cell(rest, column + 1 == width)
     is_partly_quoted = cell.starts_with(`"`) and is_paired and not cell.ends_with(`"`)
     if not is_in_quotes and (is_ditto or is_partly_quoted) {
       out.add("\"{cell.replace(`"`, `""`)}\"")
@@ -184,7 +234,8 @@ fn heading_of(cell: Str) -> Heading {
   for noise in [" ", "_", ".", "(", ")", "[", "]", "wt%", "%"] { plain = plain.replace(noise, "") }
 
   match plain {
-    "sample" | "name" | "samplename" | "sampleid" | "sampleno" => :sample
+    "sample" | "name" | "samplename" | "sampleid" | "sampleno" | "sample#" | "samplenumber" =>
+      :sample
     "feot" | "tfeo" => :total_ferrous
     "fe2o3t" | "tfe2o3" => :total_ferric
     "fe2o3" => :ferric

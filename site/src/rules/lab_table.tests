@@ -53,7 +53,11 @@ test "a table that can't be trusted is refused" {
 
 test "what's written reads back" (percents: [Percent?; oxide_count]) {
   rock = Rock.analyzed("=A, \"top\"; 1", oxide => percents[Int(oxide)])
-  expect read_rocks(write_rocks([rock])).rocks == [rock]
+  if percents.all(percent => percent is none) {
+    expect read_rocks(write_rocks([rock])) fails Problem.no_rocks
+  } else {
+    expect read_rocks(write_rocks([rock])).rocks == [rock]
+  }
 }
 
 test "no text makes it panic" (cells: List<List<u8>>) {
@@ -216,4 +220,15 @@ test "the rocks are just the lines that have an oxide's figure, whatever lies am
   reading = read_rocks(lines.map(line => line.join(separator)).join("\n"))
   expect reading.rocks
     == [Rock { name: "A", sio2: 48, mgo: 12, feo: 9 }, Rock { name: "B", feo: 0 }]
+  expect reading.skipped == fillers.size and reading.is_in_columns == is_in_columns
+}
+
+test "footnotes are skipped even if they're full of commas, or lie past the headings" {
+  text = "Sample|SiO2|MgO\nA|48,5|12,5\n* By XRF, in 2026\n** Dry, powdered\n|||See over"
+  reading = read_rocks(text.replace("|", each("\t", ";")))
+  expect reading.rocks == [Rock { name: "A", sio2: 48.5, mgo: 12.5 }] and reading.skipped == 3
+}
+
+test "a unit beside a figure is a slip, and doesn't hide that rock" {
+  expect read_rocks("Sample,SiO2,MgO\nA,wt%,7") fails Problem.bad_number("A", "SiO2", "wt%")
 }

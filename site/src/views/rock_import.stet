@@ -77,6 +77,10 @@ view Findings(reading: Reading) {
   unfinished = reading.rocks.filter(rock => rock.flaw() is not none).map(rock => Text(rock.name))
 
   <p><b>"Found {reading.rocks.size.with_noun("rock", "rocks")}."</b></p>
+  if reading.skipped > 0 {
+    line = if reading.is_in_columns { "column" } else { "row" }
+    <p>"Skipped {reading.skipped.with_noun(line, "{line}s")} with no oxide figures."</p>
+  }
   if not replaced.is_empty() {
     <p>"This replaces your analysis of {replaced.join(", ")}."</p>
   }

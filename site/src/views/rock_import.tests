@@ -109,3 +109,9 @@ test "a row of units and a footnote are skipped, and the rocks are named by thei
   expect tab.is_visible("SiO2 in B is “abc”, which isn't a number from 0 to 100.")
   expect tab.is_disabled("Import")
 }
+
+test "with the rocks in columns, a column of units is skipped" {
+  tab = preview_in_new_series("Sample,Unit,A\nSiO2,wt%,48\nMgO,%,12")
+  expect tab.texts(css(".preview p"))[..2]
+    == ["Found 1 rock.", "Skipped 1 column with no oxide figures."]
+}
