@@ -171,3 +171,27 @@ test "a tab follows its series when another renames it, and a new tab opens the 
   expect first.is_visible("Series: Crow Ridge")
   expect open_tab("/").is_visible("Series: Gannet Island")
 }
+
+// Returns the damaged text too.
+fn open_with_damaged_work() -> (BrowserTab, Text) {
+  tab = open_tab("/")
+  tab.click("Add a stage")
+  saved = tab.stored(:local, "notebook") else panic("a change is saved")
+  damaged = Text(saved[..saved.size - 5])
+  tab.store(:local, "notebook", damaged)
+  tab.reload()
+  (tab, damaged)
+}
+
+test "unreadable work can still be downloaded after a look at another series" {
+  set_time_limit(120s)
+  (tab, damaged) = open_with_damaged_work()
+  choose(tab, "Cinder Lake")
+  expect tab.is_visible("Series: Cinder Lake") and tab.is_visible("Download the saved work")
+  tab.reload()
+  tab.click("Download the saved work")
+  expect tab.downloads().last()?.text() == damaged
+  tab.click("Start with CL-3")
+  expect not tab.is_visible("Download the saved work")
+  expect saved_shelf(tab)[1].model.parent == "CL-3"
+}
