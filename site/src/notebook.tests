@@ -1,6 +1,8 @@
 import json
 import random
 import test_tabs { BrowserTab, css, open_tab, role }
+import ./helpers { aim_at }
+import ./rules/lab_table
 
 with test_tabs
 
@@ -194,4 +196,64 @@ test "unreadable work can still be downloaded after a look at another series" {
   tab.click("Start with CL-3")
   expect not tab.is_visible("Download the saved work")
   expect saved_shelf(tab)[1].model.parent == "CL-3"
+}
+
+type Look =
+  | open_series
+  | open_elsewhere
+  | same_name
+  | same_file
+  | same_table
+  | taken_name
+  | same_amount
+  | aim
+
+test "nothing but a change to the work is saved over work that can't be read" {
+  set_time_limit(120s)
+  (tab, damaged) = open_with_damaged_work()
+  match Look.all[each(0..Look.all.size)] {
+    :open_series => for name in ["Raven Ridge", "Gannet Island"] { choose(tab, name) }
+    :open_elsewhere => choose(open_tab("/"), "Cinder Lake")
+    :same_name => {
+      choose(tab, "Rename this series…")
+      tab.click("Rename")
+    }
+    :same_file => {
+      tab.add_file("lake.json", "application/json", json.encode(Handout(practice.all()[1])))
+      tab.click("Teams")
+      tab.type(css("input[type=file]"), "lake.json")
+      expect tab.is_visible("Cinder Lake: added 0 new explanations.")
+    }
+    :same_table => {
+      for control in ["Rocks", "Import a table"] { tab.click(control) }
+      tab.type(
+        "Table of analyses",
+        lab_table.write_rocks(practice.raven_ridge().rocks[..1]).replace("\r", ""),
+      )
+      tab.click("Import")
+    }
+    :taken_name => {
+      for control in [Text("Rocks"), css(".rocks b", text: "RR-2")] { tab.click(control) }
+      tab.paste(css(".rocks [aria-activedescendant]"), "RR-3")
+      expect tab.is_visible("There's already a rock called “RR-3”.")
+    }
+    :same_amount => {
+      tab.type("Crystals in stage 1, in g", "11")
+      tab.press("enter")
+    }
+    :aim => aim_at(tab, 1, "RR-3")
+  }
+
+  expect tab.is_visible("Download the saved work") and tab.is_disabled("Undo")
+  expect tab.stored(:local, "notebook") == damaged
+}
+
+test "opening a series loses nothing when the browser can't save" {
+  set_time_limit(120s)
+  tab = open_tab("/")
+  tab.click("Add a stage")
+  tab.set_storage_full(true)
+  tab.click("Add a stage")
+  for name in ["Cinder Lake", "Raven Ridge"] { choose(tab, name) }
+  expect tab.count(css("section.stage")) == 5
 }
