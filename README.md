@@ -31,8 +31,8 @@ It's written in Stet, whose pages are experimental. It has been tried only in Ch
 
 Undo takes back the last 200 changes, until the page is reloaded, or another tab changes or opens a
 series. A run of moves of one slider is one step. Tabs share the work, but each has its own series
-open. If the saved work can't be read, the page says so, and offers it as a download until the next
-change.
+open. If the saved work can't be read, the page says so, and offers it as a download, through
+reloads, until you really change something. Opening a series isn't a change.
 
 ## Limits
 

@@ -32,8 +32,11 @@ live store = storage.slot(
   on.outside_change: hear_other_tab(),
 )
 
+// While the saved work can't be read, the series that was used last is saved apart from it.
+live looked_at = storage.slot<Text>("looked-at", "")
+
 // Each tab has its own open series.
-var open_name = @store.value.last_used()
+var open_name = if @store.is_unreadable { @looked_at.value } else { @store.value.last_used() }
 live position = @store.value.position_of(@open_name)
 
 // Which series is open isn't kept here, since opening one isn't a step to undo.
@@ -55,6 +58,18 @@ pub fn saved_text() -> Text? { Storage.get(:local, storage_key) }
 fn change_notebook<E>(make_change: pure fn(edit Notebook) fails E) fails E {
   finish_sliding()
   (before, name) = (copy @store.value.shelf, copy @open_name)
+
+  // Only a real change is saved over work that can't be read.
+  if @store.is_unreadable {
+    var tried = Notebook { shelf: before, open: @position }
+    make_change(edit tried)
+    if tried.shelf == before {
+      @open_name = tried.last_used()
+      @looked_at.set(@open_name)
+      return
+    }
+  }
+
   @store.change(notebook => {
     notebook.open = notebook.position_of(name)
     make_change(edit notebook)
@@ -85,7 +100,7 @@ pub fn start_series(name: Name) {
 pub fn receive(handout: Handout) -> Series? {
   before = copy @store.value.shelf
   change_notebook(notebook => notebook.open = handout.file_in(edit notebook.shelf, notebook.open))
-  before.get(@store.value.open)
+  before.get(@position)
 }
 
 // The last series can't be deleted.
@@ -102,6 +117,7 @@ pub fn slide(slider: Slider, tenths: Int) {
   var notebook = copy slide.before
   notebook.open = @position
   notebook.shelf[notebook.open].model.slide(slider, tenths)
+  if @store.is_unreadable and notebook.shelf == @store.value.shelf { return }
   @sliding = slide
   @store.set(notebook)
 }
