@@ -1,4 +1,4 @@
-import test_tabs { BrowserTab, css, open_tab }
+import test_tabs { BrowserTab, css, open_blank_tab, open_tab }
 import ../helpers { lava, open_with, save_as, test_hill }
 import ../rules/melt { Stage }
 import ../rules/mix { Mix }
@@ -141,4 +141,39 @@ test "two tabs take turns without losing each other's changes" {
   first.type("Olivine in stage 2", "30")
   expect second.value("Crystals in stage 1, in g") == "5.0"
   expect second.value("Olivine in stage 2, in %") == "30.0"
+}
+
+fn open_on_phone(width: Int) -> BrowserTab {
+  tab = open_blank_tab()
+  tab.add_touch_screen()
+  tab.resize(width, 800)
+  tab.visit("/")
+  tab
+}
+
+// Puts a finger on a slider's track, `along` of the way from its left end, and returns that point.
+fn touch_track(tab: BrowserTab, slider: Str, along: F64) -> (F64, F64) {
+  box = tab.bounding_box(slider)
+  (x, y) = (box.width * along, box.height * 0.75)
+  tab.finger_down(slider, x, y)
+  (x, y)
+}
+
+test "a swipe up from a slider only scrolls, and a drag along it is one step of Undo" {
+  set_time_limit(120s)
+  (tab, augite) = (open_on_phone(390), "Augite in stage 2")
+  (x, y) = touch_track(tab, augite, 0.8)
+  top = tab.bounding_box(augite).y
+  tab.finger_move(augite, x, y - 150.0)
+  tab.finger_up()
+  expect tab.bounding_box(augite).y < top - 100.0
+  expect second_stage(tab) == ["11.0", "36.0", "53.0"] and tab.value(augite).to_float() == 36.0
+  expect tab.texts(css(".score-strip b")).first() == "26.6" and tab.is_disabled("Undo")
+
+  _ = touch_track(tab, augite, 0.8)
+  tab.finger_move(augite, 0.0, y)
+  expect second_stage(tab) == ["17.2", "0.0", "82.8"]
+  tab.finger_up()
+  tab.click("Undo")
+  expect second_stage(tab) == ["11.0", "36.0", "53.0"] and tab.is_disabled("Undo")
 }
