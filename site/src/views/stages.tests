@@ -1,5 +1,5 @@
 import test_tabs { BrowserTab, css, open_blank_tab, open_tab }
-import ../helpers { lava, open_with, save_as, test_hill }
+import ../helpers { aim_at, lava, open_with, save_as, test_hill }
 import ../rules/melt { Stage }
 import ../rules/mix { Mix }
 
@@ -176,4 +176,51 @@ test "a swipe up from a slider only scrolls, and a drag along it is one step of 
   tab.finger_up()
   tab.click("Undo")
   expect second_stage(tab) == ["11.0", "36.0", "53.0"] and tab.is_disabled("Undo")
+}
+
+test "no swipe up or down from a slider touches the work, Undo, Redo or a proposal" {
+  set_time_limit(180s)
+  tab = open_on_phone(390)
+  for control in ["Split stage 3", "Add a stage", "Undo"] { tab.click(control) }
+  aim_at(tab, 2, "RR-6")
+  saved = tab.stored(:local, "notebook")
+  slider = each("Crystals in stage 1", "Olivine in stage 2", "Magnetite in stage 3")
+  setting = tab.value(slider)
+
+  // Some swipes slant, and one begins with a slip to the side.
+  for (along, slip, across, down) in [
+    (0.1, 0.0, 0.0, -80.0), (0.9, 0.0, 0.0, 80.0), (0.5, 0.0, 50.0, -80.0), (0.7, 0.0, -50.0, 80.0),
+    (0.3, 6.0, 6.0, -80.0),
+  ] {
+    (x, y) = touch_track(tab, slider, along)
+    tab.finger_move(slider, x + slip, y)
+    expect tab.stored(:local, "notebook") == saved
+    tab.finger_move(slider, x + across, y + down)
+    tab.finger_up()
+    expect tab.stored(:local, "notebook") == saved and tab.value(slider) == setting
+    expect tab.is_enabled("Undo") and tab.is_enabled("Redo") and tab.is_visible("Try it")
+  }
+}
+
+test "after a swipe, a slider still answers to a tap, the keys and a mouse" {
+  set_time_limit(120s)
+  (tab, augite) = (open_on_phone(390), "Augite in stage 2")
+  (x, y) = touch_track(tab, augite, 0.2)
+  tab.finger_move(augite, x, y - 80.0)
+  tab.finger_up()
+  (way, share) = each(("tap", "82.4"), ("keys", "36.1"), ("mouse", "82.4"))
+  match way {
+    "tap" => {
+      _ = touch_track(tab, augite, 0.8)
+      tab.finger_up()
+    }
+    "keys" => tab.press_in(augite, "right")
+    else => {
+      tab.point_at(augite, 4.0 * x, y)
+      tab.pointer_down()
+      tab.pointer_up()
+    }
+  }
+
+  expect second_stage(tab)[1] == share
 }
