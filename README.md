@@ -172,6 +172,8 @@ on four cores. No phone has been timed.
   same figures, swapping their names counts as swapping their rows, and not as a renaming.
 - A stage's amount is in grams of the original 100 g, and not a percent of what's left. There are up
   to six stages, and those after one that stops don't run.
+- A swipe up or down from a stage's slider only scrolls. A tap sets the slider as the finger lifts,
+  and a drag sets it once it has gone 16 pixels sideways.
 - Each of the 13 minerals has one fixed composition, and any of them may grow with any other.
 - A miss is measured in tolerances, which differ by oxide and are listed under "Rock by rock". They
   are the page's own choice. The score is 100 / (1 + m² / 4), where m is the root mean square miss.

@@ -189,8 +189,8 @@ test "no swipe up or down from a slider touches the work, Undo, Redo or a propos
 
   // Some swipes slant, and one begins with a slip to the side.
   for (along, slip, across, down) in [
-    (0.1, 0.0, 0.0, -80.0), (0.9, 0.0, 0.0, 80.0), (0.5, 0.0, 50.0, -80.0), (0.7, 0.0, -50.0, 80.0),
-    (0.3, 6.0, 6.0, -80.0),
+    (0.1, 0.0, 0.0, -120.0), (0.9, 0.0, 0.0, 80.0), (0.5, 0.0, 50.0, -80.0),
+    (0.7, 0.0, -50.0, 80.0), (0.3, 6.0, 6.0, -80.0),
   ] {
     (x, y) = touch_track(tab, slider, along)
     tab.finger_move(slider, x + slip, y)
