@@ -224,3 +224,18 @@ test "after a swipe, a slider still answers to a tap, the keys and a mouse" {
 
   expect second_stage(tab)[1] == share
 }
+
+test "on a touch screen, a share of 100.0 shows in full" {
+  set_time_limit(120s)
+  tab = open_on_phone(each(390, 320))
+  tab.type("Augite in stage 2", "100")
+  for field in ["Olivine in stage 1, in %", "Augite in stage 2, in %"] {
+    expect tab.value(field) == "100.0" and not tab.overflows_horizontally(field)
+
+    // A shortfall of under a pixel isn't overflow, but it brings a "…". The text takes just over 40
+    // pixels, and the padding and border 10.
+    expect tab.bounding_box(field).width >= 51.0
+  }
+
+  expect not tab.overflows_horizontally(css("html"))
+}
