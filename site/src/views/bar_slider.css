@@ -77,6 +77,7 @@
 
 .exact input {
   width: 3.1rem;
+  min-width: calc(4.75ch + 0.5rem + 2px); /* "100.0" fits even in a touch screen's larger type. */
   height: 1.9rem;
   min-height: 0;
   padding: 0 0.25rem;
