@@ -67,6 +67,7 @@ pub view Rocks() {
   task follow_rocks {
     restart on notebook.rocks
 
+    line = @cursor.cell?.line
     @rows.follow(notebook.rocks)
 
     // Rows that move under a pressed button aren't a drag.
@@ -75,6 +76,11 @@ pub view Rocks() {
     // An open cell knows its rock by the name that it had, which may now be another's.
     if @cursor.editing is some(open) and @rows.id_of(open.record.name) != open.row_id {
       @cursor.cancel()
+    }
+
+    await next_draw()
+    if @cursor.cell is some(cell) and cell.line != line {
+      Window.scroll_into_view(@cursor.id_of(cell))
     }
   }
 

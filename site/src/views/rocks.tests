@@ -288,3 +288,18 @@ test "a click that ends an edit goes to the rock that was clicked, even if the r
   if each(true, false) { tab.click(cell) } else { tab.tap(cell) }
   expect type_a_figure(tab) == [potash]
 }
+
+test "a renamed rock that sorts far out of sight is scrolled to, and gets the next figure" {
+  set_time_limit(120s)
+  var hill = test_hill()
+  for number in 0..100 {
+    hill.rocks.push(Rock { ..hill.rocks[1], name: "D-{number}" })
+  }
+
+  tab = open_with(hill)
+  for control in ["Rocks", "Sample"] { tab.click(control) }
+  tab.click(css(".rocks b", text: "A"))
+  enter(tab, "Z")
+  expect tab.bounding_box(css(".rocks b", text: "Z")).overlaps(tab.bounding_box(css(".rocks")))
+  expect type_a_figure(tab) == ["0.60"]
+}
