@@ -4,7 +4,8 @@ Could a series of lavas have come from one cooling magma? On this page, geology 
 100 g of a parent, stage by stage, and trade the minerals' shares until the leftover liquid passes
 through the rocks that they collected. It has no server, and saves its work in the browser.
 
-It's written in Stet, whose pages are experimental. It has been tried only in Chromium.
+It's written in Stet, whose pages are experimental. It has been tried only in Chromium, and touch
+has only been simulated.
 
     stet run --watch    # serves it at http://127.0.0.1:8080, and needs Node 22.15 or later
     stet test           # checks the code and runs its tests, most page tests in Chromium
@@ -40,6 +41,14 @@ reloads, until you really change something. Opening a series isn't a change.
   it even if the analyses differ, and its explanations are scored on yours. You're warned only if a
   rock with the same name differs. To keep two places apart, undo the opening, rename your series,
   and open the file again.
+- In an imported table, a blank FeO beside an Fe₂O₃ makes the Fe₂O₃ all of the iron.
+- A quotation mark that starts one cell's text, and another that ends a later cell's on the same line,
+  can't be told from a quoted cell. So they're read as one, and that row's figures shift or are lost.
+- Typed figures take a decimal point, and the grid takes two decimals at most.
+- A double click on a bin may remove two rows.
+- A rock that's spelled two ways is two rocks, so one explanation may be ranked twice.
+- A rock outside the alkali–silica diagram isn't pointed to.
+- If another tab deletes a series, a dialog that's open here acts on the series that takes its place.
 - A browser that's killed may lose the last minute's work.
 - Hints try only the nudges that are listed below, so a move of another size may still help.
 - A proposal isn't always the true best of all settings in tenths. See "How near a proposal is".
@@ -126,7 +135,9 @@ The proofs stop at these places:
 Everything else is only tested, including:
 
 - the plots, the other drawings and the rock names
-- that switching the mass balance between stages and minerals changes no work
+- that scrolling, opening a series, or switching the mass balance between stages and minerals, never
+  changes or loses work
+- that an imported rock has only the figures of its own row or column
 - how a share is divided when its mineral is removed, or when the other minerals all have nothing
 - that the grid accepts a good edit, that a team's file finds its series, and that no explanation is
   saved twice
