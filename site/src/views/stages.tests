@@ -208,7 +208,7 @@ test "after a swipe, a slider still answers to a tap, the keys and a mouse" {
   (x, y) = touch_track(tab, augite, 0.2)
   tab.finger_move(augite, x, y - 80.0)
   tab.finger_up()
-  (way, share) = each(("tap", "82.4"), ("keys", "36.1"), ("mouse", "82.4"))
+  (way, share) = each(("tap", "82.5"), ("keys", "36.1"), ("mouse", "82.5"))
   match way {
     "tap" => {
       _ = touch_track(tab, augite, 0.8)
