@@ -8,7 +8,8 @@ type Entry = Tenths where 0 <= it <= 100, "Enter a number from 0 to 100, with on
 type Gesture = direct | undecided(start: Landing) | scrolling
 data Landing { pointer: Int, x: F64, y: F64, held_back: Int? = none }
 
-// A finger has shown its direction after this many pixels. Chromium begins to scroll after 15 at most.
+// A finger has shown its direction after this many pixels. Chromium begins to scroll after 15 at
+// most.
 const deciding_distance = 16.0
 
 // `tenths` and `most` count tenths of the unit. The bar takes its color from the variable --bar.
