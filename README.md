@@ -225,7 +225,7 @@ on four cores. No phone has been timed.
   With commas or semicolons, it gets the table refused. So does a mark that opens a cell and is never
   closed. A properly quoted cell is one cell, unless it looks like two stray marks that have run
   rows together or left a row short. Then the table is refused.
- an analysis blanks the rest, after a warning, so two labs' figures never mix.
+- Importing part of an analysis blanks the rest, after a warning, so two labs' figures never mix.
 - Saving an explanation never replaces another. A team's file joins the open series if that has its
   name or its samples, then any series with its name, and otherwise becomes a new series. To have
   its samples, a series needs all their names, and more than half of the analyses within tolerance.
