@@ -1,19 +1,19 @@
-// A small series for the page tests, whose figures are easy to work out by hand.
+// What several files of tests share: first rocks and stages, and then ways to use the page.
 import json
 import test_tabs { BrowserTab, css, open_blank_tab, role }
 import ./rules/apportion
 import ./rules/goal { Goal }
-import ./rules/melt { Stage }
+import ./rules/melt { Stage, Steps }
 import ./rules/minerals { Mineral }
 import ./rules/mix { Mix, Share }
 import ./rules/model { Model }
-import ./rules/oxides { oxide_count }
+import ./rules/oxides { Amounts, oxide_count }
+import ./rules/practice { lava }
 import ./rules/rock { Hundredths, Name, Percent, Rock }
 import ./rules/series { Series }
 
-pub fn lava(name: Name, percents: [Percent; oxide_count]) -> Rock {
-  Rock.analyzed(name, oxide => percents[Int(oxide)])
-}
+// This totals 100%, in hundredths.
+pub const basalt = Amounts { values: [4900, 150, 1500, 1050, 1000, 1100, 230, 50, 20] }
 
 // These are far stranger than any lava, and may be a single oxide.
 pub fn strange_rock(name: Name, weights: [u8; oxide_count]) -> Rock {
@@ -33,7 +33,7 @@ pub fn test_hill() -> Series {
       lava("B", [50.00, 1.50, 17.50, 10.00, 4.00, 13.50, 2.50, 0.75, 0.25]),
       lava("C", [49.80, 1.50, 17.50, 10.00, 4.00, 13.50, 2.50, 0.95, 0.25]),
     ],
-    model: Model { parent: "A", stages: [Stage { mix: Mix.only(:olivine), steps: 100 }] },
+    model: Model { parent: "A", stages: [only(:olivine, 100)] },
   }
 }
 
@@ -49,12 +49,22 @@ pub fn far_series() -> Series {
       lava("T-5", [61.80, 1.30, 14.00, 7.96, 1.30, 4.30, 4.40, 1.80, 0.44]),
       lava("T-6", [72.50, 0.25, 12.60, 2.67, 0.15, 1.20, 4.60, 3.30, 0.04]),
     ],
-    model: Model { parent: "T-1", stages: [Stage { mix: Mix.only(:olivine), steps: 100 }] },
+    model: Model { parent: "T-1", stages: [only(:olivine, 100)] },
   }
 }
 
 pub fn mix_of(shares: [(Mineral, Share)]) -> Mix {
   Mix.with_shares(shares) else panic("the shares don't total 100%")
+}
+
+pub fn only(mineral: Mineral, steps: Steps) -> Stage { Stage { mix: Mix.only(mineral), steps } }
+
+// The second mineral has `share`, and the first has the rest. They may be the same mineral.
+pub fn two_minerals(first: Mineral, second: Mineral, share: Share, steps: Steps) -> Stage {
+  var mix = Mix.only(first)
+  mix.add(second)
+  mix.trade(second, share)
+  Stage { mix, steps }
 }
 
 // What a first stage is up against, when it's aimed from the parent at the other rock.

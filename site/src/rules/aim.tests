@@ -1,4 +1,4 @@
-import ../helpers { far_series, mix_of, strange_rock, test_hill }
+import ../helpers { far_series, mix_of, only, strange_rock, test_hill }
 import ./minerals { Mineral }
 import ./mix { Mix, Share }
 import ./oxides { oxide_count }
@@ -31,7 +31,7 @@ test "a stage is aimed from the liquid that the earlier ones leave" {
 
 test "a stage that stops just where it's closest is still worth shortening" {
   var place = far_series()
-  place.model = Model { parent: "T-5", stages: [Stage { mix: Mix.only(:augite), steps: 500 }] }
+  place.model = Model { parent: "T-5", stages: [only(:augite, 500)] }
   proposal = aimed(place, 0, "T-6")
   expect proposal.now == proposal.proposed and proposal.verdict == :worth_trying
   expect proposal.outcome.run.stop is none

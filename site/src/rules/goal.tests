@@ -1,4 +1,4 @@
-import ../helpers { goal_between, mix_of, test_hill }
+import ../helpers { goal_between, mix_of, only, test_hill, two_minerals }
 import ./minerals { Mineral }
 import ./mix { Share }
 
@@ -7,7 +7,7 @@ fn a_to_b() -> Goal { goal_between(test_hill().rocks[0], test_hill().rocks[1]) }
 
 test "the best amount is the one that leaves the rock" {
   expect a_to_b().best_amount(Mix.only(:olivine))
-    == Shot { stage: Stage { mix: Mix.only(:olivine), steps: 200 }, distance: 0 }
+    == Shot { stage: only(:olivine, 200), distance: 0 }
 }
 
 test "the best amount of a mineral that only leads away is none" {
@@ -21,10 +21,7 @@ test "a stage has a distance just when it runs in full, and that's to the end of
   share: Share,
   steps: Steps,
 ) {
-  var mix = Mix.only(first)
-  mix.add(second)
-  mix.trade(second, share)
-  (goal, stage) = (a_to_b(), Stage { mix, steps })
+  (goal, stage) = (a_to_b(), two_minerals(first, second, share, steps))
   run = melt.crystallize(test_hill().rocks[0].analysis(), [stage])
   if run.stop is none {
     expect goal.distance(stage) == fit.distance(Composition(run.liquid), goal.rock)
@@ -36,8 +33,8 @@ test "a stage has a distance just when it runs in full, and that's to the end of
 test "the last gram can't be taken" {
   silica = Amounts { values: [melt.parent_mass / 2, 0, 0, 0, 0, 0, 0, 0, 0] }
   goal = Goal { liquid: silica, rock: Composition(silica) }
-  expect goal.distance(Stage { mix: Mix.only(:quartz), steps: 490 }) == 0
-  expect goal.distance(Stage { mix: Mix.only(:quartz), steps: 491 }) is none
+  expect goal.distance(only(:quartz, 490)) == 0
+  expect goal.distance(only(:quartz, 491)) is none
 }
 
 test "settling moves the amount and the free shares, and leaves a held share alone" {

@@ -1,24 +1,18 @@
-import ../helpers { mix_of }
+import ../helpers { basalt, mix_of, only, two_minerals }
 import ./melt { Stage }
 import ./mix { Mix, Share }
 import ./oxides { Amounts }
 
-const basalt = Amounts { values: [4900, 150, 1500, 1050, 1000, 1100, 230, 50, 20] }
-
 test "layers that would each round to nothing still add up" {
   // Each layer takes 0.0039 g of CaO.
-  stage = Stage { mix: Mix.only(:olivine), steps: 13 }
+  stage = only(:olivine, 13)
   expect account(melt.crystallize(basalt, [stage, stage, stage]), :cao)
     == Account { oxide: :cao, parent: 1100, crystals: [0, 1, 0], liquid: 1099 }
 }
 
 test "minerals that would each round to nothing still add up" {
   // Each olivine takes 0.0039 g of CaO, and the quartz takes none.
-  stages = [Mineral.quartz, :olivine, :iron_olivine].map(mineral => Stage {
-    mix: Mix.only(mineral),
-    steps: 13,
-  })
-
+  stages = [Mineral.quartz, :olivine, :iron_olivine].map(mineral => only(mineral, 13))
   expect by_mineral(melt.crystallize(basalt, stages)).accounts[Int(Oxide.cao)]
     == Account { oxide: :cao, parent: 1100, crystals: [0, 1, 0], liquid: 1099 }
 }
@@ -31,10 +25,7 @@ test "the minerals' weights add up to the crystals, and a mere trace is still li
 }
 
 test "a stage that stops counts as far as it ran, and later ones don't count" {
-  stages = [
-    Stage { mix: Mix.only(:olivine), steps: 900 },
-    Stage { mix: Mix.only(:quartz), steps: 10 },
-  ]
+  stages = [only(:olivine, 900), only(:quartz, 10)]
   found = by_mineral(melt.crystallize(basalt, stages))
   expect found.minerals == [:olivine] and found.weights == [2200]
 }
@@ -54,13 +45,8 @@ fn slow_grams(run: Run, mineral: Mineral, fraction: F64) -> F64 {
 }
 
 test "the balance by mineral matches a slow model" (drawn: List<(Mineral, Mineral, Share, u8)>) {
-  stages = drawn.map(((first, second, share, steps)) => {
-    var mix = Mix.only(first)
-    mix.add(second)
-    mix.trade(second, share)
-    Stage { mix, steps: Int(steps) / 4 }
-  })
-
+  stages =
+    drawn.map(((first, second, share, steps)) => two_minerals(first, second, share, Int(steps) / 4))
   run = melt.crystallize(basalt, stages)
   found = by_mineral(run)
   expect found.minerals == Mineral.all.filter(mineral => slow_grams(run, mineral, 1.0) > 0.0)

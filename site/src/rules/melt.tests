@@ -1,17 +1,11 @@
+import ../helpers { basalt, only, two_minerals }
 import ./minerals { Mineral }
 import ./mix { Share }
 
 const gram = 100_000_000
 
-// This totals 100%, in hundredths.
-fn basalt() -> Amounts {
-  Amounts { values: [4900, 150, 1500, 1050, 1000, 1100, 230, 50, 20] }
-}
-
-fn only(mineral: Mineral, steps: Steps) -> Stage { Stage { mix: Mix.only(mineral), steps } }
-
 test "ten grams of olivine take their own oxides out of the liquid" {
-  run = crystallize(basalt(), [only(:olivine, 100)])
+  run = crystallize(basalt, [only(:olivine, 100)])
   expect run.stop is none
   expect run.liquid.get(:sio2) == 45 * gram
   expect run.liquid.get(:mgo) == 546 * gram / 100
@@ -27,17 +21,16 @@ test "an analysis that doesn't total 100% is scaled to a hundred grams" {
 
 test "it stops at the last step that the scarcest oxide allows, and later stages don't run" {
   // 10 g of MgO make 22.03 g of this olivine. Its FeO would last for 73 g.
-  run = crystallize(basalt(), [only(:olivine, 900), only(:quartz, 10)])
+  run = crystallize(basalt, [only(:olivine, 900), only(:quartz, 10)])
   expect run.stop == some(:runs_out(:mgo))
   expect run.layers.map(layer => Int(layer.steps)) == [220]
-  expect crystallize(basalt(), [only(:olivine, 220)]).stop is none
+  expect crystallize(basalt, [only(:olivine, 220)]).stop is none
 }
 
 test "an oxide may reach exactly zero" {
-  run = crystallize(basalt(), [only(:quartz, 490)])
+  run = crystallize(basalt, [only(:quartz, 490)])
   expect run.stop is none and run.liquid.get(:sio2) == 0
-  expect crystallize(basalt(), [only(:quartz, 490), only(:quartz, 1)]).stop
-    == some(:runs_out(:sio2))
+  expect crystallize(basalt, [only(:quartz, 490), only(:quartz, 1)]).stop == some(:runs_out(:sio2))
 }
 
 test "the last gram stays liquid" {
@@ -65,14 +58,9 @@ fn slow_path(parent: Amounts, stages: [Stage]) -> List<Amounts> {
 }
 
 test "the path matches a slow model" (drawn: List<(Mineral, Mineral, Share, u8)>) {
-  stages = drawn.map(((first, second, share, steps)) => {
-    var mix = Mix.only(first)
-    mix.add(second)
-    mix.trade(second, share)
-    Stage { mix, steps: Int(steps) }
-  })
-
-  run = crystallize(basalt(), stages)
+  stages =
+    drawn.map(((first, second, share, steps)) => two_minerals(first, second, share, Int(steps)))
+  run = crystallize(basalt, stages)
   path = run.path()
   expect path == slow_path(run.parent, stages)
   expect path.last() == run.liquid

@@ -1,8 +1,8 @@
 import json
+import ../helpers { mix_of }
 
 fn gabbro() -> Mix {
-  Mix.with_shares([(:olivine, 200), (:augite, 300), (:calcic_plagioclase, 500)])
-    else panic("those total 100%")
+  mix_of([(:olivine, 200), (:augite, 300), (:calcic_plagioclase, 500)])
 }
 
 fn shares(mix: Mix) -> List<Int> { mix.parts.map(part => Int(part.share)) }

@@ -10,7 +10,8 @@ import ./series { Explanation, Series }
 
 pub fn all() -> List<Series> { [raven_ridge(), cinder_lake(), gannet_island()] }
 
-fn lava(name: Name, percents: [Percent; oxide_count]) -> Rock {
+// The percents are in the order of the oxides, from SiO₂ to P₂O₅.
+pub fn lava(name: Name, percents: [Percent; oxide_count]) -> Rock {
   Rock.analyzed(name, oxide => percents[Int(oxide)])
 }
 

@@ -1,7 +1,6 @@
-import ../helpers { strange_rock }
+import ../helpers { only, strange_rock }
 import ./melt { Stage, Steps }
 import ./minerals { Mineral }
-import ./mix { Mix }
 import ./oxides { Oxide, oxide_count }
 import ./practice
 import ./rock { Hundredths, Percent }
@@ -99,7 +98,7 @@ test "any two whole analyses get a score" (
   steps: Steps,
 ) {
   rocks = [strange_rock("A", first), strange_rock("B", second)]
-  model = Model { parent: "A", stages: [Stage { mix: Mix.only(mineral), steps }] }
+  model = Model { parent: "A", stages: [only(mineral, steps)] }
   found = outcome(rocks, model)?.fit else panic("both rocks are whole")
   expect found.score() == found.pairings[0].score()
   expect first != second or found.score() == 1000

@@ -1,9 +1,8 @@
 import json
 import test_tabs { BrowserTab, css, open_tab, role }
-import ../helpers { aim_at, far_series, mix_of, open_with, save_as, test_hill }
+import ../helpers { aim_at, far_series, mix_of, only, open_with, save_as, test_hill }
 import ../rules/melt { Stage }
 import ../rules/minerals { Mineral }
-import ../rules/mix { Mix }
 import ../rules/model { Model }
 import ../rules/practice
 import ../rules/series { Series }
@@ -105,7 +104,7 @@ test "one mineral gets just an amount, even if the score would fall, or the rock
 test "it avoids running out of an oxide, and says which later stage would stop" {
   stages: List<Stage> = [
     Stage { mix: mix_of([(:augite, 500), (:magnetite, 500)]), steps: 100 },
-    Stage { mix: Mix.only(:olivine), steps: 100 },
+    only(:olivine, 100),
   ]
   tab = open_with(Series { ..far_series(), model: Model { parent: "T-5", stages } })
   aim_at(tab, 1, "T-6")

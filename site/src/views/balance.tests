@@ -1,13 +1,11 @@
 import test_tabs { BoundingBox, BrowserTab, css }
-import ../helpers { aim_at, mix_of, open_with, piece_sizes, row_text, test_hill }
+import ../helpers { aim_at, mix_of, only, open_with, piece_sizes, row_text, test_hill }
 import ../rules/melt { Stage, Steps }
 import ../rules/minerals { Mineral }
 import ../rules/mix { Mix, Share }
 import ../rules/model { Stages }
 
 with test_tabs
-
-fn only(mineral: Mineral, steps: Steps) -> Stage { Stage { mix: Mix.only(mineral), steps } }
 
 fn three_stages() -> Stages {
   [

@@ -1,8 +1,9 @@
 import test_tabs { css }
-import ../helpers { lava, open_with, test_hill }
+import ../helpers { open_with, test_hill }
 import ../rules/minerals { Mineral }
 import ../rules/mix { Mix }
 import ../rules/oxides { Oxide }
+import ../rules/practice { lava }
 
 test "the parent is placed by its alkalis, silica, iron and magnesium" with test_tabs {
   tab = open_with(test_hill())

@@ -1,10 +1,9 @@
 import test_tabs { BrowserTab, css, open_tab, wait }
-import ../helpers { far_series, lava, open_with, test_hill }
+import ../helpers { far_series, mix_of, only, open_with, test_hill }
 import ../rules/melt { Stage }
 import ../rules/minerals { Mineral }
-import ../rules/mix { Mix }
 import ../rules/model { Model }
-import ../rules/practice
+import ../rules/practice { lava }
 import ../rules/series { Series }
 
 test "a hint says what it would score, does just that, and goes when the model changes"
@@ -51,9 +50,9 @@ fn expect_advice(take hill: Series, advice: Str) {
 test "a hint says which stage to shorten" with test_tabs {
   var hill = test_hill()
   hill.model.stages = [
-    Stage { mix: Mix.only(:olivine), steps: 50 },
-    Stage { mix: Mix.only(:augite), steps: 30 },
-    Stage { mix: Mix.only(:olivine), steps: 200 },
+    only(:olivine, 50),
+    only(:augite, 30),
+    only(:olivine, 200),
   ]
   expect_advice(hill, "Shorten stage 2 to 0.0 g.")
 }
@@ -64,7 +63,7 @@ test "a hint says which share to raise or lower" with test_tabs {
     ((Mineral.quartz, 30), (Mineral.olivine, 970), "Lower quartz in stage 1 to 0.0%."),
   )
   var hill = test_hill()
-  mix = Mix.with_shares([first, second]) else panic("those total 100%")
+  mix = mix_of([first, second])
   hill.model.stages = [Stage { mix, steps: 250 }]
   expect_advice(hill, advice)
 }

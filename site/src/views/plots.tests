@@ -1,8 +1,6 @@
 import test_tabs { css, open_tab }
-import ../helpers { aim_at, open_with, test_hill }
-import ../rules/melt { Stage }
+import ../helpers { aim_at, only, open_with, test_hill }
 import ../rules/minerals { Mineral }
-import ../rules/mix { Mix }
 import ../rules/oxides { Oxide }
 import ../rules/practice
 
@@ -128,7 +126,7 @@ test "the mark of a last liquid gives each figure that's off its axis" {
 // Taking 20 g of quartz leaves 28 g of SiO₂ in 80 g.
 test "the plot of rock names points to a last liquid too" {
   var hill = test_hill()
-  hill.model.stages = [Stage { mix: Mix.only(:quartz), steps: 200 }]
+  hill.model.stages = [only(:quartz, 200)]
   tab = open_with(hill)
   tab.click("Rock names")
   expect tab.texts(css(".path-end text")) == ["35.00 SiO₂"]
@@ -138,7 +136,7 @@ test "wherever the path leaves a plot, its figures are inside the frame and clea
   set_time_limit(120s)
   var ridge = practice.raven_ridge()
   mineral = each(Mineral.augite, :sodic_plagioclase, :quartz)
-  ridge.model.stages = [Stage { mix: Mix.only(mineral), steps: 400 }]
+  ridge.model.stages = [only(mineral, 400)]
   tab = open_with(ridge)
   for across in [Oxide.sio2, :mgo] {
     tab.type("Plot against", across.name)

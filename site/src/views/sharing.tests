@@ -1,8 +1,8 @@
 import random
 import test_tabs { BrowserTab, css, open_tab, wait }
-import ../helpers { far_series, lava, open_with, save_as, test_hill }
+import ../helpers { far_series, open_with, save_as, test_hill }
 import ../rules/oxides { Oxide }
-import ../rules/practice
+import ../rules/practice { lava }
 import ../rules/rock { Hundredths, Name, Percent, Rock }
 import ../rules/series { Explanation, Series }
 

@@ -1,7 +1,6 @@
 import test_tabs { BrowserTab, css, open_blank_tab, open_tab }
-import ../helpers { aim_at, lava, open_with, save_as, test_hill }
-import ../rules/melt { Stage }
-import ../rules/mix { Mix }
+import ../helpers { aim_at, only, open_with, save_as, test_hill }
+import ../rules/practice { lava }
 
 with test_tabs
 
@@ -89,7 +88,7 @@ test "a stage that would run out of an oxide stops, and says why" {
 test "a stop at the last gram gives its reason on the stage, in the strip and in the standings" {
   var hill = test_hill()
   hill.rocks[0] = lava("A", [100, 0, 0, 0, 0, 0, 0, 0, 0])
-  quartz = Stage { mix: Mix.only(:quartz), steps: 600 }
+  quartz = only(:quartz, 600)
   hill.model.stages = [quartz, quartz, quartz]
   tab = open_with(hill)
   expect tab.texts(css(".stage-2 .alert"))
