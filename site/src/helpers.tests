@@ -82,6 +82,51 @@ pub fn open_with(series: Series) -> BrowserTab {
   tab
 }
 
+pub fn open_rocks(series: Series) -> BrowserTab {
+  tab = open_with(series)
+  tab.click("Rocks")
+  tab
+}
+
+// Picks an item from the menu of series.
+pub fn choose(tab: BrowserTab, item: Str) {
+  tab.click(css(".shelf"))
+  tab.click(item)
+}
+
+pub fn start_own_series(tab: BrowserTab, name: Str) {
+  choose(tab, "Start your own series…")
+  tab.type("Where are the lavas from?", name)
+  tab.click("Start")
+}
+
+pub fn rename_open_series(tab: BrowserTab, name: Str) {
+  choose(tab, "Rename this series…")
+  tab.type("Where are the lavas from?", name)
+  tab.click("Rename")
+}
+
+pub fn delete_open_series(tab: BrowserTab) {
+  choose(tab, "Delete this series…")
+  tab.click(role(:button, "Delete"))
+}
+
+pub fn preview_table(tab: BrowserTab, table: Str) {
+  tab.click("Import a table")
+  tab.type("Table of analyses", table)
+}
+
+pub fn import_table(tab: BrowserTab, table: Str) {
+  preview_table(tab, table)
+  tab.click("Import")
+}
+
+// Pastes into the grid, starting at this rock's name.
+pub fn paste_at(tab: BrowserTab, name: Str, rows: Str) {
+  tab.click(css(".rocks b", text: name))
+  tab.paste(css(".rocks [aria-activedescendant]"), rows)
+}
+
 // The cells of a table's row, counting from 1, with a space between each two.
 pub fn row_text(tab: BrowserTab, table: Str, row: Int) -> Text {
   cells = tab.texts(css("{table} tbody tr:nth-child({row} of :has(td + td)) :is(td, th)"))

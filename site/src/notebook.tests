@@ -1,7 +1,9 @@
 import json
 import random
 import test_tabs { BrowserTab, css, open_tab, role }
-import ./helpers { aim_at }
+import ./helpers {
+  aim_at, choose, delete_open_series, import_table, paste_at, rename_open_series, start_own_series,
+}
 import ./rules/lab_table
 
 with test_tabs
@@ -9,11 +11,6 @@ with test_tabs
 fn saved_shelf(tab: BrowserTab) -> List<Series> {
   text = tab.stored(:local, "notebook") else return practice.all()
   (json.try_decode<Notebook>(text) else panic("the page saved this")).shelf
-}
-
-fn choose(tab: BrowserTab, item: Str) {
-  tab.click(css(".shelf"))
-  tab.click(item)
 }
 
 // A run of moves starts each move again from an old copy of the notebook. So one slider is moved
@@ -43,8 +40,7 @@ test "no change loses an earlier one, and Undo and Redo retrace them all" {
         shelf[1].model.stages[0].steps = 70
       }
       4 => {
-        choose(tab, "Delete this series…")
-        tab.click(role(:button, "Delete"))
+        delete_open_series(tab)
         _ = shelf.remove(1)
       }
       else => {
@@ -139,15 +135,8 @@ test "whatever another tab does with other series, this one stays with its own" 
   match each("nothing", "slide", "start", "delete", "undo") {
     "nothing" => {}
     "slide" => second.type("Crystals in stage 1", "5")
-    "start" => {
-      choose(second, "Start your own series…")
-      second.type("Where are the lavas from?", "Dry Creek")
-      second.click("Start")
-    }
-    "delete" => {
-      choose(second, "Delete this series…")
-      second.click(role(:button, "Delete"))
-    }
+    "start" => start_own_series(second, "Dry Creek")
+    "delete" => delete_open_series(second)
     else => for control in ["Remove stage 1", "Undo"] { second.click(control) }
   }
 
@@ -166,9 +155,7 @@ test "whatever another tab does with other series, this one stays with its own" 
 
 test "a tab follows its series when another renames it, and a new tab opens the last one used" {
   (first, second) = (open_tab("/"), open_tab("/"))
-  choose(second, "Rename this series…")
-  second.type("Where are the lavas from?", "Crow Ridge")
-  second.click("Rename")
+  rename_open_series(second, "Crow Ridge")
   choose(second, "Gannet Island")
   expect first.is_visible("Series: Crow Ridge")
   expect open_tab("/").is_visible("Series: Gannet Island")
@@ -225,16 +212,12 @@ test "nothing but a change to the work is saved over work that can't be read" {
       expect tab.is_visible("Cinder Lake: added 0 new explanations.")
     }
     :same_table => {
-      for control in ["Rocks", "Import a table"] { tab.click(control) }
-      tab.type(
-        "Table of analyses",
-        lab_table.write_rocks(practice.raven_ridge().rocks[..1]).replace("\r", ""),
-      )
-      tab.click("Import")
+      tab.click("Rocks")
+      import_table(tab, lab_table.write_rocks(practice.raven_ridge().rocks[..1]).replace("\r", ""))
     }
     :taken_name => {
-      for control in [Text("Rocks"), css(".rocks b", text: "RR-2")] { tab.click(control) }
-      tab.paste(css(".rocks [aria-activedescendant]"), "RR-3")
+      tab.click("Rocks")
+      paste_at(tab, "RR-2", "RR-3")
       expect tab.is_visible("There's already a rock called “RR-3”.")
     }
     :same_amount => {

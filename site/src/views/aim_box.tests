@@ -1,6 +1,6 @@
 import json
 import test_tabs { BrowserTab, css, open_tab, role }
-import ../helpers { aim_at, far_series, mix_of, only, open_with, save_as, test_hill }
+import ../helpers { aim_at, choose, far_series, mix_of, only, open_with, save_as, test_hill }
 import ../rules/melt { Stage }
 import ../rules/minerals { Mineral }
 import ../rules/model { Model }
@@ -276,13 +276,9 @@ test "a proposal goes for good when it's dismissed, or its series is changed or 
       save_as(tab, "Picks", "Gabbro")
       tab.click("Crystallize")
     }
-    "leave" => for control in [
-      "Series: Raven Ridge",
-      "Cinder Lake",
-      "Series: Cinder Lake",
-      "Raven Ridge",
-    ] {
-      tab.click(control)
+    "leave" => for name in ["Cinder Lake", "Raven Ridge"] {
+      choose(tab, name)
+      expect tab.is_visible("Series: {name}")
     }
     "reload" => tab.reload()
     else => open_tab("/").click("Hold Magnetite in stage 3")

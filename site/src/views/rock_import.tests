@@ -1,19 +1,12 @@
 import test_tabs { BrowserTab, css }
-import ../helpers { open_with, row_text, test_hill }
+import ../helpers { open_rocks, preview_table, row_text, test_hill }
 import ../rules/series { Series }
 
 with test_tabs
 
-fn open_import() -> BrowserTab {
-  tab = open_with(test_hill())
-  tab.click("Rocks")
-  tab.click("Import a table")
-  tab
-}
-
 test "a pasted table is previewed, and then adds or replaces rocks" {
-  tab = open_import()
-  tab.type("Table of analyses", "Sample\tSiO2\tFe2O3\tMgO\tLOI\nb\t51\t10\t4\t1\nD\t60\t5\t2\t1")
+  tab = open_rocks(test_hill())
+  preview_table(tab, "Sample\tSiO2\tFe2O3\tMgO\tLOI\nb\t51\t10\t4\t1\nD\t60\t5\t2\t1")
   expect tab.texts(css(".preview p")) == [
     "Found 2 rocks.",
     "This replaces your analysis of b.",
@@ -27,8 +20,8 @@ test "a pasted table is previewed, and then adds or replaces rocks" {
 }
 
 test "a bad cell or a bad file is explained, and nothing is imported" {
-  tab = open_import()
-  tab.type("Table of analyses", "Sample,SiO2,MgO\nD,6O,2")
+  tab = open_rocks(test_hill())
+  preview_table(tab, "Sample,SiO2,MgO\nD,6O,2")
   expect tab.is_visible("SiO2 in D is “6O”, which isn't a number from 0 to 100.")
   expect tab.is_disabled("Import")
   tab.type("Table of analyses", "Sample,SiO2,MgO,MgO\nD,60,2,0.1")
@@ -45,8 +38,7 @@ test "a bad cell or a bad file is explained, and nothing is imported" {
 }
 
 test "a downloaded table brings a removed rock back" {
-  tab = open_with(test_hill())
-  tab.click("Rocks")
+  tab = open_rocks(test_hill())
   tab.click("Download CSV")
   tab.click("Remove C")
   tab.click("Import a table")
@@ -55,14 +47,6 @@ test "a downloaded table brings a removed rock back" {
   tab.click("Import")
   expect row_text(tab, ".rocks", 3)
     == "C 49.80 1.50 17.50 10.00 4.00 13.50 2.50 0.95 0.25 100.00 basalt"
-}
-
-fn preview_in_new_series(table: Str) -> BrowserTab {
-  tab = open_with(Series { name: "Dry Creek" })
-  tab.click("Rocks")
-  tab.click("Import a table")
-  tab.type("Table of analyses", table)
-  tab
 }
 
 test "ditto marks and other quotation marks leave each rock with its own analysis" {
@@ -74,7 +58,8 @@ test "ditto marks and other quotation marks leave each rock with its own analysi
     "B\t\"\t50\t1.5\t17.5\t10\t4\t13.5\t2.5\t0.75\t0.25",
     "C\t\"\t55\t1.8\t15\t10\t3.5\t8\t3.5\t1.5\t0.4",
   ]
-  tab = preview_in_new_series(lines.join("\n"))
+  tab = open_rocks(Series { name: "Dry Creek" })
+  preview_table(tab, lines.join("\n"))
   expect tab.texts(css(".preview p")) == ["Found 3 rocks.", "Not used: Locality."]
   tab.click("Import")
   expect [1, 2, 3].map(row => row_text(tab, ".rocks", row)) == [
@@ -83,8 +68,7 @@ test "ditto marks and other quotation marks leave each rock with its own analysi
     "C 55.00 1.80 15.00 10.00 3.50 8.00 3.50 1.50 0.40 98.70 basaltic andesite",
   ]
 
-  tab.click("Import a table")
-  tab.type("Table of analyses", lines.join("\n").replace("\t", ","))
+  preview_table(tab, lines.join("\n").replace("\t", ","))
   expect tab.has_text(css(".preview"), "Look for a stray quotation mark.")
     and tab.is_disabled("Import")
 }
@@ -98,20 +82,21 @@ test "a row of units and a footnote are skipped, and the rocks are named by thei
     "2,B,50,1.5,17.5,10,4,13.5,2.5,0.75,0.25",
     "* total iron as FeO",
   ]
-  tab = preview_in_new_series(lines.join("\n"))
+  tab = open_rocks(Series { name: "Dry Creek" })
+  preview_table(tab, lines.join("\n"))
   expect tab.texts(css(".preview p")) == ["Found 2 rocks.", "Skipped 2 rows with no oxide figures."]
   tab.click("Import")
   expect tab.texts(css(".rocks b")) == ["A", "B"]
   expect [1, 2].all(row => row_text(tab, ".rocks", row).ends_with(" 100.00 basalt"))
 
-  tab.click("Import a table")
-  tab.type("Table of analyses", lines.join("\n").replace("B,50", "B,abc"))
+  preview_table(tab, lines.join("\n").replace("B,50", "B,abc"))
   expect tab.is_visible("SiO2 in B is “abc”, which isn't a number from 0 to 100.")
   expect tab.is_disabled("Import")
 }
 
 test "with the rocks in columns, a column of units is skipped" {
-  tab = preview_in_new_series("Sample,Unit,A\nSiO2,wt%,48\nMgO,%,12")
+  tab = open_rocks(Series { name: "Dry Creek" })
+  preview_table(tab, "Sample,Unit,A\nSiO2,wt%,48\nMgO,%,12")
   expect tab.texts(css(".preview p"))[..2]
     == ["Found 1 rock.", "Skipped 1 column with no oxide figures."]
 }

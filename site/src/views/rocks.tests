@@ -1,13 +1,10 @@
 import test_tabs { BrowserTab, css, open_tab }
-import ../helpers { open_with, row_text, test_hill }
+import ../helpers {
+  choose, import_table, open_rocks, open_with, paste_at, row_text, start_own_series, test_hill,
+}
+import ../rules/practice
 
 with test_tabs
-
-fn open_rocks() -> BrowserTab {
-  tab = open_with(test_hill())
-  tab.click("Rocks")
-  tab
-}
 
 // Types into the current cell, and moves to the next.
 fn enter(tab: BrowserTab, text: Str) {
@@ -17,7 +14,7 @@ fn enter(tab: BrowserTab, text: Str) {
 }
 
 test "a rock is typed in cell by cell, and is scored once it's whole" {
-  tab = open_rocks()
+  tab = open_rocks(test_hill())
   tab.click("Add a rock")
   for text in ["D", "60", "1", "16", "6", "3", "6", "4", "2"] { enter(tab, text) }
   expect row_text(tab, ".rocks", 4)
@@ -35,7 +32,7 @@ test "a rock is typed in cell by cell, and is scored once it's whole" {
 }
 
 test "a slipped decimal point is pointed out, and a negative number is refused" {
-  tab = open_rocks()
+  tab = open_rocks(test_hill())
   tab.click(css(".rocks td", text: "48.00"))
   enter(tab, "4.8")
   expect row_text(tab, ".rocks", 1).ends_with(" 56.80 Total is under 90: check it")
@@ -47,7 +44,7 @@ test "a slipped decimal point is pointed out, and a negative number is refused" 
 }
 
 test "a renamed parent is still the parent, and a name can't be used twice" {
-  tab = open_rocks()
+  tab = open_rocks(test_hill())
   tab.click(css(".rocks b", text: "A"))
   enter(tab, "b")
   expect tab.is_visible("There's already a rock called “B”.")
@@ -59,7 +56,7 @@ test "a renamed parent is still the parent, and a name can't be used twice" {
 }
 
 test "a rock that's left out is plotted but not scored, and a removal can be undone" {
-  tab = open_rocks()
+  tab = open_rocks(test_hill())
   tab.click("Score C")
   tab.click("Remove B")
   expect tab.texts(css(".rocks b")) == ["A", "C"]
@@ -70,7 +67,7 @@ test "a rock that's left out is plotted but not scored, and a removal can be und
 }
 
 test "the checkbox and the button in a row work from the keyboard" {
-  tab = open_rocks()
+  tab = open_rocks(test_hill())
   tab.click(css(".rocks b", text: "C"))
   for key in ["end", "left", "enter"] { tab.press(key) }
   expect not tab.is_checked("Score C")
@@ -79,7 +76,7 @@ test "the checkbox and the button in a row work from the keyboard" {
 }
 
 test "finishing a cell keeps what another tab has entered in that row meanwhile" {
-  (first, second) = (open_rocks(), open_tab("/"))
+  (first, second) = (open_rocks(test_hill()), open_tab("/"))
   first.click(css(".rocks td", text: "48.00"))
   first.press("f2")
   first.type(css(".rocks input:focus"), "47")
@@ -93,7 +90,7 @@ test "finishing a cell keeps what another tab has entered in that row meanwhile"
 // A cell stays open while its text can't be read, until there's a click elsewhere in its own grid.
 test "a cell that was left open changes only itself, whatever happened meanwhile" {
   set_time_limit(120s)
-  tab = open_rocks()
+  tab = open_rocks(test_hill())
   tab.click(css(".rocks td", text: "12.28"))
   enter(tab, "13")
   tab.click(css(".rocks td", text: "48.00"))
@@ -113,7 +110,7 @@ test "a cell that was left open changes only itself, whatever happened meanwhile
 }
 
 test "a cell that was left open is closed if another rock takes its rock's name" {
-  (tab, other) = (open_rocks(), open_tab("/"))
+  (tab, other) = (open_rocks(test_hill()), open_tab("/"))
   tab.click(css(".rocks td", text: "48.00"))
   enter(tab, "4x7")
   expect tab.count(css(".rocks input:not([type=checkbox])")) == 1
@@ -124,17 +121,13 @@ test "a cell that was left open is closed if another rock takes its rock's name"
 }
 
 test "a cell that was left open doesn't follow the student into another series" {
-  tab = open_rocks()
-  tab.click(css(".shelf"))
-  tab.click("Start your own series…")
-  tab.type("Where are the lavas from?", "Dry Creek")
-  tab.click("Start")
+  tab = open_rocks(test_hill())
+  start_own_series(tab, "Dry Creek")
   import_table(tab, "Sample,SiO2,MgO\nA,60,2")
   tab.click(css(".rocks td", text: "60.00"))
   enter(tab, "6x1")
   expect tab.count(css(".rocks input:not([type=checkbox])")) == 1
-  tab.click(css(".shelf"))
-  tab.click("Test Hill")
+  choose(tab, "Test Hill")
   expect tab.count(css(".rocks input:not([type=checkbox])")) == 0
 }
 
@@ -142,12 +135,6 @@ fn click_in_another_tab(control: Str) {
   other = open_tab("/")
   other.click("Rocks")
   other.click(control)
-}
-
-fn import_table(tab: BrowserTab, table: Str) {
-  tab.click("Import a table")
-  tab.type("Table of analyses", table)
-  tab.click("Import")
 }
 
 test "a wide window shows all of a long name, and the parent's badge beside it" {
@@ -161,7 +148,7 @@ test "a wide window shows all of a long name, and the parent's badge beside it" 
 }
 
 test "the names get all the room that's spare, and never less than 130 pixels" {
-  tab = open_rocks()
+  tab = open_rocks(test_hill())
   tab.resize(390, 800)
   narrowest = tab.bounding_boxes(css(".rocks th")).map(box => box.width)
   expect narrowest[0] == 130.0
@@ -176,17 +163,6 @@ test "the names get all the room that's spare, and never less than 130 pixels" {
 const first_figures = "48.98\t1.23\t14.32\t9.88\t11.06\t10.57\t2.12\t0.41\t0.15"
 const second_figures = "50.15\t1.30\t15.27\t9.75\t9.16\t11.23\t2.28\t0.45\t0.16"
 
-fn open_ridge() -> BrowserTab {
-  tab = open_tab("/")
-  tab.click("Rocks")
-  tab
-}
-
-fn paste_at(tab: BrowserTab, name: Str, rows: Str) {
-  tab.click(css(".rocks b", text: name))
-  tab.paste(css(".rocks [aria-activedescendant]"), rows)
-}
-
 // Each team that has a score, with that score and its parent.
 fn standings(tab: BrowserTab) -> List<Text> {
   tab.click("Teams")
@@ -196,7 +172,7 @@ fn standings(tab: BrowserTab) -> List<Text> {
 }
 
 test "pasting the same rocks in another order keeps the parents, the scores and the ticks" {
-  tab = open_ridge()
+  tab = open_rocks(practice.raven_ridge())
   tab.click("Score RR-2")
   paste_at(tab, "RR-1", "RR-2\t{second_figures}\nRR-1\t{first_figures}")
   expect tab.texts(css(".rocks b"))[..3] == ["RR-2", "RR-1", "RR-3"]
@@ -208,7 +184,7 @@ test "pasting the same rocks in another order keeps the parents, the scores and 
 }
 
 test "pasted names are a renaming, but with new figures a name that's gone is removed" {
-  tab = open_ridge()
+  tab = open_rocks(practice.raven_ridge())
   paste_at(tab, "RR-1", "RR-2\nRR-10")
   expect standings(tab)[0] == "Rock Hammers 70.5 From RR-2"
   tab.click("Undo")
@@ -223,7 +199,7 @@ fn rows_shown(tab: BrowserTab) -> List<Text> { tab.texts(css(".rocks tbody tr:ha
 
 test "after a rename in a sorted grid, the next figures go to the rock that was named" {
   set_time_limit(120s)
-  tab = open_ridge()
+  tab = open_rocks(practice.raven_ridge())
   tab.click("Sample")
   var rows = rows_shown(tab)
   tab.click(css(".rocks b", text: "RR-2"))
@@ -261,7 +237,7 @@ fn type_a_figure(tab: BrowserTab) -> List<Text> {
 
 test "the cursor stays with its rock, whatever moves or renames it" {
   set_time_limit(180s)
-  tab = open_rocks()
+  tab = open_rocks(test_hill())
   begin_moving_first_rock(tab)
   tab.press("tab")
   match each("nothing", "undo", "redo", "remove another", "swap names") {
@@ -281,7 +257,7 @@ test "the cursor stays with its rock, whatever moves or renames it" {
 
 test "a click that ends an edit goes to the rock that was clicked, even if the rows then move" {
   set_time_limit(180s)
-  tab = open_rocks()
+  tab = open_rocks(test_hill())
   begin_moving_first_rock(tab)
   (figure, potash) = each(("1.20", "0.60"), ("49.80", "0.95"))
   cell = css(".rocks td", text: figure)
@@ -296,8 +272,8 @@ test "a renamed rock that sorts far out of sight is scrolled to, and gets the ne
     hill.rocks.push(Rock { ..hill.rocks[1], name: "D-{number}" })
   }
 
-  tab = open_with(hill)
-  for control in ["Rocks", "Sample"] { tab.click(control) }
+  tab = open_rocks(hill)
+  tab.click("Sample")
   tab.click(css(".rocks b", text: "A"))
   enter(tab, "Z")
   expect tab.bounding_box(css(".rocks b", text: "Z")).overlaps(tab.bounding_box(css(".rocks")))

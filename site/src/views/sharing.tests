@@ -1,6 +1,6 @@
 import random
 import test_tabs { BrowserTab, css, open_tab, wait }
-import ../helpers { far_series, open_with, save_as, test_hill }
+import ../helpers { choose, far_series, open_with, rename_open_series, save_as, test_hill }
 import ../rules/oxides { Oxide }
 import ../rules/practice { lava }
 import ../rules/rock { Hundredths, Name, Percent, Rock }
@@ -48,8 +48,7 @@ test "a file that has nothing new isn't a step to undo, even if it's for another
     tab.click(control)
   }
 
-  tab.click(css(".shelf"))
-  tab.click("Cinder Lake")
+  choose(tab, "Cinder Lake")
   open_file(tab, "ridge.json", tab.downloads()[0].body)
   expect tab.is_visible("Raven Ridge: added 0 new explanations.")
   expect tab.is_enabled("Redo") and tab.is_disabled("Undo")
@@ -141,12 +140,9 @@ test "another place's file joins with a warning, and stays apart once the series
   expect warnings(tab) == [warning_of("RR-1, RR-2, RR-3, RR-4, RR-5 and 1 more")]
 
   wait(1m)
-  for control in ["Dismiss", "Undo", "Series: Raven Ridge", "Rename this series…"] {
-    tab.click(control)
-  }
-
-  tab.type("Where are the lavas from?", "Our Ridge")
-  tab.click("Rename")
+  for control in ["Dismiss", "Undo"] { tab.click(control) }
+  expect tab.is_visible("Series: Raven Ridge")
+  rename_open_series(tab, "Our Ridge")
   open_file_of(tab, theirs)
   expect tab.is_visible("Series: Raven Ridge") and tab.count(css("[data-oxide=mgo] .rock")) == 6
   expect warnings(tab) == []

@@ -1,11 +1,7 @@
 import test_tabs { BrowserTab, css, open_blank_tab, open_tab, role }
+import ../helpers { choose, delete_open_series, rename_open_series }
 
 with test_tabs
-
-fn choose(tab: BrowserTab, item: Str) {
-  tab.click(css(".shelf"))
-  tab.click(item)
-}
 
 test "each series keeps its own model, and a new one suggests its parent" {
   tab = open_tab("/")
@@ -52,8 +48,7 @@ test "deleting a series asks first, and can be undone" {
   choose(tab, "Delete this series…")
   tab.press("escape")
   expect tab.is_visible("Series: Raven Ridge")
-  choose(tab, "Delete this series…")
-  tab.click(role(:button, "Delete"))
+  delete_open_series(tab)
   expect tab.is_visible("Series: Cinder Lake")
   tab.click("Undo")
   expect tab.is_visible("Series: Raven Ridge")
@@ -66,9 +61,7 @@ test "a series can't take another's name in different letters, but can respell i
   tab.type("Where are the lavas from?", "cinder lake")
   expect tab.is_visible("You already have a series with that name.")
   tab.press("escape")
-  choose(tab, "Rename this series…")
-  tab.type("Where are the lavas from?", "RAVEN RIDGE")
-  tab.click("Rename")
+  rename_open_series(tab, "RAVEN RIDGE")
   expect tab.is_visible("Series: RAVEN RIDGE")
 }
 
@@ -78,9 +71,7 @@ test "a long name is cut short, so that all of the top bar fits" {
   if each(false, true) { tab.add_touch_screen() }
   tab.visit("/")
   for name in ["Thingmuli volcano, east Iceland", "W".repeat(40)] {
-    choose(tab, "Rename this series…")
-    tab.type("Where are the lavas from?", name)
-    tab.click("Rename")
+    rename_open_series(tab, name)
     for width in [760, 390, 320] {
       tab.resize(width, 800)
       expect not tab.overflows_horizontally(css("html"))
