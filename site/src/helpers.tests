@@ -133,6 +133,11 @@ pub fn row_text(tab: BrowserTab, table: Str, row: Int) -> Text {
   cells.filter(cell => not cell.is_blank()).join(" ")
 }
 
+// Raven Ridge's second stage starts with 11%, 36% and 53% of these.
+pub fn second_stage(tab: BrowserTab) -> List<Text> {
+  ["Olivine", "Augite", "Calcic plagioclase"].map(name => tab.value("{name} in stage 2, in %"))
+}
+
 pub fn save_as(tab: BrowserTab, team: Str, idea: Str) {
   tab.click("Save explanation")
   tab.type("Your team", team)

@@ -2,7 +2,8 @@ import json
 import random
 import test_tabs { BrowserTab, css, open_tab, role }
 import ./helpers {
-  aim_at, choose, delete_open_series, import_table, paste_at, rename_open_series, start_own_series,
+  aim_at, choose, delete_open_series, import_table, paste_at, rename_open_series, second_stage,
+  start_own_series,
 }
 import ./rules/lab_table
 
@@ -65,6 +66,30 @@ test "no change loses an earlier one, and Undo and Redo retrace them all" {
   }
 
   expect tab.is_disabled("Redo")
+}
+
+test "a run of moves is undone at once, by the button or the keys" {
+  tab = open_tab("/")
+  tab.type("Crystals in stage 1", "5")
+  for share in ["20", "40", "55.5"] { tab.type("Olivine in stage 2", share) }
+  tab.press("ctrl+z")
+  expect second_stage(tab) == ["11.0", "36.0", "53.0"]
+  expect tab.value("Crystals in stage 1, in g") == "5.0"
+  tab.click("Redo")
+  expect second_stage(tab) == ["55.5", "18.0", "26.5"]
+  tab.click("Undo")
+  tab.type("Crystals in stage 1", "6")
+  expect tab.is_disabled("Redo")
+}
+
+test "two tabs take turns without losing each other's changes" {
+  (first, second) = (open_tab("/"), open_tab("/"))
+  first.type("Olivine in stage 2", "20")
+  second.type("Crystals in stage 1", "5")
+  expect first.is_disabled("Undo")
+  first.type("Olivine in stage 2", "30")
+  expect second.value("Crystals in stage 1, in g") == "5.0"
+  expect second.value("Olivine in stage 2, in %") == "30.0"
 }
 
 test "Undo can't erase what another tab has done since" {

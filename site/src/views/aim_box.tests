@@ -37,6 +37,16 @@ fn choices(tab: BrowserTab, stage: Int) -> List<Text> {
 
 const third_stage = ["Iron augite", "Sodic plagioclase", "Magnetite"]
 
+fn ridge_backward() -> Series {
+  Series { ..practice.raven_ridge(), model: Model { ..Model.first_try(), parent: "RR-9" } }
+}
+
+fn tholeiites_with(minerals: [Mineral]) -> Series {
+  var place = far_series()
+  for mineral in minerals { place.model.stages[0].mix.add(mineral) }
+  place
+}
+
 // This scores 69.77, which the page rounds down.
 test "a proposal changes nothing until it's tried, and then gives just what it showed" {
   tab = open_tab("/")
@@ -62,7 +72,7 @@ test "a proposal changes nothing until it's tried, and then gives just what it s
   expect score(tab) == "26.6" and tab.is_disabled("Undo")
 }
 
-// The ticket's 19.9 g of 55.2% and 36.8% has an m that's the same to within 0.001.
+// It's a near tie: 19.9 g of 55.2% and 36.8% has the same m, to within 0.001.
 test "a held share stays as it is, and stays held" {
   tab = open_tab("/")
   tab.click("Hold Magnetite in stage 3")
@@ -118,10 +128,6 @@ test "it avoids running out of an oxide, and says which later stage would stop" 
     == ["Stopped after 0.0 g: any more would take MgO below zero."]
 }
 
-fn ridge_backward() -> Series {
-  Series { ..practice.raven_ridge(), model: Model { ..Model.first_try(), parent: "RR-9" } }
-}
-
 test "minerals that only lead away aren't offered" {
   tab = open_with(ridge_backward())
   aim_at(tab, 1, "RR-1")
@@ -164,12 +170,6 @@ test "a perfect match has no worst oxide, and with no rock ticked there's no sco
   tab = open_with(hill)
   aim_at(tab, 1, "B")
   expect figures(tab)[1..] == ["0.00", "Every oxide matches", "None, with no rock ticked to match"]
-}
-
-fn tholeiites_with(minerals: [Mineral]) -> Series {
-  var place = far_series()
-  for mineral in minerals { place.model.stages[0].mix.add(mineral) }
-  place
 }
 
 test "all 13 minerals match closely, with a caution, and all stay listed" {
@@ -232,7 +232,7 @@ test "one missing mineral leads to another, and dismissing leaves the stage with
   expect missing(tab)
     == ["Calcic plagioclase, to 3.8×", "Sodic plagioclase, to 7.0×", "Augite, to 7.1×"]
 
-  // The ticket gives 29.5 g of 34.3% and 65.7%, and allows for settings that are nearly as close.
+  // Other settings are almost as close, such as 29.5 g of 34.3% and 65.7%.
   tab.click("Calcic plagioclase, to 3.8×")
   expect setting(tab) == [
     "29.3 g, which is 29.3% of the stage's liquid",

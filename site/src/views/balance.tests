@@ -61,6 +61,36 @@ fn expect_the_three_minerals(tab: BrowserTab) {
   ]
 }
 
+fn is_across(part: BoundingBox, whole: BoundingBox) -> Bool {
+  whole.x <= part.x and part.x + part.width <= whole.x + whole.width
+}
+
+fn expect_whole_bars(tab: BrowserTab) {
+  frame = tab.bounding_box(css(".balance .data-table"))
+  expect is_across(frame, tab.bounding_box(css(".balance")))
+  bars = tab.bounding_boxes(css(".split-bar"))
+  expect bars.size == 9
+  for bar in bars {
+    expect bar.width >= 80.0 and is_across(bar, frame) and bar.y + bar.height <= 900.0
+  }
+}
+
+test "the mass balance shows each oxide's grams, as far as the stages really ran" {
+  tab = open_with(test_hill())
+  tab.click("Mass balance")
+  tab.click("Add a stage")
+  tab.type("Crystals in stage 2", "50")
+
+  // The second stage stops after 17 g. This olivine is 40% SiO₂ and 45.4% MgO.
+  expect tab.is_visible("100.0 g of parent = 27.0 g of crystals + 73.0 g of liquid")
+  expect row_text(tab, ".balance", 1) == "SiO₂ 48.00 4.00 6.80 37.20"
+  expect row_text(tab, ".balance", 5) == "MgO 12.28 4.54 7.72 0.02"
+  expect row_text(tab, ".balance", 8) == "K₂O 0.60 0.00 0.00 0.60"
+  expect piece_sizes(tab, ".balance tr:nth-child(5) .split-bar") == [454, 772, 2]
+  tab.click("Remove stage 2")
+  expect row_text(tab, ".balance", 1) == "SiO₂ 48.00 4.00 44.00"
+}
+
 test "the mass balance opens by stage, and by mineral it adds up each one over the stages" {
   tab = open_balance(three_stages())
   expect chosen(tab) == ["By stage"]
@@ -145,20 +175,6 @@ test "switching changes no work, and the choice lasts until a reload" {
   tab.click("Mass balance")
   expect chosen(tab) == ["By stage"]
   expect crystal_headings(tab) == ["= Stage 1", "+ Stage 2", "+ Stage 3"]
-}
-
-fn is_across(part: BoundingBox, whole: BoundingBox) -> Bool {
-  whole.x <= part.x and part.x + part.width <= whole.x + whole.width
-}
-
-fn expect_whole_bars(tab: BrowserTab) {
-  frame = tab.bounding_box(css(".balance .data-table"))
-  expect is_across(frame, tab.bounding_box(css(".balance")))
-  bars = tab.bounding_boxes(css(".split-bar"))
-  expect bars.size == 9
-  for bar in bars {
-    expect bar.width >= 80.0 and is_across(bar, frame) and bar.y + bar.height <= 900.0
-  }
 }
 
 test "with five or six stages, all the figures and bars are in view at 1440 pixels" {

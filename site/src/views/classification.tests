@@ -5,6 +5,14 @@ import ../rules/mix { Mix }
 import ../rules/oxides { Oxide }
 import ../rules/practice { lava }
 
+// The triangle is 300 wide and 260 high, and y runs down.
+fn point_of(amount: fn(Oxide) -> Int) -> (F64, F64)? {
+  (iron, magnesium) = (F64(amount(:feo)), F64(amount(:mgo)))
+  total = iron + magnesium + F64(amount(:na2o) + amount(:k2o))
+  if total == 0.0 { return none }
+  ((300.0 * magnesium + 150.0 * iron) / total, -260.0 * iron / total)
+}
+
 test "the parent is placed by its alkalis, silica, iron and magnesium" with test_tabs {
   tab = open_with(test_hill())
   tab.click("Rock names")
@@ -60,12 +68,4 @@ test "every mineral pulls away from itself on the triangle" with test_tabs {
       "rotate({degrees.to_fixed(0)})"
     )
   }
-}
-
-// The triangle is 300 wide and 260 high, and y runs down.
-fn point_of(amount: fn(Oxide) -> Int) -> (F64, F64)? {
-  (iron, magnesium) = (F64(amount(:feo)), F64(amount(:mgo)))
-  total = iron + magnesium + F64(amount(:na2o) + amount(:k2o))
-  if total == 0.0 { return none }
-  ((300.0 * magnesium + 150.0 * iron) / total, -260.0 * iron / total)
 }

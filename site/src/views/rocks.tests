@@ -6,11 +6,49 @@ import ../rules/practice
 
 with test_tabs
 
+const first_figures = "48.98\t1.23\t14.32\t9.88\t11.06\t10.57\t2.12\t0.41\t0.15"
+const second_figures = "50.15\t1.30\t15.27\t9.75\t9.16\t11.23\t2.28\t0.45\t0.16"
+
 // Types into the current cell, and moves to the next.
 fn enter(tab: BrowserTab, text: Str) {
   tab.press("f2")
   tab.type(css(".rocks input:focus"), text)
   tab.press("tab")
+}
+
+fn click_in_another_tab(control: Str) {
+  other = open_tab("/")
+  other.click("Rocks")
+  other.click(control)
+}
+
+fn rows_shown(tab: BrowserTab) -> List<Text> { tab.texts(css(".rocks tbody tr:has(b)")) }
+
+// Each team that has a score, with that score and its parent.
+fn standings(tab: BrowserTab) -> List<Text> {
+  tab.click("Teams")
+  (teams, points) = (tab.texts(css(".summary b")), tab.texts(css(".points")))
+  stories = tab.texts(css(".summary small:not(.warning)"))
+  List.filled_by(stories.size, at => "{teams[at]} {points[at]} {stories[at].cut(',').0}")
+}
+
+// Leaves one of A's cells open, with text that will move A past the other rocks once it's kept.
+fn begin_moving_first_rock(tab: BrowserTab) {
+  (heading, cell, text) = each(
+    ("Sample", css(".rocks b", text: "A"), "Z"),
+    ("SiO₂", css(".rocks td", text: "48.00"), "51"),
+  )
+  for _ in 0..each(1, 2) { tab.click(heading) }
+  tab.click(cell)
+  tab.press("f2")
+  tab.type(css(".rocks input:focus"), text)
+}
+
+// Types a figure wherever the cursor is, and gives the K₂O of each rock that gets it. That tells
+// the rocks apart whatever they're called: A has 0.60, B 0.75 and C 0.95.
+fn type_a_figure(tab: BrowserTab) -> List<Text> {
+  enter(tab, "7.77")
+  rows_shown(tab).filter(row => row.contains(" 7.77 ")).map(row => Text(row.words().list()[8]))
 }
 
 test "a rock is typed in cell by cell, and is scored once it's whole" {
@@ -131,12 +169,6 @@ test "a cell that was left open doesn't follow the student into another series" 
   expect tab.count(css(".rocks input:not([type=checkbox])")) == 0
 }
 
-fn click_in_another_tab(control: Str) {
-  other = open_tab("/")
-  other.click("Rocks")
-  other.click(control)
-}
-
 test "a wide window shows all of a long name, and the parent's badge beside it" {
   var hill = test_hill()
   hill.rocks[0].name = "Basaltic andesite"
@@ -158,17 +190,6 @@ test "the names get all the room that's spare, and never less than 130 pixels" {
     expect widths[0] >= 130.0 and widths[1..] == narrowest[1..]
     expect widths.sum() >= tab.bounding_box(css(".rocks > header")).width
   }
-}
-
-const first_figures = "48.98\t1.23\t14.32\t9.88\t11.06\t10.57\t2.12\t0.41\t0.15"
-const second_figures = "50.15\t1.30\t15.27\t9.75\t9.16\t11.23\t2.28\t0.45\t0.16"
-
-// Each team that has a score, with that score and its parent.
-fn standings(tab: BrowserTab) -> List<Text> {
-  tab.click("Teams")
-  (teams, points) = (tab.texts(css(".summary b")), tab.texts(css(".points")))
-  stories = tab.texts(css(".summary small:not(.warning)"))
-  List.filled_by(stories.size, at => "{teams[at]} {points[at]} {stories[at].cut(',').0}")
 }
 
 test "pasting the same rocks in another order keeps the parents, the scores and the ticks" {
@@ -195,8 +216,6 @@ test "pasted names are a renaming, but with new figures a name that's gone is re
     == List.filled(2, "Its parent, RR-1, isn't among the finished rocks.")
 }
 
-fn rows_shown(tab: BrowserTab) -> List<Text> { tab.texts(css(".rocks tbody tr:has(b)")) }
-
 test "after a rename in a sorted grid, the next figures go to the rock that was named" {
   set_time_limit(120s)
   tab = open_rocks(practice.raven_ridge())
@@ -214,25 +233,6 @@ test "after a rename in a sorted grid, the next figures go to the rock that was 
   for text in ["RR-0", "49"] { enter(tab, text) }
   rows.insert(0, "RR-0 49.00 49.00 Needs TiO₂, even if it's 0")
   expect rows_shown(tab) == rows
-}
-
-// Leaves one of A's cells open, with text that will move A past the other rocks once it's kept.
-fn begin_moving_first_rock(tab: BrowserTab) {
-  (heading, cell, text) = each(
-    ("Sample", css(".rocks b", text: "A"), "Z"),
-    ("SiO₂", css(".rocks td", text: "48.00"), "51"),
-  )
-  for _ in 0..each(1, 2) { tab.click(heading) }
-  tab.click(cell)
-  tab.press("f2")
-  tab.type(css(".rocks input:focus"), text)
-}
-
-// Types a figure wherever the cursor is, and gives the K₂O of each rock that gets it. That tells
-// the rocks apart whatever they're called: A has 0.60, B 0.75 and C 0.95.
-fn type_a_figure(tab: BrowserTab) -> List<Text> {
-  enter(tab, "7.77")
-  rows_shown(tab).filter(row => row.contains(" 7.77 ")).map(row => Text(row.words().list()[8]))
 }
 
 test "the cursor stays with its rock, whatever moves or renames it" {

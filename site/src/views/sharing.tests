@@ -21,6 +21,35 @@ fn file_from_picks() -> Text {
   tab.downloads()[0].text()
 }
 
+fn open_file_of(tab: BrowserTab, theirs: Series) {
+  tab.click("Teams")
+  open_file(tab, "theirs.json", json.encode(Handout(theirs)))
+}
+
+fn ridge_with_tenth_rock() -> Series {
+  var ridge = practice.raven_ridge(), model = copy ridge.model
+  ridge.rocks.push(lava("RR-10", [48.08, 1.11, 12.89, 10.32, 14.49, 9.54, 1.91, 0.37, 0.14]))
+  model.parent = "RR-10"
+  model.stages[2].mix = ridge.explanations[1].model.stages[2].mix
+  for at, steps in [200, 340, 230] { model.stages[at].steps = steps }
+  ridge.explanations = [Explanation { team: "Picks", idea: "A tenth rock", model }]
+  ridge
+}
+
+fn shifted(rock: Rock, oxide: Oxide, hundredths: Int) -> Rock {
+  Rock.analyzed(Name(rock.name.lower_ascii()), other => {
+    shift = if other == oxide { hundredths } else { 0 }
+    Percent(Hundredths.units(rock.analysis().get(other) + shift))
+  })
+}
+
+fn warnings(tab: BrowserTab) -> List<Text> { tab.texts(css("[data-kind=warning]")) }
+
+// The × is the button that dismisses it.
+fn warning_of(names: Str) -> Text {
+  "“theirs.json” differs from your analysis of {names}. Your analyses were kept, and are the ones scored. ×"
+}
+
 test "a team's file carries its series to another laptop, once" {
   file = file_from_picks()
   other = open_tab("/", browser: "laptop")
@@ -52,21 +81,6 @@ test "a file that has nothing new isn't a step to undo, even if it's for another
   open_file(tab, "ridge.json", tab.downloads()[0].body)
   expect tab.is_visible("Raven Ridge: added 0 new explanations.")
   expect tab.is_enabled("Redo") and tab.is_disabled("Undo")
-}
-
-fn open_file_of(tab: BrowserTab, theirs: Series) {
-  tab.click("Teams")
-  open_file(tab, "theirs.json", json.encode(Handout(theirs)))
-}
-
-fn ridge_with_tenth_rock() -> Series {
-  var ridge = practice.raven_ridge(), model = copy ridge.model
-  ridge.rocks.push(lava("RR-10", [48.08, 1.11, 12.89, 10.32, 14.49, 9.54, 1.91, 0.37, 0.14]))
-  model.parent = "RR-10"
-  model.stages[2].mix = ridge.explanations[1].model.stages[2].mix
-  for at, steps in [200, 340, 230] { model.stages[at].steps = steps }
-  ridge.explanations = [Explanation { team: "Picks", idea: "A tenth rock", model }]
-  ridge
 }
 
 test "a file's new rock arrives unticked, so its team is scored and no other score moves" {
@@ -105,13 +119,6 @@ test "a series with no rocks takes a file's with their ticks, and isn't told tha
   expect ["A", "B", "C"].map(name => tab.is_checked("Score {name}")) == [true, false, true]
 }
 
-fn warnings(tab: BrowserTab) -> List<Text> { tab.texts(css("[data-kind=warning]")) }
-
-// The × is the button that dismisses it.
-fn warning_of(names: Str) -> Text {
-  "“theirs.json” differs from your analysis of {names}. Your analyses were kept, and are the ones scored. ×"
-}
-
 test "a lasting warning names a finished rock whose analysis differs by more than its tolerance" {
   var theirs = Series { ..practice.raven_ridge(), explanations: [] }
   theirs.rocks[1].mgo = 9.36
@@ -146,13 +153,6 @@ test "another place's file joins with a warning, and stays apart once the series
   open_file_of(tab, theirs)
   expect tab.is_visible("Series: Raven Ridge") and tab.count(css("[data-oxide=mgo] .rock")) == 6
   expect warnings(tab) == []
-}
-
-fn shifted(rock: Rock, oxide: Oxide, hundredths: Int) -> Rock {
-  Rock.analyzed(Name(rock.name.lower_ascii()), other => {
-    shift = if other == oxide { hundredths } else { 0 }
-    Percent(Hundredths.units(rock.analysis().get(other) + shift))
-  })
 }
 
 // Each of the file's rocks is off in one oxide, by just its tolerance or by a hundredth more.

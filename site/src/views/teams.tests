@@ -4,6 +4,10 @@ import ../rules/series { Explanation }
 
 with test_tabs
 
+fn path_of(tab: BrowserTab, color: Int) -> Text {
+  tab.attribute(css("[data-oxide=mgo] .team-{color} polyline"), "points") else ""
+}
+
 test "saved explanations are ranked, drawn, and scored again when the rocks change" {
   tab = open_with(test_hill())
   save_as(tab, "Picks", "A little")
@@ -27,10 +31,6 @@ test "saved explanations are ranked, drawn, and scored again when the rocks chan
   tab.click("Remove C")
   tab.click("Teams")
   expect tab.texts(css(".points")).first() == "100.0"
-}
-
-fn path_of(tab: BrowserTab, color: Int) -> Text {
-  tab.attribute(css("[data-oxide=mgo] .team-{color} polyline"), "points") else ""
 }
 
 // These scores were worked out by a separate program, in floating point.

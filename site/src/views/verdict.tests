@@ -4,6 +4,10 @@ import ../rules/rock { Hundredths, Percent, Rock }
 
 with test_tabs
 
+fn bar_lengths(tab: BrowserTab) -> List<F64> {
+  tab.bounding_boxes(css(".misses .track i")).map(box => box.width)
+}
+
 test "the score, the worst oxide and each miss follow the sliders" {
   tab = open_with(test_hill())
 
@@ -74,10 +78,6 @@ test "misses that balance are called neither too rich nor too poor" {
   expect open_with(hill).texts(css(".worst")) == [
     "Worst match: K₂O (potassium). The liquid is typically 0.20 wt% off, too rich for some rocks and too poor for others.",
   ]
-}
-
-fn bar_lengths(tab: BrowserTab) -> List<F64> {
-  tab.bounding_boxes(css(".misses .track i")).map(box => box.width)
 }
 
 test "far from the rocks, the biggest miss has the longest bar and the smallest the shortest" {
