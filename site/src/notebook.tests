@@ -210,6 +210,19 @@ test "unreadable work can still be downloaded after a look at another series" {
   expect saved_shelf(tab)[1].model.parent == "CL-3"
 }
 
+test "the series that was looked at is open after a reload, and a slide there ends the warning" {
+  set_time_limit(120s)
+  (tab, _) = open_with_damaged_work()
+  choose(tab, "Gannet Island")
+  tab.reload()
+  expect tab.is_visible("Series: Gannet Island") and tab.is_visible("Download the saved work")
+  tab.type("Crystals in stage 1", "12")
+  expect not tab.is_visible("Download the saved work")
+  tab.reload()
+  expect tab.is_visible("Series: Gannet Island")
+  expect tab.value("Crystals in stage 1, in g") == "12.0"
+}
+
 type Look =
   | open_series
   | open_elsewhere

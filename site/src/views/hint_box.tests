@@ -38,6 +38,19 @@ test "a hint goes when the rocks change, since its score would be wrong" {
   expect tab.count(css(".hint")) == 0
 }
 
+test "a hold takes a hint away until it's undone, and the next hint leaves that share alone" {
+  set_time_limit(120s)
+  tab = open_tab("/")
+  first = ask_for_hint(tab)
+  expect first is [hint] and hint.starts_with("Raise magnetite in stage 3 to 18.0%.")
+  tab.click("Hold Magnetite in stage 3")
+  expect tab.count(css(".hint")) == 0
+  tab.click("Undo")
+  expect tab.texts(css(".hint")) == first
+  tab.click("Redo")
+  expect ask_for_hint(tab) == ["Raise ilmenite in stage 2 to 1.5%. That scores 43.6. Try it"]
+}
+
 test "a perfect fit has no hint" {
   var hill = test_hill()
   hill.rocks.truncate(2)

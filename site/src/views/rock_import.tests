@@ -100,3 +100,19 @@ test "with the rocks in columns, a column of units is skipped" {
   expect tab.texts(css(".preview p"))[..2]
     == ["Found 1 rock.", "Skipped 1 column with no oxide figures."]
 }
+
+test "the first of two headings names the rocks, and Fe₂O₃ beside a blank FeO is all the iron" {
+  lines: List<Text> = [
+    "Sample number;Sample name;SiO2;TiO2;Al2O3;Fe2O3;FeO;MgO;CaO;Na2O;K2O;P2O5",
+    "A;Cliff;48;1,2;14;2;;12,28;10,86;2;0,6;0,2",
+    "B;Shore;50;1,5;17,5;2;8,2;4;13,5;2,5;0,75;0,25",
+  ]
+  tab = open_rocks(Series { name: "Dry Creek" })
+  preview_table(tab, lines.join("\n"))
+  expect tab.texts(css(".preview p")) == ["Found 2 rocks.", "Fe₂O₃ is converted to FeO."]
+  tab.click("Import")
+  expect row_text(tab, ".rocks", 1)
+    .starts_with("A 48.00 1.20 14.00 1.80 12.28 10.86 2.00 0.60 0.20 90.94 ")
+  expect row_text(tab, ".rocks", 2)
+    .starts_with("B 50.00 1.50 17.50 10.00 4.00 13.50 2.50 0.75 0.25 100.00 ")
+}

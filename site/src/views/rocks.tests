@@ -9,11 +9,11 @@ with test_tabs
 const first_figures = "48.98\t1.23\t14.32\t9.88\t11.06\t10.57\t2.12\t0.41\t0.15"
 const second_figures = "50.15\t1.30\t15.27\t9.75\t9.16\t11.23\t2.28\t0.45\t0.16"
 
-// Types into the current cell, and moves to the next.
-fn enter(tab: BrowserTab, text: Str) {
+// Types into the current cell, and presses the key that moves to the next.
+fn enter(tab: BrowserTab, text: Str, then: Str = "tab") {
   tab.press("f2")
   tab.type(css(".rocks input:focus"), text)
-  tab.press("tab")
+  tab.press(then)
 }
 
 fn click_in_another_tab(control: Str) {
@@ -79,6 +79,15 @@ test "a slipped decimal point is pointed out, and a negative number is refused" 
   expect row_text(tab, ".rocks", 1).contains(" 4.80 1.20 ")
   tab.click("Crystallize")
   expect tab.is_visible("There's no score until you choose a parent.")
+}
+
+test "a third decimal keeps its cell open, and Escape leaves nothing to undo" {
+  tab = open_rocks(practice.raven_ridge())
+  tab.click(css(".rocks td", text: "50.15"))
+  enter(tab, "50.555")
+  expect tab.value(css(".rocks input:focus")) == "50.555"
+  tab.press("escape")
+  expect row_text(tab, ".rocks", 2).starts_with("RR-2 50.15 ") and tab.is_disabled("Undo")
 }
 
 test "a renamed parent is still the parent, and a name can't be used twice" {
@@ -216,6 +225,22 @@ test "pasted names are a renaming, but with new figures a name that's gone is re
     == List.filled(2, "Its parent, RR-1, isn't among the finished rocks.")
 }
 
+test "swapping the names of two rocks with the same figures swaps their rows, ticks and all" {
+  tab = open_tab("/")
+  start_own_series(tab, "Dry Creek")
+  lines: List<Text> = [
+    "Sample,SiO2,TiO2,Al2O3,FeO,MgO,CaO,Na2O,K2O,P2O5",
+    "A,48,1.2,14,10.86,12.28,10.86,2,0.6,0.2",
+    "B,50,1.5,17.5,10,4,13.5,2.5,0.75,0.25",
+    "C,50,1.5,17.5,10,4,13.5,2.5,0.75,0.25",
+  ]
+  import_table(tab, lines.join("\n"))
+  tab.click("Score B")
+  paste_at(tab, "B", "C\nB")
+  expect tab.texts(css(".rocks b")) == ["A", "C", "B"]
+  expect ["A", "C", "B"].map(name => tab.is_checked("Score {name}")) == [true, true, false]
+}
+
 test "after a rename in a sorted grid, the next figures go to the rock that was named" {
   set_time_limit(120s)
   tab = open_rocks(practice.raven_ridge())
@@ -233,6 +258,18 @@ test "after a rename in a sorted grid, the next figures go to the rock that was 
   for text in ["RR-0", "49"] { enter(tab, text) }
   rows.insert(0, "RR-0 49.00 49.00 Needs TiO₂, even if it's 0")
   expect rows_shown(tab) == rows
+}
+
+test "Enter goes to the rock that was below, even if a rename then sorts its own rock away" {
+  set_time_limit(120s)
+  tab = open_rocks(practice.raven_ridge())
+  tab.click("Sample")
+  tab.click(css(".rocks b", text: "RR-2"))
+  for name in ["RR-12", "RR-30"] { enter(tab, name, then: "enter") }
+  expect tab.texts(css(".rocks b"))
+    == ["RR-1", "RR-4", "RR-5", "RR-6", "RR-7", "RR-8", "RR-9", "RR-12", "RR-30"]
+  expect row_text(tab, ".rocks", 8).starts_with("RR-12 50.15 ")
+  expect row_text(tab, ".rocks", 9).starts_with("RR-30 50.59 ")
 }
 
 test "the cursor stays with its rock, whatever moves or renames it" {

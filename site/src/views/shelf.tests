@@ -54,6 +54,17 @@ test "deleting a series asks first, and can be undone" {
   expect tab.is_visible("Series: Raven Ridge")
 }
 
+test "the last series can't be deleted" {
+  tab = open_tab("/")
+  for name in ["Raven Ridge", "Cinder Lake"] {
+    expect tab.is_visible("Series: {name}")
+    delete_open_series(tab)
+  }
+
+  tab.click("Series: Gannet Island")
+  expect tab.is_disabled("Delete this series…")
+}
+
 // A team's file goes to the series with its name, in any letters, so that has to be just one.
 test "a series can't take another's name in different letters, but can respell its own" {
   tab = open_tab("/")

@@ -1,11 +1,16 @@
 import test_tabs { BrowserTab, css, open_tab }
 import ../helpers { open_with, piece_sizes, row_text, save_as, test_hill }
+import ../rules/oxides { Oxide }
 import ../rules/series { Explanation }
 
 with test_tabs
 
 fn path_of(tab: BrowserTab, color: Int) -> Text {
   tab.attribute(css("[data-oxide=mgo] .team-{color} polyline"), "points") else ""
+}
+
+fn paths_on_each_plot(tab: BrowserTab) -> List<Int> {
+  Oxide.all[1..].map(oxide => tab.count(css("[data-oxide={oxide.name}] .team-path")))
 }
 
 test "saved explanations are ranked, drawn, and scored again when the rocks change" {
@@ -88,6 +93,21 @@ test "equal scores share a place, and a deletion takes just the one explanation"
   tab.click("Delete A lot")
   expect tab.texts(css(".summary b")) == ["Shovels", "Picks"]
   expect tab.texts(css(".place")) == ["1", "2"] and tab.texts(css(".points")) == ["81.6", "5.0"]
+}
+
+test "the best four paths are drawn at first, and no more than six can be ticked" {
+  set_time_limit(120s)
+  tab = open_tab("/")
+  for number in 1..=4 {
+    tab.click("Crystallize")
+    save_as(tab, "Us", "Idea {number}")
+  }
+
+  expect tab.texts(css(".place")) == ["1", "2", "2", "2", "2", "2", "7"]
+  expect paths_on_each_plot(tab) == List.filled(8, 4)
+  for idea in ["Idea 3", "Idea 4"] { tab.click("Plot {idea}") }
+  expect paths_on_each_plot(tab) == List.filled(8, 6)
+  expect tab.is_disabled("Plot One gabbro all the way")
 }
 
 test "a parent that's entered again in different letters is still the parent" {
