@@ -4,6 +4,8 @@ import ./oxides { Oxide }
 // Iron may be given as a total in either form, or as the two forms apart.
 pub type Heading = sample | oxide(Oxide) | ferric | total_ferrous | total_ferric | other
 
+pub fn Heading.has_figures(self) -> Bool { self is not :sample | :other }
+
 pub fn heading_of(cell: Str) -> Heading {
   var plain = cell.lower_ascii()
   for (written, meant) in [
