@@ -1,10 +1,11 @@
 // What the open model makes of the rocks, and what the student is looking at. None of it is saved.
 import ./notebook
 import ./rules/composition { Composition }
+import ./rules/outcome { outcome_of }
 import ./rules/oxides { Oxide }
-import ./rules/series
+import ./rules/rock { is_same_name }
 
-pub live outcome = series.outcome(notebook.rocks, notebook.working)
+pub live outcome = outcome_of(notebook.rocks, notebook.working)
 pub live fit = @outcome?.fit
 
 // The worst-matched oxide, while it's far enough off to call attention to.
@@ -20,7 +21,7 @@ pub type Role = parent | counted | left_out
 pub data Marker { key name: Text, composition: Composition, role: Role }
 
 pub live markers = notebook.rocks.filter_map(rock => {
-  role: Role = if series.is_same_name(rock.name, notebook.working.parent) {
+  role: Role = if is_same_name(rock.name, notebook.working.parent) {
     :parent
   } else if rock.is_counted {
     :counted

@@ -6,24 +6,20 @@ import ./melt { Run, Stage, Steps, parent_steps }
 import ./minerals { Mineral }
 import ./mix { Mix }
 import ./model { Model }
+import ./outcome { Outcome, outcome_of, starts_alike }
 import ./oxides { Oxide, oxide_count }
-import ./rock { Rock }
+import ./rock { Rock, is_same_name }
 import ./search
-import ./series { Outcome }
 
 // The finished rocks besides the parent, ticked or not.
 pub fn targets(rocks: [Rock], parent: Str) -> List<Sample> {
   claim every sample: Sample {
     result.has(sample) == any rock in rocks {
-      rock.sample() == sample and not series.is_same_name(rock.name, parent)
+      rock.sample() == sample and not is_same_name(rock.name, parent)
     }
   }
 
-  rocks.filter_map(rock => if series.is_same_name(rock.name, parent) {
-    none
-  } else {
-    rock.sample()
-  })
+  rocks.filter_map(rock => if is_same_name(rock.name, parent) { none } else { rock.sample() })
 }
 
 // Why a stage can't be aimed.
@@ -74,7 +70,7 @@ pub fn propose(
   rock: Sample,
   added: [Mineral] = [],
 ) -> Proposal? {
-  claim (result is not none) == (at < (series.outcome(rocks, model)?.run.layers.size else 0))
+  claim (result is not none) == (at < (outcome_of(rocks, model)?.run.layers.size else 0))
 
   // Only that stage changes. It keeps its minerals, its locks and its held shares.
   claim if result is some(found) {
@@ -86,13 +82,13 @@ pub fn propose(
 
   // The figures are those of the model that would be tried, where the stage runs in full.
   claim if result is some(found) {
-    series.outcome(rocks, found.model) == found.outcome
+    outcome_of(rocks, found.model) == found.outcome
       and found.outcome.run.layers.get(at)?.steps == found.stage().steps
       and found.proposed == at_end_of(found.outcome.run, at, rock)
   }
 
   // The stage never ends further from the rock than it did.
-  claim if result is some(found) and series.outcome(rocks, model) is some(shown) {
+  claim if result is some(found) and outcome_of(rocks, model) is some(shown) {
     found.now == at_end_of(shown.run, at, rock)
       and fit.squared_misses(found.proposed.liquid, rock.composition)
         <= fit.squared_misses(found.now.liquid, rock.composition)
@@ -106,18 +102,18 @@ pub fn propose(
     })
   }
 
-  before = try series.outcome(rocks, model)
+  before = try outcome_of(rocks, model)
   layer = try before.run.layers.get(at)
   goal = Goal { liquid: layer.before, rock: rock.composition }
   ran = Stage { mix: joined(layer.mix, added), steps: layer.steps }
   best = closest(goal, ran)
   var changed = model
   changed.stages[at] = best.stage
-  outcome = series.outcome(rocks, changed) else panic("the parent is the same")
+  outcome = outcome_of(rocks, changed) else panic("the parent is the same")
   (now, proposed) = (at_end_of(before.run, at, rock), at_end_of(outcome.run, at, rock))
 
   // The search has measured the same two ends that crystallizing gives.
-  proof series.starts_alike(rocks, model, changed, at)
+  proof starts_alike(rocks, model, changed, at)
   spec tried = outcome.run.layers[at]
   prove tried.before == layer.before and Stage { mix: tried.mix, steps: tried.steps } == best.stage
   prove proposed.liquid == Composition(tried.liquid_after(tried.steps))

@@ -1,9 +1,10 @@
 // A file that carries a series and its explanations from one team's laptop to another's.
 import json { Json }
 import ./model { Model }
+import ./outcome { keeps_outcome }
 import ./oxides { Oxide }
-import ./rock { Name, Rock }
-import ./series { Explanation, Series, is_named_in, is_same_name, keeps_outcome }
+import ./rock { Name, Rock, is_named_in, is_same_name }
+import ./series { Explanation, Series }
 
 pub data Handout { name: Name, about: Text, rocks: List<Rock>, explanations: List<Explanation> }
 

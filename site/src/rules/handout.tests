@@ -1,4 +1,5 @@
 import ./model { Model }
+import ./outcome { outcome_of }
 import ./practice
 import ./rock { Hundredths, Percent }
 import ./series { Correction }
@@ -101,7 +102,7 @@ test "a file's explanations are scored once their parent is entered, in whatever
   shelf[0].remove_rock("RR-1")
   _ = from_another_team().file_in(edit shelf, 0)
   shelf[0].take_in(practice.raven_ridge().rocks)
-  expect shelf[0].explanations.all(saved => series.outcome(shelf[0].rocks, saved.model) is not none)
+  expect shelf[0].explanations.all(saved => outcome_of(shelf[0].rocks, saved.model) is not none)
 }
 
 test "an explanation isn't listed twice after its parent is renamed and named back" {

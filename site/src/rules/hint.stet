@@ -4,8 +4,8 @@ import ./melt { Stage }
 import ./minerals { Mineral }
 import ./mix { Mix, Part }
 import ./model { Model, Slider, traded }
+import ./outcome { outcome_of }
 import ./rock { Rock }
-import ./series
 
 // A slide may be of a mineral that its stage doesn't have yet.
 pub type Nudge = slide(slider: Slider, change: Int) | new_stage(Mineral)
@@ -51,9 +51,7 @@ proof fn a_closer_fit_helps_too(before: Size, further: Size, closer: Size) {
 // Returns none if no nudge helps.
 pub fn best_hint(rocks: [Rock], model: Model) -> Hint? {
   claim if result is some(hint) { misfit_of(rocks, hint.model) == hint.misfit }
-  claim if result is some(hint) {
-    series.outcome(rocks, hint.model)?.fit?.score() == hint.score()
-  }
+  claim if result is some(hint) { outcome_of(rocks, hint.model)?.fit?.score() == hint.score() }
 
   claim if result is some(hint) {
     is_nudge(hint.nudge, model) and hint.model == nudged(model, hint.nudge)
@@ -106,9 +104,9 @@ pub fn best_hint(rocks: [Rock], model: Model) -> Hint? {
 }
 
 fn misfit_of(rocks: [Rock], model: Model) -> Size? {
-  claim result == series.outcome(rocks, model)?.fit?.misfit()
+  claim result == outcome_of(rocks, model)?.fit?.misfit()
 
-  (try series.outcome(rocks, model)?.fit).misfit()
+  (try outcome_of(rocks, model)?.fit).misfit()
 }
 
 fn try_out(rocks: [Rock], model: Model, nudge: Nudge) -> Hint? {

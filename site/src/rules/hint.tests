@@ -1,6 +1,6 @@
 import ./practice
 
-fn score_of(rocks: [Rock], model: Model) -> Score? { series.outcome(rocks, model)?.fit?.score() }
+fn score_of(rocks: [Rock], model: Model) -> Score? { outcome_of(rocks, model)?.fit?.score() }
 
 test "following the hints improves Raven Ridge, and leaves a held share alone" {
   set_time_limit(120s)

@@ -4,8 +4,7 @@ import unicode
 import ./lab_cells
 import ./lab_terms { Heading, has_silica, heading_of, is_unit, number_in }
 import ./oxides { Oxide }
-import ./rock { Hundredths, Name, Percent, Rock }
-import ./series
+import ./rock { Hundredths, Name, Percent, Rock, is_same_name }
 
 // `ignored` has the headings that aren't used, such as MnO and LOI. `skipped` counts the rows that
 // aren't rocks, or the columns if the rocks are in columns.
@@ -35,9 +34,7 @@ pub fn read_rocks(text: Str) -> Reading {
     if not table.is_rock(row) { continue }
     name = table.name_in(row)
     var figures = table.figures_in(row, name)
-    if rocks.any(other => series.is_same_name(other.name, name)) {
-      fail Problem.repeated_name(name)
-    }
+    if rocks.any(other => is_same_name(other.name, name)) { fail Problem.repeated_name(name) }
 
     // FeO stands for all of the iron.
     if iron_in(figures) is some(iron) {

@@ -1,5 +1,5 @@
+import ./outcome { outcome_of }
 import ./practice
-import ./series
 
 test "a split loses no crystals, and there are always from one to six stages" {
   var model = Model.first_try()
@@ -15,9 +15,9 @@ test "a split doesn't move the path, even in a stage that stops" (steps: Steps) 
   at = each(0..3)
   var ridge = practice.raven_ridge()
   ridge.model.stages[at].steps = steps
-  whole = series.outcome(ridge.rocks, ridge.model) else panic("RR-1 is whole")
+  whole = outcome_of(ridge.rocks, ridge.model) else panic("RR-1 is whole")
   ridge.model.split_stage(at)
-  expect series.outcome(ridge.rocks, ridge.model) is some(split)
+  expect outcome_of(ridge.rocks, ridge.model) is some(split)
     and split.path == whole.path
     and split.run.stop == whole.run.stop
 }

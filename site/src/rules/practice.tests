@@ -1,9 +1,9 @@
 // These are the answers to the practice series.
-import ./series
+import ./outcome { likeliest_parent, outcome_of }
 
 fn score(place: Series, take stages: List<Stage>) -> Int? {
-  parent = try series.likeliest_parent(place.rocks)
-  outcome = try series.outcome(place.rocks, Model { parent, stages })
+  parent = try likeliest_parent(place.rocks)
+  outcome = try outcome_of(place.rocks, Model { parent, stages })
   (try outcome.fit).score()
 }
 
@@ -45,12 +45,4 @@ test "Gannet Island has a good answer" {
       (:ilmenite, 45), (:apatite, 35),
     ]),
   ]) else 0) > 970
-}
-
-test "a model has no outcome without a usable parent, and no fit without another rock" {
-  var place = raven_ridge()
-  expect series.outcome(place.rocks[1..], place.model) is none
-  expect series.outcome(place.rocks[..1], place.model) is some(alone) and alone.fit is none
-  place.rocks[0].cao = none
-  expect series.outcome(place.rocks, place.model) is none
 }

@@ -1,6 +1,7 @@
 // A rock's chemical analysis, as a student enters it.
 import fields
 import json { Json }
+import unicode
 import ./composition { Composition }
 import ./fit { Sample }
 import ./oxides { Amounts, Oxide }
@@ -9,6 +10,10 @@ pub const max_name_length = 40
 
 pub type Name = Text
   where not it.is_blank() and it.char_count() <= max_name_length, "must have 1 to 40 characters"
+
+pub fn is_same_name(first: Str, second: Str) -> Bool {
+  unicode.name_key(first) == unicode.name_key(second)
+}
 
 pub type Hundredths = Decimal(2)
 pub type Percent = Hundredths where 0 <= it <= 100, "must be from 0 to 100"
@@ -58,6 +63,10 @@ pub fn Rock.percent(self, oxide: Oxide) -> Percent? {
     :k2o => @k2o
     :p2o5 => @p2o5
   }
+}
+
+pub spec fn is_named_in(rocks: [Rock], name: Str) -> Bool {
+  any rock in rocks { rock.name == name or is_same_name(rock.name, name) }
 }
 
 pub fn Rock.has_figures_of(self, other: Rock) -> Bool {

@@ -1,13 +1,10 @@
 // A series of lavas from one place, with the model that's being worked on and the teams' saved
 // ones.
 import json { Json }
-import unicode
-import ./composition { Composition }
-import ./fit { Fit, Sample }
-import ./melt { Run }
 import ./model { Model }
+import ./outcome { keeps_outcome, unticked_rocks_change_no_outcome }
 import ./oxides { Oxide }
-import ./rock { Name, Rock }
+import ./rock { Name, Rock, is_named_in, is_same_name }
 
 pub data Explanation { team: Name, idea: Name, model: Model }
 
@@ -32,145 +29,6 @@ pub data Series {
 }
 
 pub Series is Json
-
-// What a model makes of the rocks. There's no fit if the parent is the only rock that counts.
-pub data Outcome { run: Run, path: List<Composition>, fit: Fit? }
-
-// Returns none if the model's parent isn't among the rocks, or its analysis has a flaw.
-pub fn outcome(rocks: [Rock], model: Model) -> Outcome? {
-  claim (result is none) == every rock in rocks { not is_parent_in(model, rock) }
-
-  // The run is of the chosen parent and all of its stages, so what's proved of `crystallize` holds
-  // for what the page shows.
-  claim if result is some(found) {
-    any rock in rocks {
-      is_parent_in(model, rock) and found.run == melt.crystallize(rock.analysis(), model.stages)
-    }
-  }
-
-  // No gram that the student asked for goes missing from the path without a reason.
-  claim if result is some(found) and found.run.stop is none {
-    found.path.size == 1 + model.stages.sum(stage => Int(stage.steps))
-  }
-
-  claim if result is some(found) {
-    found.path.size == found.run.path().size
-      and every steps, liquid in found.run.path() { found.path[steps].has_proportions_of(liquid) }
-  }
-
-  claim if result is some(found) {
-    found.fit == fit.fit(targets(rocks, model.parent), found.path)
-  }
-
-  parent =
-    try rocks.first_where(rock => is_same_name(rock.name, model.parent) and rock.flaw() is none)
-  run = melt.crystallize(parent.analysis(), model.stages)
-
-  // With no stop, the layers are just what the stages asked for.
-  prove if run.stop is none {
-    melt.steps_in(run.layers) == model.stages.sum(stage => Int(stage.steps))
-  }
-
-  path = run.path().map(liquid => Composition(liquid))
-  Outcome { run, path, fit: fit.fit(targets(rocks, model.parent), path) }
-}
-
-spec fn is_parent_in(model: Model, rock: Rock) -> Bool {
-  is_same_name(rock.name, model.parent) and rock.is_whole()
-}
-
-// Changing one stage changes nothing before it.
-pub proof fn starts_alike(rocks: [Rock], model: Model, changed: Model, at: Size) {
-  require changed.parent == model.parent and changed.stages.size == model.stages.size
-  require every earlier in 0..at { model.stages.get(earlier) == changed.stages.get(earlier) }
-  claim if outcome(rocks, model) returns some(first) and at < first.run.layers.size {
-    if outcome(rocks, changed) returns some(second) {
-      second.run.layers.get(at)?.before == first.run.layers[at].before
-    }
-  }
-
-  if rocks.first_where(rock => is_same_name(rock.name, model.parent) and rock.flaw() is none)
-      is some(parent) {
-    if at < melt.crystallize(parent.analysis(), model.stages).layers.size {
-      melt.starts_alike(parent.analysis(), model.stages, changed.stages, at)
-    }
-  }
-}
-
-// The part of the path that a layer drew, with the liquids at both of its ends.
-pub fn Outcome.leg(self, layer: Int) -> [Composition] {
-  spec start = melt.steps_in(@run.layers[..layer])
-  claim result == @path[start..start + @run.layers[layer].steps + 1]
-
-  @path[melt.steps_in(@run.layers[..layer])..melt.steps_in(@run.layers[..layer + 1]) + 1]
-}
-
-// The parent isn't scored, since every path starts on it.
-fn targets(rocks: [Rock], parent: Str) -> List<Sample> {
-  spec scored = rocks.filter(
-    rock => rock.is_counted and rock.is_whole() and not is_same_name(rock.name, parent)
-  )
-  claim result.size == scored.size
-  claim every at, rock in scored { rock.sample() == result[at] }
-
-  var samples = List<Sample>()
-  for rock in rocks {
-    if rock.is_counted and not is_same_name(rock.name, parent) and rock.sample() is some(sample) {
-      samples.push(sample)
-    }
-  }
-
-  samples
-}
-
-// If the model had a path and a score, it still has the same ones.
-pub spec fn keeps_outcome(before: [Rock], after: [Rock], model: Model) -> Bool {
-  if outcome(before, model) returns some(shown) {
-    if outcome(after, model) returns now { now == shown }
-  }
-}
-
-proof fn unticked_rocks_change_no_outcome(rocks: [Rock], more: [Rock], model: Model) {
-  require more.size >= rocks.size and more[..rocks.size] == rocks
-  require every added in more[rocks.size..] { not added.is_counted }
-  claim keeps_outcome(rocks, more, model)
-
-  prove more == rocks + more[rocks.size..]
-
-  filter_join(
-    rocks,
-    more[rocks.size..],
-    rock => rock.is_counted and rock.is_whole() and not is_same_name(rock.name, model.parent),
-  )
-  filter_none(
-    more[rocks.size..],
-    rock => rock.is_counted and rock.is_whole() and not is_same_name(rock.name, model.parent),
-  )
-  prove if targets(rocks, model.parent) returns first {
-    if targets(more, model.parent) returns second { first == second }
-  }
-
-  prove if outcome(rocks, model) returns some(shown) {
-    if outcome(more, model) returns after { after?.run == shown.run }
-  }
-
-  prove if outcome(rocks, model) returns some(shown) {
-    if outcome(more, model) returns after { after?.path == shown.path }
-  }
-}
-
-// The rock with the most magnesium has usually lost the fewest crystals.
-pub fn likeliest_parent(rocks: [Rock]) -> Text? {
-  targets(rocks, "").max_by(sample => sample.composition.get(:mgo))?.name
-}
-
-pub fn is_same_name(first: Str, second: Str) -> Bool {
-  unicode.name_key(first) == unicode.name_key(second)
-}
-
-pub spec fn is_named_in(rocks: [Rock], name: Str) -> Bool {
-  any rock in rocks { rock.name == name or is_same_name(rock.name, name) }
-}
 
 pub fn Series.has_rock(self, name: Str) -> Bool {
   @rocks.any(rock => is_same_name(rock.name, name))

@@ -1,7 +1,8 @@
 // Ranks the teams' explanations. They're all scored afresh, on the rocks as those are now.
 import ./fit { Score }
+import ./outcome { Outcome, outcome_of }
 import ./rock { Rock }
-import ./series { Explanation, Outcome }
+import ./series { Explanation }
 
 // `number` is the explanation's position among those saved. There's no outcome if its parent isn't
 // among the rocks.
@@ -24,12 +25,12 @@ spec fn outscores(first: Standing, second: Standing) -> Bool {
 pub fn rank(rocks: [Rock], explanations: [Explanation]) -> List<Standing> {
   claim is_permutation(result.map(standing => standing.explanation), explanations)
   claim every standing in result {
-    standing.score == series.outcome(rocks, standing.explanation.model)?.fit?.score()
+    standing.score == outcome_of(rocks, standing.explanation.model)?.fit?.score()
   }
 
   // The path that's drawn for a team, and the row that's found by its number, are that team's own.
   claim every standing in result {
-    standing.outcome == series.outcome(rocks, standing.explanation.model)
+    standing.outcome == outcome_of(rocks, standing.explanation.model)
       and explanations.get(standing.number) == standing.explanation
   }
 
@@ -43,7 +44,7 @@ pub fn rank(rocks: [Rock], explanations: [Explanation]) -> List<Standing> {
   for number, explanation in explanations {
     invariant standings.size == number and every at, done in standings { done.number == at }
 
-    outcome = series.outcome(rocks, explanation.model)
+    outcome = outcome_of(rocks, explanation.model)
     standings.push(Standing { number, explanation, outcome, score: outcome?.fit?.score() })
   }
 

@@ -5,7 +5,7 @@ import ../cooling
 import ../drawing/diagram { Diagram, Frame, Signpost, outline }
 import ../pointing { Pull }
 import ../rules/aim { Proposal }
-import ../rules/series { Outcome }
+import ../rules/outcome { Outcome }
 
 pub view Axes(frame: Frame) {
   <g class="axes">

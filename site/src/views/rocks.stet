@@ -8,8 +8,8 @@ import ../notebook
 import ../rules/lab_table
 import ../rules/naming
 import ../rules/oxides { Oxide }
-import ../rules/rock { Flaw, Rock, highest_total, lowest_total }
-import ../rules/series { Correction, is_same_name }
+import ../rules/rock { Flaw, Rock, highest_total, is_same_name, lowest_total }
+import ../rules/series { Correction }
 import ./rock_import { RockImport }
 import ./rock_rows { RockRows }
 

@@ -3,8 +3,7 @@ import icons { Icon }
 import widgets/dialog
 import widgets/menus
 import ../notebook
-import ../rules/rock { Name }
-import ../rules/series { is_same_name }
+import ../rules/rock { Name, is_same_name }
 import ../screen
 import ./name_field { NameField, name_in }
 

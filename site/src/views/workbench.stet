@@ -1,7 +1,7 @@
 // The screen where a model is built: its controls, its results and its score, side by side.
 import ../bench
 import ../notebook
-import ../rules/series
+import ../rules/outcome { likeliest_parent }
 import ../screen
 import ./chamber { Chamber }
 import ./results { Results }
@@ -36,7 +36,7 @@ view Lead() {
       "Slide the minerals until the liquid's path runs through every rock."
     } else {
       "Choose a parent first. The lava with the most MgO has usually lost the fewest crystals. "
-      if series.likeliest_parent(notebook.rocks) is some(name) {
+      if likeliest_parent(notebook.rocks) is some(name) {
         <button class="link" on.click={notebook.change_model(it => it.parent = copy name)}>
           "Start with {name}"
         </button>
