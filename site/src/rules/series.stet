@@ -1,6 +1,7 @@
 // A series of lavas from one place, with the model that's being worked on and the teams' saved
 // ones.
 import json { Json }
+import ./matching { Matching, are_same_rocks, keeps_parent, keeps_ticks }
 import ./model { Model }
 import ./outcome { keeps_outcome, unticked_rocks_change_no_outcome }
 import ./oxides { Oxide }
@@ -128,48 +129,21 @@ fn Correction.applied_to(self, rock: Rock) -> Rock {
 
 pub data NameTaken { name: Text }
 
-// Makes all the corrections at once, so two rocks can swap names, or else makes none. Ticks and
-// parents stay with their rocks, and `former_rows` says which rock is which.
+// Makes all the corrections at once, so two rocks can swap names, or else makes none.
 pub fn Series.correct(edit self, corrections: [Correction]) {
   claim if fails { identical(self, old self) }
   claim @name == old @name and @about == old @about
   claim @rocks.size == old @rocks.size and @explanations.size <= old @explanations.size
-  claim every at, before in old @rocks {
-    if succeeds and corrections.any(each => each.before.name == before.name) {
-      any each in corrections {
-        each.before.name == before.name
-          and @rocks[at] == Rock { ..each.applied_to(before), is_counted: @rocks[at].is_counted }
-      }
-    } else {
-      @rocks[at] == before
-    }
-  }
 
+  // The rule is that just what was typed changes, and ticks and parents stay with their rocks.
+  claim if succeeds { has_just_what_was_typed(old @rocks, @rocks, corrections) }
   claim if succeeds { keeps_ticks(old @rocks, @rocks) }
+  claim if succeeds { keeps_parents(old self, self) }
 
-  // If the same rocks are there afterward, in any order, no tick moves and no parent changes.
+  // It follows that putting the same rocks in another order does no harm. That's claimed as well,
+  // so that it would still have to hold if the rule were changed.
   claim if succeeds and are_same_rocks(old @rocks, @rocks) {
-    every after in @rocks {
-      any before in old @rocks {
-        is_same_name(before.name, after.name) and before.is_counted == after.is_counted
-      }
-    }
-  }
-
-  claim if succeeds and are_same_rocks(old @rocks, @rocks) {
-    @model == old @model or is_same_name(@model.parent, old @model.parent)
-  }
-
-  claim if succeeds and are_same_rocks(old @rocks, @rocks) {
-    every before in old @explanations { before.is_among(@explanations) }
-  }
-
-  claim if succeeds { @model == followed(old @model, old @rocks, @rocks) }
-  claim every before in old @explanations {
-    if succeeds {
-      after = Explanation { ..before, model: followed(before.model, old @rocks, @rocks) }
-      after.is_among(@explanations)
-    }
+    moves_no_tick_or_parent(old self, self)
   }
 
   typed = @rocks.map(rock => correction_for(corrections, rock.name)?.applied_to(rock) else rock)
@@ -179,158 +153,59 @@ pub fn Series.correct(edit self, corrections: [Correction]) {
     }
   }
 
-  rocks = with_own_ticks(@rocks, typed)
-  @model = followed(@model, @rocks, rocks)
+  matching = Matching(@rocks, typed)
+  rocks = matching.with_own_ticks()
+  model = matching.followed(@model)
+  renamed =
+    @explanations.map(saved => Explanation { ..saved, model: matching.followed(saved.model) })
+  prove keeps_parent(@model, model, @rocks, rocks)
+  prove every at, saved in @explanations {
+    keeps_parent(saved.model, renamed[at].model, @rocks, rocks)
+  }
+
+  @rocks = rocks
+  @model = model
 
   // A renaming can make two explanations the same, and then just one is kept.
-  renamed =
-    @explanations.map(saved => Explanation { ..saved, model: followed(saved.model, @rocks, rocks) })
   @explanations.clear()
   @keep_all(renamed)
-  @rocks = rocks
-}
-
-// A rock keeps its tick, even if it's renamed, and one that's added is ticked.
-spec fn keeps_ticks(before: [Rock], after: [Rock]) -> Bool {
-  every at, rock in after {
-    if is_renaming(before, after) {
-      rock.is_counted == before[at].is_counted
-    } else if is_named_in(before, rock.name) {
-      any same in before {
-        is_same_name(same.name, rock.name) and same.is_counted == rock.is_counted
-      }
-    } else if is_named_in(after, before[at].name) {
-      rock.is_counted
-    } else {
-      rock.is_counted == before[at].is_counted
-    }
-  }
-}
-
-fn with_own_ticks(before: [Rock], after: [Rock]) -> List<Rock> {
-  require after.size == before.size
-  claim result.size == after.size and keeps_ticks(before, result)
-  claim every at, rock in after {
-    result[at] == Rock { ..rock, is_counted: result[at].is_counted }
-      and (rock != before[at] or result[at] == rock)
-  }
-
-  rows = former_rows(before, after)
-  ticked = List.filled_by(after.size, at => {
-    Rock {
-      ..after[at],
-      is_counted: if rows[at] is some(row) { before[row].is_counted } else { true },
-    }
-  })
-
-  prove every at, rock in after {
-    ticked[at].name == rock.name
-      and every oxide: Oxide { ticked[at].percent(oxide) == rock.percent(oxide) }
-  }
-
-  prove are_all_among(before, ticked) == are_all_among(before, after)
-  prove are_all_among(ticked, before) == are_all_among(after, before)
-  prove is_renaming(before, ticked) == is_renaming(before, after)
-  ticked
-}
-
-// They may be in any order, and have any ticks.
-spec fn are_same_rocks(before: [Rock], after: [Rock]) -> Bool {
-  are_all_among(before, after) and are_all_among(after, before)
-}
-
-spec fn are_all_among(rocks: [Rock], others: [Rock]) -> Bool {
-  every rock in rocks {
-    any other in others {
-      rock.has_figures_of(other) and is_same_name(rock.name, other.name)
-    }
-  }
-}
-
-// If two rocks have one analysis, swapping their rows looks just like swapping their names. It's
-// taken for a change of order, since that must never move a tick.
-spec fn is_renaming(before: [Rock], after: [Rock]) -> Bool {
-  (every at, rock in before { rock.has_figures_of(after[at]) })
-    and not are_same_rocks(before, after)
 }
 
 fn correction_for(corrections: [Correction], name: Str) -> read Correction? {
   corrections.first_where(correction => correction.before.name == name)
 }
 
-// Gives the row that each rock was in before an edit, or none for a rock that the edit added.
-pub fn former_rows(before: [Rock], after: [Rock]) -> List<Size?> {
-  require after.size == before.size
-  claim result.size == after.size
-  claim every at, rock in after {
-    if is_renaming(before, after) or rock.name == before[at].name {
-      result[at] == at
-    } else if is_named_in(before, rock.name) {
-      result[at] is some(row) and row < before.size and is_same_name(before[row].name, rock.name)
-    } else if is_named_in(after, before[at].name) {
-      result[at] is none
+spec fn has_just_what_was_typed(before: [Rock], after: [Rock], corrections: [Correction]) -> Bool {
+  every at, rock in before {
+    if corrections.any(each => each.before.name == rock.name) {
+      any each in corrections {
+        each.before.name == rock.name
+          and after[at] == Rock { ..each.applied_to(rock), is_counted: after[at].is_counted }
+      }
     } else {
-      result[at] == at
+      after[at] == rock
     }
   }
-
-  keeps_rows = changes_only_names(before, after)
-  List.filled_by(after.size, at => if keeps_rows { at } else { row_by_name(after, at, before) })
 }
 
-fn changes_only_names(before: [Rock], after: [Rock]) -> Bool {
-  require after.size == before.size
-  claim result == is_renaming(before, after)
-
-  for at, rock in before {
-    if not rock.has_figures_of(after[at]) { return false }
-  }
-
-  not (has_all(before, after) and has_all(after, before))
-}
-
-fn has_all(rocks: [Rock], wanted: [Rock]) -> Bool {
-  wanted.all(
-    rock => rocks.any(other => rock.has_figures_of(other) and is_same_name(rock.name, other.name))
-  )
-}
-
-// Finds `rocks[at]` on the other side of an edit, which may be before it or after it. It's the rock
-// with that name, or else the one in its row if that one's name isn't on this side.
-fn row_by_name(rocks: [Rock], at: Size, others: [Rock]) -> Size? {
-  if is_same_name(others[at].name, rocks[at].name) { return at }
-  if row_named(others, rocks[at].name) is some(row) { return row }
-  if row_named(rocks, others[at].name) is none { at } else { none }
-}
-
-fn row_named(rocks: [Rock], name: Str) -> Size? {
-  rocks.find_where(rock => is_same_name(rock.name, name))
-}
-
-// It has the same stages, and its parent has a new name only if that rock was renamed.
-fn followed(model: Model, old_rocks: [Rock], rocks: [Rock]) -> Model {
-  require rocks.size == old_rocks.size
-  claim result.stages == model.stages
-  claim if row_named(old_rocks, model.parent) is some(at) {
-    is_renamed = is_renaming(old_rocks, rocks)
-      or not (is_named_in(rocks, model.parent) or is_named_in(old_rocks, rocks[at].name))
-    if is_renamed {
-      result.parent == rocks[at].name
-    } else {
-      is_same_name(result.parent, model.parent)
+spec fn keeps_parents(before: Series, after: Series) -> Bool {
+  keeps_parent(before.model, after.model, before.rocks, after.rocks)
+    and every saved in before.explanations {
+      any model: Model {
+        keeps_parent(saved.model, model, before.rocks, after.rocks)
+          and Explanation { ..saved, model }.is_among(after.explanations)
+      }
     }
-  } else {
-    result == model
-  }
+}
 
-  at = row_named(old_rocks, model.parent) else return model
-  now = if changes_only_names(old_rocks, rocks) {
-    at
-  } else {
-    row_by_name(old_rocks, at, rocks) else return model
-  }
-
-  Model { ..copy model, parent: rocks[now].name }
+spec fn moves_no_tick_or_parent(before: Series, after: Series) -> Bool {
+  (every rock in after.rocks {
+    any same in before.rocks {
+      is_same_name(same.name, rock.name) and same.is_counted == rock.is_counted
+    }
+  })
+    and (after.model == before.model or is_same_name(after.model.parent, before.model.parent))
+    and every saved in before.explanations { saved.is_among(after.explanations) }
 }
 
 pub fn Series.has_explanation(self, explanation: Explanation) -> Bool {

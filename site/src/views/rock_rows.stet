@@ -1,7 +1,7 @@
 // The grid's rows. It keeps its cursor with a row's id, so each rock gets one that lasts as long as
 // the grid does. A name won't do, since it can be edited, and a position changes with a removal.
+import ../rules/matching { Matching }
 import ../rules/rock { Rock }
-import ../rules/series
 
 pub type RockRows { pub readonly rocks: List<Rock>, ids: Map<Text, Int>, next_id: Int }
 
@@ -15,14 +15,12 @@ pub fn RockRows.id_of(self, name: Str) -> Text? { "{try @ids.get(name)}" }
 
 // Takes the rocks as they are after a change. Each one that was here before keeps its id.
 pub fn RockRows.follow(edit self, rocks: [Rock]) {
-  // A change that adds or removes rows renames none.
-  kept = if rocks.size == @rocks.size {
-    series.former_rows(@rocks, rocks).map(row => @ids.get(@rocks[try row].name))
-  } else {
-    rocks.map(rock => @ids.get(rock.name))
+  matching = Matching(@rocks, rocks)
+  var ids = Map<Text, Int>()
+  for at, rock in rocks {
+    kept = if matching.former(at) is some(former) { @ids.get(former.name) } else { none }
+    ids[rock.name] = kept else (@next_id + at)
   }
 
-  var ids = Map<Text, Int>()
-  for at, rock in rocks { ids[rock.name] = kept[at] else (@next_id + at) }
   self = RockRows { rocks, ids, next_id: @next_id + rocks.size }
 }
