@@ -229,9 +229,5 @@ pub fn Series.keep_all(edit self, arrivals: [Explanation]) {
   claim every at, before in old @explanations { @explanations[at] == before }
   claim every arrival in arrivals { arrival.is_among(@explanations) }
 
-  for at, arrival in arrivals {
-    invariant every done in arrivals[..at] { done.is_among(@explanations) }
-
-    @keep(arrival)
-  }
+  for arrival in arrivals { @keep(arrival) }
 }

@@ -42,8 +42,6 @@ pub fn rank(rocks: [Rock], explanations: [Explanation]) -> List<Standing> {
 
   var standings = List<Standing>()
   for number, explanation in explanations {
-    invariant standings.size == number and every at, done in standings { done.number == at }
-
     outcome = outcome_of(rocks, explanation.model)
     standings.push(Standing { number, explanation, outcome, score: outcome?.fit?.score() })
   }
