@@ -34,7 +34,7 @@ pub fn obstacle(run: read Run?, rocks: [Sample], at: Int) -> Obstacle? {
 }
 
 // Only a proposal that's `worth_trying` is offered.
-pub type Verdict = worth_trying | nothing_closer | leads_away
+pub type Finding = worth_trying | nothing_closer | leads_away
 
 // A mineral that the stage lacks, and the mean squared miss that it would allow.
 pub data Suggestion { key mineral: Mineral, misfit: Size }
@@ -47,7 +47,7 @@ pub data Proposal {
   at: Size,
   rock: Sample,
   added: List<Mineral>,
-  verdict: Verdict,
+  finding: Finding,
   model: Model,
   outcome: Outcome,
   now: Pairing,
@@ -77,7 +77,7 @@ pub fn propose(
     found.at == at
       and found.model.parent == model.parent
       and found.model.stages == model.stages.with_item_at(at, found.stage())
-      and found.stage().mix.keeps_holds_of(joined(model.stages[at].mix, added))
+      and found.stage().mix.keeps_holds_of(model.stages[at].mix.joined_by(added))
   }
 
   // The figures are those of the model that would be tried, where the stage runs in full.
@@ -105,7 +105,7 @@ pub fn propose(
   before = try outcome_of(rocks, model)
   layer = try before.run.layers.get(at)
   goal = Goal { liquid: layer.before, rock: rock.composition }
-  ran = Stage { mix: joined(layer.mix, added), steps: layer.steps }
+  ran = Stage { mix: layer.mix.joined_by(added), steps: layer.steps }
   best = closest(goal, ran)
   var changed = model
   changed.stages[at] = best.stage
@@ -124,7 +124,7 @@ pub fn propose(
     at,
     rock,
     added,
-    verdict: verdict_on(best.stage, model.stages[at]),
+    finding: finding_on(best.stage, model.stages[at]),
     now,
     proposed,
     suggestions: suggest(goal, ran, best.distance / oxide_count),
@@ -145,21 +145,6 @@ fn closest(goal: Goal, ran: Stage) -> Shot {
   now = goal.shot(ran) else panic("that much of the stage has run")
   found = search.best_shot(goal, ran.mix)
   if found.distance < now.distance { found } else { goal.settle(now) }
-}
-
-fn joined(take mix: Mix, minerals: [Mineral]) -> Mix {
-  claim result.parts.size >= old mix.parts.size
-    and result.parts[..old mix.parts.size] == old mix.parts
-  claim every at in old mix.parts.size..result.parts.size {
-    part = result.parts[at]
-    minerals.has(part.mineral) and part.share == 0 and not part.is_held
-  }
-
-  claim every mineral in minerals { result.parts.any(part => part.mineral == mineral) }
-  claim every oxide: Oxide { result.content(oxide) == old mix.content(oxide) }
-
-  for mineral in minerals { mix.add(mineral) }
-  mix
 }
 
 // `misfit` is the least that the stage's own minerals leave.
@@ -203,10 +188,10 @@ spec fn would_help(mineral: Mineral, goal: Goal, ran: Stage, misfit: Size) -> Bo
 }
 
 fn misfit_with(mineral: Mineral, goal: Goal, ran: Stage) -> Size {
-  closest(goal, Stage { ..ran, mix: joined(ran.mix, [mineral]) }).distance / oxide_count
+  closest(goal, Stage { ..ran, mix: ran.mix.joined_by([mineral]) }).distance / oxide_count
 }
 
-fn verdict_on(best: Stage, asked: Stage) -> Verdict {
+fn finding_on(best: Stage, asked: Stage) -> Finding {
   if best == asked {
     :nothing_closer
   } else if best.steps == 0 {

@@ -23,7 +23,7 @@ test "a stage is aimed from the liquid that the earlier ones leave" {
   hill.model.stages[0].steps = 40
   hill.model.add_stage()
   proposal = aimed(hill, 1, "B")
-  expect proposal.verdict == :worth_trying and proposal.proposed.misfit() == 0
+  expect proposal.finding == :worth_trying and proposal.proposed.misfit() == 0
   expect proposal.model.stages.map(stage => Int(stage.steps)) == [40, 160]
   expect proposal.percent_of_liquid().to_fixed(2) == "16.67"
   expect proposal.now.steps == 140
@@ -33,16 +33,16 @@ test "a stage that stops just where it's closest is still worth shortening" {
   var place = far_series()
   place.model = Model { parent: "T-5", stages: [only(:augite, 500)] }
   proposal = aimed(place, 0, "T-6")
-  expect proposal.now == proposal.proposed and proposal.verdict == :worth_trying
+  expect proposal.now == proposal.proposed and proposal.finding == :worth_trying
   expect proposal.outcome.run.stop is none
 }
 
 test "minerals that lead away are said to, unless the stage takes none already" {
   var hill = test_hill()
   hill.model.parent = "B"
-  expect aimed(hill, 0, "A").verdict == :leads_away
+  expect aimed(hill, 0, "A").finding == :leads_away
   hill.model.stages[0].steps = 0
-  expect aimed(hill, 0, "A").verdict == :nothing_closer
+  expect aimed(hill, 0, "A").finding == :nothing_closer
 }
 
 test "if the held shares leave nothing, it finds just the amount" {
@@ -125,7 +125,7 @@ fn expect_sound_proposal(parent: Rock, target: Rock, drawn: [DrawnStage; 3], at:
     expect (slow_distance(parent, earlier + [move], rock) else distance) >= distance
   }
 
-  expect propose(rocks, proposal.model, at, rock)?.verdict == some(:nothing_closer)
+  expect propose(rocks, proposal.model, at, rock)?.finding == some(:nothing_closer)
   expect proposal.suggestions == slow_suggestions(rocks, model, proposal)
 }
 
@@ -138,7 +138,7 @@ fn slow_suggestions(rocks: [Rock], model: Model, proposal: Proposal) -> List<Sug
     wider = propose(rocks, model, proposal.at, proposal.rock, added: [mineral])
       else panic("the stage is reached")
     if fit.typical_miss_for(wider.proposed.misfit()) <= best_m - 0.1 {
-      expect wider.verdict == :worth_trying
+      expect wider.finding == :worth_trying
       found.push(Suggestion { mineral, misfit: wider.proposed.misfit() })
     }
   }

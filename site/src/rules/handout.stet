@@ -22,7 +22,7 @@ pub fn Handout.new(series: Series) -> Handout {
 // A name alone proves nothing, since any team may have a "Rock 1".
 fn is_same_sample(ours: Rock, theirs: Rock) -> Bool {
   claim if result {
-    ours.is_whole() and every oxide: Oxide {
+    ours.is_finished() and every oxide: Oxide {
       -oxide.tolerance
         <= ours.analysis().get(oxide) - theirs.analysis().get(oxide)
         <= oxide.tolerance
@@ -52,7 +52,10 @@ fn disagree(ours: Rock, theirs: Rock) -> Bool {
   }
 
   claim result
-    == (is_same_name(ours.name, theirs.name) and ours.is_whole() and theirs.is_whole() and is_off)
+    == (is_same_name(ours.name, theirs.name)
+      and ours.is_finished()
+      and theirs.is_finished()
+      and is_off)
 
   is_same_name(ours.name, theirs.name)
     and ours.flaw() is none

@@ -2,7 +2,7 @@
 import ./fit { Score, is_a_tenth_closer, score_for }
 import ./melt { Stage }
 import ./minerals { Mineral }
-import ./mix { Mix, Part }
+import ./mix { Mix }
 import ./model { Model, Slider, traded }
 import ./outcome { outcome_of }
 import ./rock { Rock }
@@ -128,7 +128,7 @@ fn nudged(model: Model, nudge: Nudge) -> Model {
     :slide(:share(at, mineral), change) => {
       before = model.stages[at]
       wanted = (before.mix.share_of(mineral) + change).clamp(0, 1000)
-      after = Stage { ..before, mix: traded(joined(before.mix, mineral), mineral, wanted) }
+      after = Stage { ..before, mix: traded(before.mix.joined_by([mineral]), mineral, wanted) }
       result.stages == model.stages.with_item_at(at, after)
     }
     :new_stage(mineral) =>
@@ -140,7 +140,7 @@ fn nudged(model: Model, nudge: Nudge) -> Model {
     :slide(:amount(stage), change) =>
       changed.slide(:amount(stage), model.stages[stage].steps + change)
     :slide(:share(stage, mineral), change) => {
-      changed.stages[stage].mix = joined(model.stages[stage].mix, mineral)
+      changed.stages[stage].mix = model.stages[stage].mix.joined_by([mineral])
       changed.slide(:share(stage, mineral), model.stages[stage].mix.share_of(mineral) + change)
     }
     :new_stage(mineral) =>
@@ -148,15 +148,6 @@ fn nudged(model: Model, nudge: Nudge) -> Model {
   }
 
   changed
-}
-
-fn joined(take mix: Mix, mineral: Mineral) -> Mix {
-  claim result.parts == old mix.parts
-    or result.parts == old mix.parts + [Part { mineral, share: 0 }]
-  claim result.parts.any(part => part.mineral == mineral)
-
-  mix.add(mineral)
-  mix
 }
 
 // A share that's held is left alone.

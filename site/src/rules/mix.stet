@@ -248,6 +248,22 @@ pub fn Mix.add(edit self, mineral: Mineral) {
   if @position_of(mineral) is none { @parts.push(Part { mineral, share: 0 }) }
 }
 
+// Returns the mix with each of these minerals added, if it lacks them.
+pub fn Mix.joined_by(self, minerals: [Mineral]) -> Mix {
+  claim result.parts.size >= @parts.size and result.parts[..@parts.size] == @parts
+  claim every at in @parts.size..result.parts.size {
+    part = result.parts[at]
+    minerals.has(part.mineral) and part.share == 0 and not part.is_held
+  }
+
+  claim every mineral in minerals { result.parts.any(part => part.mineral == mineral) }
+  claim every oxide: Oxide { result.content(oxide) == @content(oxide) }
+
+  var mix = self
+  for mineral in minerals { mix.add(mineral) }
+  mix
+}
+
 // The other minerals take over its share. If it has any and they're all held, they're released to
 // do so. The last mineral can't be removed.
 pub fn Mix.remove(edit self, mineral: Mineral) {

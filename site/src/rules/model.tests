@@ -15,7 +15,7 @@ test "a split doesn't move the path, even in a stage that stops" (steps: Steps) 
   at = each(0..3)
   var ridge = practice.raven_ridge()
   ridge.model.stages[at].steps = steps
-  whole = outcome_of(ridge.rocks, ridge.model) else panic("RR-1 is whole")
+  whole = outcome_of(ridge.rocks, ridge.model) else panic("RR-1 is finished")
   ridge.model.split_stage(at)
   expect outcome_of(ridge.rocks, ridge.model) is some(split)
     and split.path == whole.path

@@ -48,7 +48,7 @@ pub fn outcome_of(rocks: [Rock], model: Model) -> Outcome? {
 }
 
 spec fn is_parent_in(model: Model, rock: Rock) -> Bool {
-  is_same_name(rock.name, model.parent) and rock.is_whole()
+  is_same_name(rock.name, model.parent) and rock.is_finished()
 }
 
 // The part of the path that a layer drew, with the liquids at both of its ends.
@@ -62,7 +62,7 @@ pub fn Outcome.leg(self, layer: Int) -> [Composition] {
 // The parent isn't scored, since every path starts on it.
 fn scored_samples(rocks: [Rock], parent: Str) -> List<Sample> {
   spec scored = rocks.filter(
-    rock => rock.is_counted and rock.is_whole() and not is_same_name(rock.name, parent)
+    rock => rock.is_counted and rock.is_finished() and not is_same_name(rock.name, parent)
   )
   claim result.size == scored.size
   claim every at, rock in scored { rock.sample() == result[at] }
@@ -117,11 +117,11 @@ pub proof fn unticked_rocks_change_no_outcome(rocks: [Rock], more: [Rock], model
   filter_join(
     rocks,
     more[rocks.size..],
-    rock => rock.is_counted and rock.is_whole() and not is_same_name(rock.name, model.parent),
+    rock => rock.is_counted and rock.is_finished() and not is_same_name(rock.name, model.parent),
   )
   filter_none(
     more[rocks.size..],
-    rock => rock.is_counted and rock.is_whole() and not is_same_name(rock.name, model.parent),
+    rock => rock.is_counted and rock.is_finished() and not is_same_name(rock.name, model.parent),
   )
   prove if scored_samples(rocks, model.parent) returns first {
     if scored_samples(more, model.parent) returns second { first == second }

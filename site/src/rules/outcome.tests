@@ -19,13 +19,13 @@ test "only the ticked, finished rocks are scored, and the parent needn't be firs
   place.count_rock("RR-5", false)
   place.rocks[6].k2o = none
   place.rocks[7].sio2 = 5.63
-  found = outcome_of(place.rocks, place.model) else panic("RR-3 is whole")
+  found = outcome_of(place.rocks, place.model) else panic("RR-3 is finished")
   expect found.path[0] == place.rocks[2].sample()?.composition
   expect found.fit?.pairings.map(pairing => pairing.name)
     == ["RR-1", "RR-2", "RR-4", "RR-6", "RR-9"]
 }
 
-test "any two whole analyses get a score" (
+test "any two finished rocks get a score" (
   first: [u8; oxide_count],
   second: [u8; oxide_count],
   mineral: Mineral,
@@ -33,7 +33,7 @@ test "any two whole analyses get a score" (
 ) {
   rocks = [strange_rock("A", first), strange_rock("B", second)]
   model = Model { parent: "A", stages: [only(mineral, steps)] }
-  found = outcome_of(rocks, model)?.fit else panic("both rocks are whole")
+  found = outcome_of(rocks, model)?.fit else panic("both rocks are finished")
   expect found.score() == found.pairings[0].score()
   expect first != second or found.score() == 1000
 }
@@ -109,7 +109,7 @@ test "the score and the figures beside it match a slow model" (
     }
   }
 
-  shown = outcome_of(ridge.rocks, ridge.model) else panic("the parent is whole")
+  shown = outcome_of(ridge.rocks, ridge.model) else panic("the parent is finished")
   found = shown.fit else panic("there are rocks to match")
   path = slow_path(ridge.rocks[parent % 3], ridge.model.stages)
   scored = ridge.rocks.filter(rock => rock.is_counted and rock.name != ridge.model.parent)

@@ -91,14 +91,14 @@ pub const highest_total: Hundredths = 103
 // Why a rock can't be plotted yet.
 pub type Flaw = lacks(Oxide) | total_too_low | total_too_high
 
-// All nine oxides have been entered, and they total from 90 to 103.
-pub spec fn Rock.is_whole(self) -> Bool {
+// A rock is finished once all nine oxides have been entered, and they total from 90 to 103.
+pub spec fn Rock.is_finished(self) -> Bool {
   (every oxide: Oxide { @percent(oxide) is not none })
     and 9000 <= @analysis().values.sum() <= 10_300
 }
 
 pub fn Rock.flaw(self) -> Flaw? {
-  claim (result is none) == @is_whole()
+  claim (result is none) == @is_finished()
   claim match result {
     none => true
     some(:lacks(oxide)) => @percent(oxide) is none
@@ -113,7 +113,7 @@ pub fn Rock.flaw(self) -> Flaw? {
 }
 
 pub fn Rock.sample(self) -> Sample? {
-  claim (result is not none) == @is_whole()
+  claim (result is not none) == @is_finished()
   claim if result is some(sample) {
     sample.name == @name and sample.composition.has_proportions_of(@analysis())
   }

@@ -65,7 +65,7 @@ view ProposalCard(proposal: Proposal) {
     tabindex="-1"
   >
     <h3><Icon name={icons.crosshair}/>"Aimed at {rock}"</h3>
-    match proposal.verdict {
+    match proposal.finding {
       :worth_trying => {}
       :nothing_closer => <p class="finding">
         "Nothing is closer to {rock} than this stage already is."
@@ -77,7 +77,7 @@ view ProposalCard(proposal: Proposal) {
     <Cautions proposal={proposal}/>
     <Suggestions proposal={proposal}/>
     <div class="row">
-      if proposal.verdict == :worth_trying {
+      if proposal.finding == :worth_trying {
         <button class="primary small" on.click={close(true)}>"Try it"</button>
       }
       <button class="small" on.click={close(false)}>"Dismiss"</button>

@@ -52,7 +52,7 @@ pub view RockImport(on.close) {
         ></textarea>
         <div class="preview" role="status">
           match @preview {
-            :found(reading) => <Findings reading={reading}/>
+            :found(reading) => <Summary reading={reading}/>
             :refused(problem) => <p class="danger">{explain(problem)}</p>
             :nothing => if @is_unreadable {
               <p class="danger">"That file isn't UTF-8 text. Open it, and paste its cells here."</p>
@@ -71,7 +71,7 @@ pub view RockImport(on.close) {
   </dialog.AlertDialog>
 }
 
-view Findings(reading: Reading) {
+view Summary(reading: Reading) {
   replaced =
     reading.rocks.filter(rock => notebook.current.has_rock(rock.name)).map(rock => Text(rock.name))
   unfinished = reading.rocks.filter(rock => rock.flaw() is not none).map(rock => Text(rock.name))

@@ -51,7 +51,7 @@ fn type_a_figure(tab: BrowserTab) -> List<Text> {
   rows_shown(tab).filter(row => row.contains(" 7.77 ")).map(row => Text(row.words().list()[8]))
 }
 
-test "a rock is typed in cell by cell, and is scored once it's whole" {
+test "a rock is typed in cell by cell, and is scored once it's finished" {
   tab = open_rocks(test_hill())
   tab.click("Add a rock")
   for text in ["D", "60", "1", "16", "6", "3", "6", "4", "2"] { enter(tab, text) }
