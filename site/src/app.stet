@@ -5,6 +5,7 @@ import widgets/tabs
 import widgets/toasts
 import widgets/tooltips
 import ./notebook
+import ./saved_work
 import ./screen { Screen }
 import ./views/help { Help, HelpButton }
 import ./views/rocks { Rocks }
@@ -67,7 +68,7 @@ view Page() {
 
 view UnreadableWork() {
   fn download() {
-    text = notebook.saved_text() else return
+    text = saved_work.saved_text() else return
     Files.download(Files.from_bytes("unreadable-notebook.json", "application/json", text))
   }
 

@@ -35,27 +35,6 @@ test "every screen fits a phone, where the score stays in sight of the sliders" 
   expect 0.0 <= tab.bounding_box(css(".score-strip")).y < 400.0
 }
 
-test "a saved notebook whose shares don't total one hundred is set aside, and not used" {
-  tab = open_with(test_hill())
-  damaged = (tab.stored(:local, "notebook") else "").replace(`"share":1000`, `"share":900`)
-  tab.store(:local, "notebook", damaged)
-  tab.reload()
-  expect tab.is_visible("Series: Raven Ridge")
-  tab.type("Crystals in stage 1", "5")
-  expect tab.stored(:local, "notebook.unread") == damaged
-}
-
-test "the sliders and Undo still work when the browser can't save" {
-  tab = open_blank_tab()
-  tab.set_storage_full(true)
-  tab.visit("/")
-  tab.type("Magnetite in stage 3", "18")
-  expect tab.texts(css(".dial b")) == ["60.4"]
-  tab.click("Remove stage 1")
-  tab.click("Undo")
-  expect tab.texts(css(".dial b")) == ["60.4"]
-}
-
 test "a parent that has none of an oxide stops at once, and every sheet still draws" {
   var hill = test_hill()
   hill.rocks[0].mgo = 0
@@ -74,34 +53,5 @@ test "random use never breaks the page, or a stage's total" {
   for _ in 0..6 {
     tab.run_random_steps(10)
     expect tab.texts(css(".sum")).all(sum => sum == "100.0 %")
-  }
-}
-
-test "a student is told when their saved work can't be read" {
-  tab = open_with(test_hill())
-  expect tab.count(css("[role=alert]")) == 0
-  tab.store(
-    :local,
-    "notebook",
-    (tab.stored(:local, "notebook") else "").replace("olivine", "garnet"),
-  )
-  tab.reload()
-  expect tab.texts(css("[role=alert] p")) == [
-    "The work that's saved in this browser can't be read, so these are the practice series. Download it before you change anything.",
-  ]
-}
-
-test "saved work that's damaged anywhere is either read, or can be downloaded as it is" {
-  set_time_limit(120s)
-  tab = open_with(test_hill())
-  saved = tab.stored(:local, "notebook") else ""
-  for at in 0..saved.size by 53 {
-    damaged = "{saved[..at]}9{saved[at + 1..]}"
-    tab.store(:local, "notebook", damaged)
-    tab.reload()
-    if tab.is_visible("Series: Raven Ridge") {
-      tab.click("Download the saved work")
-      expect tab.downloads().last()?.text() == damaged
-    }
   }
 }

@@ -11,6 +11,7 @@ import ./rules/oxides { Amounts, oxide_count }
 import ./rules/practice { lava }
 import ./rules/rock { Hundredths, Name, Percent, Rock }
 import ./rules/series { Series }
+import ./saved_work { Notebook }
 
 // This totals 100%, in hundredths.
 pub const basalt = Amounts { values: [4900, 150, 1500, 1050, 1000, 1100, 230, 50, 20] }
@@ -80,6 +81,11 @@ pub fn open_with(series: Series) -> BrowserTab {
   tab.store(:local, "notebook", "\{\"open\":0,\"shelf\":[{json.encode(series)}]}")
   tab.visit("/")
   tab
+}
+
+pub fn saved_shelf(tab: BrowserTab) -> List<Series> {
+  text = tab.stored(:local, "notebook") else return practice.all()
+  (json.try_decode<Notebook>(text) else panic("the page saved this")).shelf
 }
 
 pub fn open_rocks(series: Series) -> BrowserTab {

@@ -2,17 +2,11 @@ import json
 import random
 import test_tabs { BrowserTab, css, open_tab, role }
 import ./helpers {
-  aim_at, choose, delete_open_series, import_table, paste_at, rename_open_series, second_stage,
-  start_own_series,
+  choose, delete_open_series, rename_open_series, saved_shelf, second_stage, start_own_series,
 }
-import ./rules/lab_table
+import ./rules/practice
 
 with test_tabs
-
-fn saved_shelf(tab: BrowserTab) -> List<Series> {
-  text = tab.stored(:local, "notebook") else return practice.all()
-  (json.try_decode<Notebook>(text) else panic("the page saved this")).shelf
-}
 
 // A run of moves starts each move again from an old copy of the notebook. So one slider is moved
 // between all the other changes, which it mustn't take back.
@@ -184,97 +178,4 @@ test "a tab follows its series when another renames it, and a new tab opens the 
   choose(second, "Gannet Island")
   expect first.is_visible("Series: Crow Ridge")
   expect open_tab("/").is_visible("Series: Gannet Island")
-}
-
-// Returns the damaged text too.
-fn open_with_damaged_work() -> (BrowserTab, Text) {
-  tab = open_tab("/")
-  tab.click("Add a stage")
-  saved = tab.stored(:local, "notebook") else panic("a change is saved")
-  damaged = Text(saved[..saved.size - 5])
-  tab.store(:local, "notebook", damaged)
-  tab.reload()
-  (tab, damaged)
-}
-
-test "unreadable work can still be downloaded after a look at another series" {
-  set_time_limit(120s)
-  (tab, damaged) = open_with_damaged_work()
-  choose(tab, "Cinder Lake")
-  expect tab.is_visible("Series: Cinder Lake") and tab.is_visible("Download the saved work")
-  tab.reload()
-  tab.click("Download the saved work")
-  expect tab.downloads().last()?.text() == damaged
-  tab.click("Start with CL-3")
-  expect not tab.is_visible("Download the saved work")
-  expect saved_shelf(tab)[1].model.parent == "CL-3"
-}
-
-test "the series that was looked at is open after a reload, and a slide there ends the warning" {
-  set_time_limit(120s)
-  (tab, _) = open_with_damaged_work()
-  choose(tab, "Gannet Island")
-  tab.reload()
-  expect tab.is_visible("Series: Gannet Island") and tab.is_visible("Download the saved work")
-  tab.type("Crystals in stage 1", "12")
-  expect not tab.is_visible("Download the saved work")
-  tab.reload()
-  expect tab.is_visible("Series: Gannet Island")
-  expect tab.value("Crystals in stage 1, in g") == "12.0"
-}
-
-type Look =
-  | open_series
-  | open_elsewhere
-  | same_name
-  | same_file
-  | same_table
-  | taken_name
-  | same_amount
-  | aim
-
-test "nothing but a change to the work is saved over work that can't be read" {
-  set_time_limit(120s)
-  (tab, damaged) = open_with_damaged_work()
-  match Look.all[each(0..Look.all.size)] {
-    :open_series => for name in ["Raven Ridge", "Gannet Island"] { choose(tab, name) }
-    :open_elsewhere => choose(open_tab("/"), "Cinder Lake")
-    :same_name => {
-      choose(tab, "Rename this series…")
-      tab.click("Rename")
-    }
-    :same_file => {
-      tab.add_file("lake.json", "application/json", json.encode(Handout(practice.all()[1])))
-      tab.click("Teams")
-      tab.type(css("input[type=file]"), "lake.json")
-      expect tab.is_visible("Cinder Lake: added 0 new explanations.")
-    }
-    :same_table => {
-      tab.click("Rocks")
-      import_table(tab, lab_table.write_rocks(practice.raven_ridge().rocks[..1]).replace("\r", ""))
-    }
-    :taken_name => {
-      tab.click("Rocks")
-      paste_at(tab, "RR-2", "RR-3")
-      expect tab.is_visible("There's already a rock called “RR-3”.")
-    }
-    :same_amount => {
-      tab.type("Crystals in stage 1, in g", "11")
-      tab.press("enter")
-    }
-    :aim => aim_at(tab, 1, "RR-3")
-  }
-
-  expect tab.is_visible("Download the saved work") and tab.is_disabled("Undo")
-  expect tab.stored(:local, "notebook") == damaged
-}
-
-test "opening a series loses nothing when the browser can't save" {
-  set_time_limit(120s)
-  tab = open_tab("/")
-  tab.click("Add a stage")
-  tab.set_storage_full(true)
-  tab.click("Add a stage")
-  for name in ["Cinder Lake", "Raven Ridge"] { choose(tab, name) }
-  expect tab.count(css("section.stage")) == 5
 }
