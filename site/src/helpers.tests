@@ -127,6 +127,13 @@ pub fn import_table(tab: BrowserTab, table: Str) {
   tab.click("Import")
 }
 
+// Types into the grid's current cell, and presses the key that moves to the next.
+pub fn enter(tab: BrowserTab, text: Str, then: Str = "tab") {
+  tab.press("f2")
+  tab.type(css(".rocks input:focus"), text)
+  tab.press(then)
+}
+
 // Pastes into the grid, starting at this rock's name.
 pub fn paste_at(tab: BrowserTab, name: Str, rows: Str) {
   tab.click(css(".rocks b", text: name))

@@ -10,8 +10,8 @@ import ../rules/naming
 import ../rules/oxides { Oxide }
 import ../rules/rock { Flaw, Rock, highest_total, is_same_name, lowest_total }
 import ../rules/series { Correction }
+import ./rock_grid { rock_grid }
 import ./rock_import { RockImport }
-import ./rock_rows { RockRows }
 
 // The names' column has no width, so it takes all the room that's spare.
 fn columns() -> List<Column> {
@@ -48,46 +48,18 @@ fn download() {
 
 pub view Rocks() {
   var is_importing = false
-  var rows = RockRows(notebook.rocks)
-  live table = data_table.table(
-    @rows.rocks,
-    rock => @rows.id_of(rock.name) else panic("every row has an id"),
+  live sheet = rock_grid(
+    notebook.rocks,
     columns(),
-    is_paged: false,
-  )
-  live cursor = grid.cursor(
-    @table,
-    can_edit: (_, field) => is_typed_in(field),
+    can_edit: field => is_typed_in(field),
     on.edit: correct(value),
     on.open: press_control(value),
   )
 
-  // The rows follow in a task, and so hold still during an event. After handing over an edit, the
-  // grid asks for the ids of the rows as they were, to find where the key or the click was going.
-  task follow_rocks {
-    restart on notebook.rocks
-
-    line = @cursor.cell?.line
-    @rows.follow(notebook.rocks)
-
-    // Rows that move under a pressed button aren't a drag.
-    @cursor.end_drag()
-
-    // An open cell knows its rock by the name that it had, which may now be another's.
-    if @cursor.editing is some(open) and @rows.id_of(open.record.name) != open.row_id {
-      @cursor.cancel()
-    }
-
-    await next_draw()
-    if @cursor.cell is some(cell) and cell.line != line {
-      Window.scroll_into_view(@cursor.id_of(cell))
-    }
-  }
-
   // Enter works the checkbox or the button that's in the current cell.
   fn press_control(rock: Rock) {
-    cell = @cursor.cell else return
-    match @table.visible_columns[cell.column].field {
+    cell = @sheet.cursor.cell else return
+    match @sheet.table.visible_columns[cell.column].field {
       "scored" => toggle_scoring(rock)
       "actions" => remove(rock)
       else => {}
@@ -97,11 +69,11 @@ pub view Rocks() {
   action add_rock() {
     queue if running
 
-    @table.sort_by(none)
+    @sheet.table.sort_by(none)
     notebook.change(it => it.add_blank_rock())
     await next_draw()
-    @cursor.go_to(Cell { line: notebook.rocks.size - 1, column: 0 })
-    Window.focus(@cursor.id)
+    @sheet.cursor.go_to(Cell { line: notebook.rocks.size - 1, column: 0 })
+    Window.focus(@sheet.cursor.id)
   }
 
   <section class="panel sheet rocks">
@@ -121,8 +93,8 @@ pub view Rocks() {
       <button class="primary" on.click={add_rock()}><Icon name={icons.plus}/>"Add a rock"</button>
     </header>
     <grid.Grid
-      table={@table}
-      cursor={@cursor}
+      table={@sheet.table}
+      cursor={@sheet.cursor}
       label="Analyses"
       empty="There are no rocks yet. Add one, or import a table."
       class="pin-first"
