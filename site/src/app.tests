@@ -1,5 +1,5 @@
 import test_tabs { css, open_blank_tab, open_tab }
-import ./helpers { open_with, test_hill }
+import ./helpers { open_with, preview_table, save_as, start_own_series, test_hill }
 
 with test_tabs
 
@@ -7,6 +7,26 @@ test "the first visit shows a practice series, with a path across its plots" {
   tab = open_tab("/")
   expect tab.count(css("[data-oxide=mgo] .rock")) == 9
   expect tab.count(css("[data-oxide=mgo] .leg")) == 3
+}
+
+test "the example in README.md works as shown" {
+  set_time_limit(120s)
+  tab = open_tab("/")
+  start_own_series(tab, "Dry Creek")
+  lines: List<Text> = [
+    "Sample,SiO2,TiO2,Al2O3,FeO,MgO,CaO,Na2O,K2O,P2O5",
+    "A,48,1.2,14,10.86,12.28,10.86,2,0.6,0.2",
+    "B,50,1.5,17.5,10,4,13.5,2.5,0.75,0.25",
+    "C,49.8,1.5,17.5,10,4,13.5,2.5,0.95,0.25",
+  ]
+  preview_table(tab, lines.join("\n"))
+  expect tab.texts(css(".preview p")) == ["Found 3 rocks."]
+  for control in ["Import", "Crystallize", "Start with A"] { tab.click(control) }
+  expect tab.texts(css(".dial b, .worst b")) == ["5.0", "MgO (magnesium)"]
+  tab.type("Crystals in stage 1", "20")
+  expect tab.texts(css(".dial b, .worst b")) == ["81.6", "K₂O (potassium)"]
+  save_as(tab, "Picks", "Olivine alone")
+  expect tab.texts(css(".place, .summary b, .points")) == ["1", "Picks", "81.6"]
 }
 
 test "the help opens and closes" {
