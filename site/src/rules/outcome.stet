@@ -119,6 +119,8 @@ pub proof fn unticked_rocks_change_no_outcome(rocks: [Rock], more: [Rock], model
     more[rocks.size..],
     rock => rock.is_counted and rock.is_finished() and not is_same_name(rock.name, model.parent),
   )
+
+  // None of the added rocks is scored.
   filter_none(
     more[rocks.size..],
     rock => rock.is_counted and rock.is_finished() and not is_same_name(rock.name, model.parent),

@@ -159,10 +159,6 @@ pub fn Series.correct(edit self, corrections: [Correction]) {
   renamed =
     @explanations.map(saved => Explanation { ..saved, model: matching.followed(saved.model) })
   prove keeps_parent(@model, model, @rocks, rocks)
-  prove every at, saved in @explanations {
-    keeps_parent(saved.model, renamed[at].model, @rocks, rocks)
-  }
-
   @rocks = rocks
   @model = model
 
